@@ -1,0 +1,3 @@
+# Fiddle Tune Notebook
+
+A full-screen editor for fiddle tunes in letter notation.

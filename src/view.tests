@@ -1,0 +1,14 @@
+// A Session runs the view with no terminal.
+
+// Returns the text on the screen after these keys are typed.
+fn screen_after(keys: Str) -> Text {
+  var app = App.new(), session = ui.Session.new((80, 24))
+  session.send_keys(keys)
+  frame = session.render((edit provider) => with ui.View = edit provider { show(edit app) })
+  frame.text()
+}
+
+test "notes appear as they're typed, and Enter starts a line" {
+  lines = screen_after("GABc|\rdedB|").lines().map(line => Text(line))
+  expect lines[1].contains("GABc|") and lines[2].contains("dedB|")
+}
