@@ -1,0 +1,205 @@
+// Reads letter notation, which is the everyday part of ABC, into symbols. The text is usually half
+// typed, so reading never fails: what can't be read is noted as a slip, and reading goes on.
+import scan { Scanner }
+import ./fraction { Fraction }
+import ./pitch { Alteration, Letter }
+
+// A range of bytes in the text.
+pub data Span { start: Size, end: Size }
+
+// A note as it's written, so the key may still sharpen or flatten it. `step` is as in a Pitch.
+pub data Note { step: Int, accidental: Alteration? = none }
+
+// One note, several for a double stop, or none for a rest. `length` is in the tune's unit.
+pub data Sound { notes: List<Note>, length: Fraction }
+
+pub data BarLine {
+  ends_repeat: Bool = false,    // :|
+  starts_repeat: Bool = false,  // |:
+  is_double: Bool = false,      // ||
+  is_final: Bool = false,       // |]
+  starts_ending: Bool = false,  // |1
+}
+
+pub type TupletSize = Int where 2 <= it <= 9
+
+pub type Symbol =
+  | sound(Sound)
+  | grace_notes         // {gf}
+  | tuplet(TupletSize)  // (3
+  | tie                 // -
+  | long_short          // >
+  | short_long          // <
+  | bar_line(BarLine)
+
+pub data Token { symbol: Symbol, span: Span }
+
+pub table Problem | message: Str {
+  unknown         | "isn't part of the notation"
+  no_letter       | "needs a note letter after it"
+  bad_length      | "isn't a length that can be counted"
+  bad_tuplet      | "should be a group of 2 to 9 notes"
+  unclosed_grace  | "needs a } to end its grace notes"
+  unclosed_stop   | "needs its notes and then a ]"
+}
+
+pub data Slip { problem: Problem, span: Span }
+
+pub data Notation { tokens: List<Token> = [], slips: List<Slip> = [] }
+
+const digits = ascii_set("0123456789")
+
+// Spaces, slurs, rolls, staccato dots and bowings, none of which changes a note.
+const ignored = ascii_set(" \t\r\n)~.uv")
+
+type Reader { input: Scanner, notation: Notation = Notation {} }
+
+pub fn read(text: Str) -> Notation {
+  var reader = Reader { input: scan.new(text) }
+  while not reader.input.is_at_end() {
+    start = reader.input.offset()
+    symbol = reader.symbol() catch problem {
+      reader.notation.slips.push(Slip { problem, span: reader.span_from(start) })
+      continue
+    }
+
+    if symbol is some(found) {
+      reader.notation.tokens.push(Token { symbol: found, span: reader.span_from(start) })
+    }
+  }
+
+  take reader.notation
+}
+
+fn Reader.span_from(self, start: Size) -> Span { Span { start, end: @input.offset() } }
+
+// Reads at least one character. Returns none for text that has no effect on the tune.
+fn Reader.symbol(edit self) -> Symbol? {
+  if not @input.eat_while(ignored).is_empty() { return none }
+  if @input.eat("%") {
+    _ = @input.eat_until('\n')
+    return none
+  }
+
+  if @input.eat("-") { return :tie }
+  if @input.eat(">") { return :long_short }
+  if @input.eat("<") { return :short_long }
+  if @input.eat("(") { return @tuplet() }
+  if @input.eat("\{") { return @grace_notes() }
+  if @input.eat("z") { return :sound(Sound { notes: [], length: @length() }) }
+  if @input.eat("[|") {
+    return :bar_line(BarLine { ..@bar_line("|"), is_double: true })
+  }
+
+  if @input.eat("[") { return @ending_or_double_stop() }
+  if @input.peek_byte() is some('|' | ':') { return :bar_line(@bar_line("")) }
+  if @note() is some(note) { return :sound(Sound { notes: [note], length: @length() }) }
+
+  _ = @input.next()
+  fail Problem.unknown
+}
+
+// With no number, the parenthesis only opens a slur.
+fn Reader.tuplet(edit self) -> Symbol? {
+  number = @input.eat_while(digits)
+  if number.is_empty() { return none }
+  size = number.to_int() else fail Problem.bad_tuplet
+  :tuplet(TupletSize.of(size) else fail Problem.bad_tuplet)
+}
+
+fn Reader.grace_notes(edit self) -> Symbol {
+  loop {
+    @input.skip_while(ascii_set(" /0123456789"))
+    if @note() is none { break }
+  }
+
+  if not @input.eat("}") { fail Problem.unclosed_grace }
+  :grace_notes
+}
+
+fn Reader.ending_or_double_stop(edit self) -> Symbol {
+  if @eat_ending_number() { return :bar_line(BarLine { starts_ending: true }) }
+
+  // As in ABC, the first note gives the length, and a number after the bracket multiplies it.
+  var notes: List<Note> = [@note() else fail Problem.unclosed_stop]
+  inner_length = @length()
+  while @note() is some(note) {
+    notes.push(note)
+    _ = @length()
+  }
+
+  if not @input.eat("]") { fail Problem.unclosed_stop }
+  :sound(Sound { notes, length: inner_length.times(@length()) else fail Problem.bad_length })
+}
+
+// `already_read` is the start of the bar line, if the caller has taken that.
+fn Reader.bar_line(edit self, already_read: Str) -> BarLine {
+  marks = "{already_read}{@input.eat_while(ascii_set("|:"))}"
+  if marks == ":" { fail Problem.unknown }
+  BarLine {
+    ends_repeat: marks.starts_with(":"),
+    starts_repeat: marks.ends_with(":"),
+    is_double: marks.contains("||"),
+    is_final: @input.eat("]"),
+    starts_ending: @eat_ending_number(),
+  }
+}
+
+// Skips a number such as 1, or a list such as 1,3.
+fn Reader.eat_ending_number(edit self) -> Bool {
+  if @input.eat_while(digits).is_empty() { return false }
+  @input.skip_while(ascii_set("0123456789,-"))
+  true
+}
+
+// Returns none, having read nothing, if no note starts here.
+fn Reader.note(edit self) -> Note? {
+  accidental = @accidental()
+  byte = @input.peek_byte()
+  letter = if byte is some(found) { Letter.read(found) } else { none }
+  if letter is not some(known) {
+    if accidental is none { return none }
+    fail Problem.no_letter
+  }
+
+  _ = @input.next()
+  marks = @input.eat_while(ascii_set("',"))
+  octave = (if byte is some('a'..='g') { 1 } else { 0 }) + marks.count("'") - marks.count(",")
+  Note { step: Int(known) + 7 * octave, accidental }
+}
+
+table accidental_sign(alteration: Alteration) -> Str {
+  -2 => "__"
+  -1 => "_"
+  0  => "="
+  1  => "^"
+  2  => "^^"
+}
+
+fn Reader.accidental(edit self) -> Alteration? {
+  longest_first: [Alteration; 5] = [2, -2, 1, -1, 0]
+  for alteration in longest_first {
+    if @input.eat(accidental_sign(alteration)) { return alteration }
+  }
+
+  none
+}
+
+// Reads a length such as 2, 3/2, /4, / or //. With nothing written, it's 1.
+fn Reader.length(edit self) -> Fraction {
+  written = @input.eat_while(ascii_set("0123456789/"))
+  length_of(written) else fail Problem.bad_length
+}
+
+fn length_of(written: Str) -> Fraction? {
+  var length = fraction.one
+  for index, part in written.split('/').list() {
+    is_divisor = index > 0
+    number = if not part.is_empty() { try part.to_int() } else if is_divisor { 2 } else { 1 }
+    term = try fraction.Bottom.of(number)
+    factor = if is_divisor { Fraction { top: 1, bottom: term } } else { Fraction { top: term } }
+    length = try length.times(factor)
+  }
+
+  length
+}

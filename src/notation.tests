@@ -1,0 +1,61 @@
+fn symbols(text: Str) -> List<Symbol> { read(text).tokens.map(token => token.symbol) }
+
+fn sounds(text: Str) -> List<Sound> {
+  symbols(text).filter_map(symbol => if symbol is :sound(sound) { sound } else { none })
+}
+
+fn slips(text: Str) -> List<(Text, Problem)> {
+  read(text).slips.map(slip => (Text(text[slip.span.start..slip.span.end]), slip.problem))
+}
+
+test "a letter's case and its marks give the octave" {
+  expect sounds("G, C B c c' b,").map(sound => sound.notes[0].step) == [-3, 0, 6, 7, 14, 6]
+}
+
+test "accidentals" {
+  expect sounds("^F _B =c ^^F __B A").map(sound => sound.notes[0].accidental)
+    == [some(1), some(-1), some(0), some(2), some(-2), none]
+}
+
+test "lengths" {
+  expect sounds("A A2 A/ A// A/3 A3/2 A3/ z12 [D2F2] [DF]3").map(sound => sound.length.counted())
+    == ["1", "2", "1/2", "1/4", "1/3", "1 1/2", "1 1/2", "12", "2", "3"]
+}
+
+test "bar lines and repeat signs" {
+  expect symbols("|") == [:bar_line(BarLine {})]
+  expect symbols(each("||", "[|")) == [:bar_line(BarLine { is_double: true })]
+  expect symbols("|]") == [:bar_line(BarLine { is_final: true })]
+  expect symbols("|:") == [:bar_line(BarLine { starts_repeat: true })]
+  expect symbols(":|2") == [:bar_line(BarLine { ends_repeat: true, starts_ending: true })]
+  expect symbols(each("|1", "[1", "|1,3")) == [:bar_line(BarLine { starts_ending: true })]
+  expect symbols(each("::", ":|:"))
+    == [:bar_line(BarLine { ends_repeat: true, starts_repeat: true })]
+}
+
+expect symbols("(3 \{/^g2a} - > <") == [:tuplet(3), :grace_notes, :tie, :long_short, :short_long]
+expect symbols("(~A.B) uc % from Mary\nvd") == symbols("ABcd")
+
+test "a slip is pointed out, and the notes after it are still read" {
+  expect slips("A é ^ B0 : (12 [DF c/99999999999 \{g|") == [
+    ("é", :unknown),
+    ("^", :no_letter),
+    ("B0", :bad_length),
+    (":", :unknown),
+    ("(12", :bad_tuplet),
+    ("[DF", :unclosed_stop),
+    ("c/99999999999", :bad_length),
+    ("\{g", :unclosed_grace),
+  ]
+  expect symbols("A ? B") == symbols("AB")
+}
+
+test "any text can be read, into pieces that don't overlap" (text: Text) {
+  notation = read(text)
+  spans = notation.tokens.map(token => token.span) + notation.slips.map(slip => slip.span)
+  var end = 0
+  for span in spans.sorted_by(span => span.start) {
+    expect end <= span.start < span.end <= text.size
+    end = span.end
+  }
+}
