@@ -21,6 +21,16 @@ pub data BarLine {
   starts_ending: Bool = false,  // |1
 }
 
+pub fn BarLine.merged_with(self, other: BarLine) -> BarLine {
+  BarLine {
+    ends_repeat: @ends_repeat or other.ends_repeat,
+    starts_repeat: @starts_repeat or other.starts_repeat,
+    is_double: @is_double or other.is_double,
+    is_final: @is_final or other.is_final,
+    starts_ending: @starts_ending or other.starts_ending,
+  }
+}
+
 pub type TupletSize = Int where 2 <= it <= 9
 
 pub type Symbol =
@@ -34,13 +44,15 @@ pub type Symbol =
 
 pub data Token { symbol: Symbol, span: Span }
 
-pub table Problem | message: Str {
-  unknown         | "isn't part of the notation"
-  no_letter       | "needs a note letter after it"
-  bad_length      | "isn't a length that can be counted"
-  bad_tuplet      | "should be a group of 2 to 9 notes"
-  unclosed_grace  | "needs a } to end its grace notes"
-  unclosed_stop   | "needs its notes and then a ]"
+pub table Problem   | message: Str {
+  unknown           | "isn't part of the notation"
+  no_letter         | "needs a note letter after it"
+  bad_length        | "isn't a length that can be counted"
+  bad_tuplet        | "should be a group of 2 to 9 notes"
+  unclosed_grace    | "needs a } to end its grace notes"
+  unclosed_stop     | "needs its notes and then a ]"
+  unfinished_tuplet | "needs more notes in its bar"
+  unpaired_dotting  | "needs a note on each side"
 }
 
 pub data Slip { problem: Problem, span: Span }

@@ -1,0 +1,163 @@
+// Divides symbols into bars, and works out when each note starts. Pitches play no part in it.
+import ./fraction { Fraction }
+import ./meter { Meter }
+import ./notation { BarLine, Problem, Symbol, TupletSize }
+
+// A note or a rest, `start` into its bar. `symbol` is its position among the tune's symbols.
+pub data Timed { symbol: Size, start: Fraction, length: Fraction }
+
+// The notes of one bar, and their total length.
+pub type Count {
+  pub readonly notes: List<Timed> = [],
+  pub readonly length: Fraction = fraction.zero,
+}
+  // The count starts at nothing, and each note adds exactly its own length to it.
+  claim count_before(@notes, @length, 0).top == 0
+  claim every at, note in @notes {
+    count_before(@notes, @length, at + 1).is_sum(note.start, note.length)
+  }
+
+spec fn count_before(notes: [Timed], total: Fraction, at: Int) -> Fraction {
+  if 0 <= at < notes.size { notes[at].start } else { total }
+}
+
+// Returns false, having changed nothing, if the total can't be held exactly.
+fn Count.add(edit self, symbol: Size, length: Fraction) -> Bool {
+  total = @length.plus(length) else return false
+  @notes.push(Timed { symbol, start: @length, length })
+  @length = total
+  true
+}
+
+// `closing` is none while the bar is still being typed. Its symbols are `first..end`.
+pub data Bar { count: Count, closing: BarLine?, first: Size, end: Size }
+
+// A problem with the symbol at that position.
+pub data Slip { problem: Problem, symbol: Size }
+
+pub data Rhythm { bars: List<Bar> = [], slips: List<Slip> = [] }
+
+pub fn read(symbols: [Symbol], meter: Meter) -> Rhythm {
+  var rhythm = Rhythm {}, first = 0
+  for at, symbol in symbols {
+    :bar_line(line) = symbol else continue
+    count = count_bar(symbols, first, at, meter, edit rhythm.slips)
+    if count.notes.is_empty() {
+      // Bar lines with no notes between them, as at a line break, act as one.
+      if edit rhythm.bars.last() is some(previous) {
+        previous.closing = previous.closing.map(closing => closing.merged_with(line))
+      }
+    } else {
+      rhythm.bars.push(Bar { count, closing: line, first, end: at })
+    }
+
+    first = at + 1
+  }
+
+  count = count_bar(symbols, first, symbols.size, meter, edit rhythm.slips)
+  if not count.notes.is_empty() {
+    rhythm.bars.push(Bar { count, closing: none, first, end: symbols.size })
+  }
+
+  rhythm
+}
+
+fn count_bar(
+  symbols: [Symbol],
+  first: Size,
+  end: Size,
+  meter: Meter,
+  edit slips: List<Slip>,
+) -> Count {
+  var count = Count {}, tuplet: OpenTuplet? = none
+  is_closed = end < symbols.size
+  for at in first..end {
+    match symbols[at] {
+      :sound(sound) => {
+        scales = [take_from(edit tuplet), dotting_before(symbols, at), dotting_after(symbols, at)]
+        if scaled(sound.length, scales) is not some(length) or not count.add(at, length) {
+          slips.push(Slip { problem: :bad_length, symbol: at })
+        }
+      }
+      :tuplet(size) => {
+        report_unfinished(tuplet, edit slips)
+        tuplet = OpenTuplet { symbol: at, scale: tuplet_scale(size, meter), notes_left: size }
+      }
+      :long_short | :short_long => {
+        is_being_typed = at + 1 == symbols.size
+        if not is_between_notes(symbols, at) and not is_being_typed {
+          slips.push(Slip { problem: :unpaired_dotting, symbol: at })
+        }
+      }
+      :tie | :grace_notes | :bar_line(_) => {}
+    }
+  }
+
+  if is_closed { report_unfinished(tuplet, edit slips) }
+  count
+}
+
+fn scaled(length: Fraction, scales: [Fraction]) -> Fraction? {
+  var product = length
+  for scale in scales { product = try product.times(scale) }
+  product
+}
+
+type OpenTuplet { symbol: Size, scale: Fraction, notes_left: Size }
+
+// A triplet is three notes in the time of two, and the others follow ABC's table.
+fn tuplet_scale(size: TupletSize, meter: Meter) -> Fraction {
+  time = match size {
+    3 | 6 => 2
+    2 | 4 | 8 => 3
+    else => if meter.is_compound() { 3 } else { 2 }
+  }
+
+  Fraction { top: time, bottom: size }
+}
+
+// Returns what the next note's length is multiplied by, and counts it as one of the tuplet's.
+fn take_from(edit tuplet: OpenTuplet?) -> Fraction {
+  edit open = tuplet else return fraction.one
+  if open.notes_left == 0 { return fraction.one }
+  open.notes_left -= 1
+  open.scale
+}
+
+fn report_unfinished(tuplet: OpenTuplet?, edit slips: List<Slip>) {
+  if tuplet is some(open) and open.notes_left > 0 {
+    slips.push(Slip { problem: :unfinished_tuplet, symbol: open.symbol })
+  }
+}
+
+const dotted = Fraction { top: 3, bottom: 2 }
+const halved = Fraction { top: 1, bottom: 2 }
+
+// The symbol before (-1) or after (1) the one at `at`, looking past ties and tuplet signs.
+fn neighbor(symbols: [Symbol], at: Size, direction: Int) -> read Symbol? {
+  var next = at + direction
+  while symbols.get(next) is some(:tie | :tuplet(_)) { next += direction }
+  symbols.get(next)
+}
+
+fn is_between_notes(symbols: [Symbol], at: Size) -> Bool {
+  neighbor(symbols, at, -1) is some(:sound(_)) and neighbor(symbols, at, 1) is some(:sound(_))
+}
+
+// What a > or a < before the note at `at` multiplies its length by.
+fn dotting_before(symbols: [Symbol], at: Size) -> Fraction {
+  match neighbor(symbols, at, -1) {
+    some(:long_short) => halved
+    some(:short_long) => dotted
+    else => fraction.one
+  }
+}
+
+// The same for one that comes after it.
+fn dotting_after(symbols: [Symbol], at: Size) -> Fraction {
+  match neighbor(symbols, at, 1) {
+    some(:long_short) => dotted
+    some(:short_long) => halved
+    else => fraction.one
+  }
+}
