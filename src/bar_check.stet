@@ -1,0 +1,134 @@
+// Decides which bars are the wrong length, allowing for lead-ins and the bars that complete them.
+import ./fraction { Fraction }
+import ./notation { BarLine }
+import ./rhythm { Bar }
+
+part bar_rules
+
+pub table Verdict | is_mistake: Bool {
+  full            | false
+  lead_in         | false
+  completing      | false  // a short bar that makes a whole one with a lead-in
+  unfinished      | false  // a short bar that's still being typed
+  too_short       | true
+  too_long        | true
+}
+
+// `full` is the length of a whole bar.
+pub fn verdict(bars: [Bar], full: Fraction, at: Size) -> Verdict {
+  require at < bars.size
+
+  claim (result is :too_long) == is_long(bars, full, at)
+  claim (result is :full) == not (is_short(bars, full, at) or is_long(bars, full, at))
+
+  length = bars[at].count.length
+  if length.equals(full) { return :full }
+  if full.is_below(length) { return :too_long }
+  if bars[at].closing is none { return :unfinished }
+  if is_lead_in(bars, full, at) { return :lead_in }
+  if lead_ins_completed_by(bars, full, at).is_empty() { :too_short } else { :completing }
+}
+
+// Lead-ins of over half a bar that nothing completes. They may be whole bars with a note left out.
+pub fn doubtful_lead_ins(bars: [Bar], full: Fraction) -> List<Size> {
+  var long = List<Size>(), completed = Set<Size>()
+  for at, bar in bars {
+    match verdict(bars, full, at) {
+      :lead_in => if is_over_half(bar.count.length, full) { long.push(at) }
+      :completing => completed.extend(lead_ins_completed_by(bars, full, at))
+      :full | :unfinished | :too_short | :too_long => {}
+    }
+  }
+
+  long.filter(at => not completed.has(at))
+}
+
+fn is_over_half(length: Fraction, full: Fraction) -> Bool {
+  2 * length.top * full.bottom > full.top * length.bottom
+}
+
+// The line after the bar. One that isn't typed yet may turn out to be plain.
+fn line_after(bar: Bar) -> BarLine { bar.closing else BarLine {} }
+
+fn divides_parts(line: BarLine) -> Bool {
+  line.ends_repeat or line.starts_repeat or line.is_double or line.is_final
+}
+
+// A second ending comes after a repeat sign, but belongs to the part before it.
+fn starts_part(bars: [Bar], at: Size) -> Bool {
+  if at == 0 { return true }
+  line = line_after(bars[at - 1])
+  divides_parts(line) and not line.starts_ending
+}
+
+// Whether a :| further on would send the player back to this bar.
+fn starts_repeat(bars: [Bar], at: Size) -> Bool {
+  if at == 0 { return true }
+  line = line_after(bars[at - 1])
+  (line.starts_repeat or line.ends_repeat) and not line.starts_ending
+}
+
+fn make_a_whole(bars: [Bar], full: Fraction, a: Size, b: Size) -> Bool {
+  fraction.add_up_to(bars[a].count.length, bars[b].count.length, full)
+}
+
+fn looks_like_lead_in(bars: [Bar], full: Fraction, at: Size) -> Bool {
+  line = line_after(bars[at])
+  if not bars[at].count.length.is_below(full) or line.ends_repeat or line.is_final { return false }
+  if starts_part(bars, at) { return true }
+
+  // It may also stand just outside the repeat that it leads into, as in G6|ef|:g8.
+  line.starts_repeat
+    and not starts_part(bars, at - 1)
+    and bars[at - 1].count.length.is_below(full)
+    and make_a_whole(bars, full, at - 1, at)
+}
+
+// A lead-in leads into a whole bar, so in D|:GAB| the second bar isn't another.
+fn is_lead_in(bars: [Bar], full: Fraction, at: Size) -> Bool {
+  looks_like_lead_in(bars, full, at) and (at == 0 or not looks_like_lead_in(bars, full, at - 1))
+}
+
+fn start_of_part(bars: [Bar], at: Size) -> Size {
+  require at < bars.size
+
+  claim result <= at and is_first_of_part(bars, result)
+  claim every later in result + 1..at + 1 { not is_first_of_part(bars, later) }
+
+  var start = at
+  while not starts_part(bars, start) { start -= 1 }
+  start
+}
+
+fn start_of_repeat(bars: [Bar], at: Size) -> Size {
+  var start = at
+  while not starts_repeat(bars, start) { start -= 1 }
+  start
+}
+
+// Only the last bar of a part can complete a lead-in. That may be the next part's, its own part's,
+// the one that its repeat goes back to, or at the very end the tune's first.
+fn lead_ins_completed_by(bars: [Bar], full: Fraction, at: Size) -> List<Size> {
+  line = line_after(bars[at])
+  is_last = at + 1 == bars.size
+  var lead_ins = List<Size>()
+  if not is_last and is_lead_in(bars, full, at + 1) {
+    lead_ins.push(at + 1)
+  } else if not is_last and not divides_parts(line) {
+    return []
+  }
+
+  lead_ins.extend(lead_in_to(bars, full, start_of_part(bars, at)))
+  if line.ends_repeat {
+    lead_ins.extend(lead_in_to(bars, full, start_of_repeat(bars, at)))
+  }
+
+  if is_last { lead_ins.extend(lead_in_to(bars, full, 0)) }
+  lead_ins.filter(lead_in => make_a_whole(bars, full, lead_in, at))
+}
+
+// The lead-in of a part that starts at that bar, which is written inside the part or just before.
+fn lead_in_to(bars: [Bar], full: Fraction, start: Size) -> List<Size> {
+  if is_lead_in(bars, full, start) { return [start] }
+  if start > 0 and is_lead_in(bars, full, start - 1) { [start - 1] } else { [] }
+}
