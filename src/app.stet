@@ -1,6 +1,10 @@
 // The state of the interface, and what the collector can do to it.
-import extra/tui
+import ./draft { Draft }
+import ./tune { Tune }
 
-pub data App { editor: tui.Editor }
+pub data App { draft: Draft }
 
-pub fn App.new() -> App { App { editor: tui.Editor.new([]) } }
+pub fn App.new() -> App { App { draft: Draft.new(Tune {}) } }
+
+// Call this after the inputs have had a key.
+pub fn App.refresh(edit self) { _ = @draft.refresh() }
