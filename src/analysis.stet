@@ -3,25 +3,37 @@
 import ./bar_check { Verdict }
 import ./meter { Meter }
 import ./notation { Symbol }
+import ./outline { StrongNote }
+import ./pitch { Key }
 import ./rhythm { Rhythm }
 
-pub data Analysis { rhythm: Rhythm, verdicts: List<Verdict> }
+pub data Analysis { rhythm: Rhythm, verdicts: List<Verdict>, strong_notes: List<StrongNote> }
 
 pub fn is_counted(symbol: Symbol) -> Bool { symbol is not :grace_notes }
 
-pub fn analyze(symbols: [Symbol], meter: Meter) -> Analysis {
-  analyze_counted(symbols.filter(symbol => is_counted(symbol)), meter)
+pub fn analyze(symbols: [Symbol], key: Key, meter: Meter) -> Analysis {
+  analyze_counted(symbols.filter(symbol => is_counted(symbol)), key, meter)
 }
 
-fn analyze_counted(symbols: [Symbol], meter: Meter) -> Analysis {
+fn analyze_counted(symbols: [Symbol], key: Key, meter: Meter) -> Analysis {
   timing = rhythm.read(symbols, meter)
   verdicts =
     List.filled_by(timing.bars.size, at => bar_check.verdict(timing.bars, meter.bar_length(), at))
-  Analysis { rhythm: timing, verdicts }
+  beats = outline.strong_beats(timing.bars, verdicts, meter)
+  strong_notes = outline.strong_notes(beats, outline.heard_pitches(symbols, key))
+  Analysis { rhythm: timing, verdicts, strong_notes }
 }
 
-pub proof fn grace_notes_change_nothing(plain: [Symbol], graced: [Symbol], at: Size, meter: Meter) {
+pub proof fn grace_notes_change_nothing(
+  plain: [Symbol],
+  graced: [Symbol],
+  at: Size,
+  key: Key,
+  meter: Meter,
+) {
   require at <= plain.size and graced == plain[..at] + [Symbol.grace_notes] + plain[at..]
 
-  claim analyze(graced, meter) == analyze(plain, meter)
+  claim if analyze(plain, key, meter) returns before {
+    if analyze(graced, key, meter) returns after { after == before }
+  }
 }

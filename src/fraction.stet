@@ -60,6 +60,14 @@ pub fn add_up_to(a: Fraction, b: Fraction, total: Fraction) -> Bool {
   i128(a.top * b.bottom + b.top * a.bottom) * total.bottom == i128(a.bottom * b.bottom) * total.top
 }
 
+// Compares the sums of two pairs.
+pub fn sum_is_at_most(left: (Fraction, Fraction), right: (Fraction, Fraction)) -> Bool {
+  (a, b) = left
+  (c, d) = right
+  i128(a.top * b.bottom + b.top * a.bottom) * (c.bottom * d.bottom)
+    <= i128(c.top * d.bottom + d.top * c.bottom) * (a.bottom * b.bottom)
+}
+
 // Writes it as a musician would count it, such as "7", "1/2" or "7 1/3".
 pub fn Fraction.counted(self) -> Text {
   (whole, rest) = (@top / @bottom, @top % @bottom)

@@ -2,13 +2,13 @@
 // typed, so reading never fails: what can't be read is noted as a slip, and reading goes on.
 import scan { Scanner }
 import ./fraction { Fraction }
-import ./pitch { Alteration, Letter }
+import ./pitch { Alteration, Letter, Step }
 
 // A range of bytes in the text.
 pub data Span { start: Size, end: Size }
 
-// A note as it's written, so the key may still sharpen or flatten it. `step` is as in a Pitch.
-pub data Note { step: Int, accidental: Alteration? = none }
+// A note as it's written, so the key may still sharpen or flatten it.
+pub data Note { step: Step, accidental: Alteration? = none }
 
 // One note, several for a double stop, or none for a rest. `length` is in the tune's unit.
 pub data Sound { notes: List<Note>, length: Fraction }

@@ -28,8 +28,11 @@ table alteration_sign(alteration: Alteration) -> Str {
   2  => "##"
 }
 
-// `step` counts the lines and spaces of the staff, from 0 at middle C.
-pub data Pitch { step: Int, alteration: Alteration }
+// Counts the lines and spaces of the staff, from 0 at middle C. No text is long enough to hold the
+// octave marks that would pass these bounds.
+pub type Step = Int where -(1 << 60) <= it <= 1 << 60
+
+pub data Pitch { step: Step, alteration: Alteration }
 
 pub fn letter_at(step: Int) -> Letter { Letter.all[step.floor_mod(7)] }
 

@@ -4,6 +4,7 @@ import ./bar_check { Verdict }
 import ./fraction { Fraction }
 import ./meter { Meter, NoteValue, Signature }
 import ./notation { Problem, Span, Token }
+import ./outline { Interval, StrongNote }
 import ./pitch { Key }
 
 pub data Tune {
@@ -27,7 +28,14 @@ pub data Bar { number: Int, verdict: Verdict, length: Fraction, span: Span }
 pub data Remark { message: Text, span: Span, is_mistake: Bool = true }
 
 // `remarks` are in the order of the text.
-pub data Reading { key: Key, meter: Meter, bars: List<Bar>, remarks: List<Remark> }
+pub data Reading {
+  key: Key,
+  meter: Meter,
+  bars: List<Bar>,
+  remarks: List<Remark>,
+  strong_notes: List<StrongNote>,
+  intervals: List<Interval>,
+}
 
 pub fn Tune.read(self) -> Reading {
   key = Key.read(@key) else fail BadHeading.key
@@ -37,7 +45,7 @@ pub fn Tune.read(self) -> Reading {
   }
 
   written = notation.read(@notes)
-  found = analysis.analyze(written.tokens.map(token => token.symbol), meter)
+  found = analysis.analyze(written.tokens.map(token => token.symbol), key, meter)
   counted = written.tokens.filter(token => analysis.is_counted(token.symbol))
   bars = numbered_bars(found, counted)
   remarks = written.slips.map(slip => slip_remark(@notes, slip.problem, slip.span))
@@ -45,7 +53,14 @@ pub fn Tune.read(self) -> Reading {
     + bars.filter(bar => bar.verdict.is_mistake).map(bar => length_remark(bar, meter))
     + bar_check.doubtful_lead_ins(found.rhythm.bars, meter.bar_length())
       .map(at => lead_in_remark(bars[at], meter))
-  Reading { key, meter, bars, remarks: remarks.sorted_by(remark => remark.span.start) }
+  Reading {
+    key,
+    meter,
+    bars,
+    remarks: remarks.sorted_by(remark => remark.span.start),
+    strong_notes: found.strong_notes,
+    intervals: outline.intervals(found.strong_notes),
+  }
 }
 
 // The bar that this place in the text is in, or else the one before it.
