@@ -1,0 +1,119 @@
+// Measures how alike two tunes are, from their intervals alone.
+//
+// Passages of the typed tune are laid against the saved one, each wherever it fits best. So it
+// doesn't matter which part is typed first, or whether a repeat is written out.
+import ./outline { Interval }
+
+// Unrelated tunes share about one interval in eight, and variants about two in three. These points
+// roughly follow those odds. The cost of a passage keeps chance fragments from adding up.
+const points_if_same = 2
+const points_if_different = -1
+const passage_cost = 4
+
+// `size` intervals in a row, which start at `typed` in one tune and at `saved` in the other.
+pub data Passage { typed: Size, saved: Size, size: Size }
+
+// The passages are in the typed tune's order, and don't overlap there.
+pub data Match { score: Int, passages: List<Passage> }
+
+// The best score for the typed intervals up to some point, and the last passage that earns it.
+data Best { score: Int, passage: Passage? }
+
+spec fn is_opening_of(typed: [Interval], saved: [Interval]) -> Bool {
+  typed.size <= saved.size and every at in 0..typed.size { typed[at] == saved[at] }
+}
+
+pub fn best_match(typed: [Interval], saved: [Interval]) -> Match {
+  claim if is_opening_of(typed, saved) { result.score >= 2 * typed.size - 4 }
+
+  // `scores[end]` is the best score whose last passage ends at the current typed interval and just
+  // before `saved[end]`, and `sizes[end]` is that passage's size.
+  var scores = List.filled(saved.size + 1, -passage_cost), sizes = List.filled(saved.size + 1, 0)
+  var best = Best { score: 0, passage: none }, best_before: List<Best> = [best]
+  for at, interval in typed {
+    invariant scores.size == saved.size + 1
+    invariant if is_opening_of(typed, saved) { min(scores[at], best.score) >= 2 * at - 4 }
+
+    fresh = best.score - passage_cost
+    so_far = best.score
+    for position in reverse 0..saved.size {
+      invariant scores.size == saved.size + 1 and best.score >= so_far
+      invariant if is_opening_of(typed, saved) {
+        if position > at {
+          scores[at] >= 2 * at - 4
+        } else {
+          min(scores[at + 1], best.score) >= 2 * at - 2
+        }
+      }
+
+      goes_on = scores[position] >= fresh
+      points = if saved[position] == interval { points_if_same } else { points_if_different }
+      score = max(scores[position], fresh) + points
+      size = if goes_on { sizes[position] + 1 } else { 1 }
+      scores[position + 1] = score
+      sizes[position + 1] = size
+
+      // Where a phrase comes twice in the saved tune, the earlier one wins.
+      if score > so_far and score >= best.score {
+        best = Best {
+          score,
+          passage: Passage { typed: at + 1 - size, saved: position + 1 - size, size },
+        }
+      }
+    }
+
+    best_before.push(best)
+  }
+
+  Match { score: best.score, passages: passages_behind(best_before) }
+}
+
+fn passages_behind(best_before: [Best]) -> List<Passage> {
+  var passages = List<Passage>(), end = best_before.size - 1
+  while best_before[end].passage is some(passage) {
+    passages.push(passage)
+    end = passage.typed
+  }
+
+  passages.reverse()
+  passages
+}
+
+// Five intervals in a row are the least that counts, which is three bars of a reel or a jig. Longer
+// tunes have more chances to agree by luck, so they need more, up to what one shared part earns.
+fn score_needed(typed_size: Size, saved_size: Size) -> Int {
+  (2 * min(typed_size, saved_size) / 3 + 2).clamp(6, 22)
+}
+
+// `index` is the saved tune's position, and `same` is how many typed intervals agree with it.
+pub data Relative { index: Size, score: Int, same: Int, passages: List<Passage> }
+
+// Returns every likely relative, the closest first.
+pub fn relatives(typed: [Interval], collection: [List<Interval>]) -> List<Relative> {
+  // A saved tune is always found from six or more of its opening strong notes.
+  claim every index, saved in collection {
+    if typed.size >= 5 and is_opening_of(typed, saved) {
+      result.any(relative => relative.index == index)
+    }
+  }
+
+  var found = List<Relative>()
+  for index, saved in collection {
+    best = best_match(typed, saved)
+    if best.score < score_needed(typed.size, saved.size) { continue }
+    same = best.passages.sum(passage => same_count(typed, saved, passage))
+    found.push(Relative { index, score: best.score, same, passages: best.passages })
+  }
+
+  found.sort_by(relative => -relative.score)
+  found
+}
+
+fn same_count(typed: [Interval], saved: [Interval], passage: Passage) -> Int {
+  var count = 0
+  for offset in 0..passage.size {
+    if typed[passage.typed + offset] == saved[passage.saved + offset] { count += 1 }
+  }
+
+  count
+}

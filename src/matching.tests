@@ -1,0 +1,130 @@
+import random
+import ./session_tunes { kesh, kesh_in_a }
+import ./tune { Tune }
+
+fn titles_found(typed: Tune) -> List<Text> {
+  saved = session_tunes.all()
+  found = relatives(typed.read().intervals, saved.map(each => each.read().intervals))
+  found.map(relative => saved[relative.index].title)
+}
+
+test "each session tune has no mistakes, and finds only itself" {
+  for typed in session_tunes.all() {
+    expect typed.read().remarks.is_empty()
+    expect titles_found(typed) == [typed.title]
+  }
+}
+
+expect titles_found(kesh_in_a) == ["The Kesh"]
+
+test "a tune is recognized in its third bar" {
+  expect titles_found(Tune { ..kesh_in_a, notes: "A3 ABc|B3 Bce|fee" }).is_empty()
+  expect titles_found(Tune { ..kesh_in_a, notes: "A3 ABc|B3 Bce|fee a" }) == ["The Kesh"]
+}
+
+test "the parts may come in any order, and repeats may be written out" {
+  [first, second] = kesh.notes.lines() else panic("it has two parts")
+  notes = each("{second}", "{second}{first}", "{first}{first}{second}{second}")
+  expect titles_found(Tune { ..kesh, notes }) == ["The Kesh"]
+}
+
+test "one shared part is enough" {
+  notes = "{kesh.notes.lines()[0]} |:c3 F3|c3 _B3|E3 ^c3|G3 _e3|c3 F3|c3 _B3|E3 ^c3|G6:|"
+  expect titles_found(Tune { ..kesh, notes }) == ["The Kesh"]
+}
+
+test "a jig is found from its slide, whose bars are twice as long" {
+  notes = "G3 GAB A3 ABd|edd gdd edB dBA|G3 GAB A3 ABd|edd gdd BAF G3|"
+  expect titles_found(Tune { key: "G", meter: "12/8", notes }) == ["The Kesh"]
+}
+
+test "the closest relative comes first" {
+  found = relatives(kesh.read().intervals, [kesh_in_a.read().intervals, [], kesh.read().intervals])
+  expect found.map(relative => relative.index) == [2, 0] and found[0].same == 31
+}
+
+// The best score, found by trying every way to choose the passages.
+fn score_by_trying_all(typed: [Interval], saved: [Interval]) -> Int {
+  if typed.is_empty() { return 0 }
+  var best = score_by_trying_all(typed[1..], saved)
+  for size in 1..=min(typed.size, saved.size) {
+    rest = score_by_trying_all(typed[size..], saved)
+    for start in 0..=saved.size - size {
+      best = max(best, rest + passage_score(typed[..size], saved[start..start + size]))
+    }
+  }
+
+  best
+}
+
+fn passage_score(typed: [Interval], saved: [Interval]) -> Int {
+  var score = -4
+  for at, interval in typed {
+    score += if interval == saved[at] { 2 } else { -1 }
+  }
+
+  score
+}
+
+// With so few intervals, long passages often agree.
+type Few = u8 where it < 3
+
+test "the match is the best there is, and its passages earn its score" (
+  a: [Few; 10],
+  b: List<Few>,
+) {
+  typed: List<Interval> = a.map(interval => interval)
+  saved: List<Interval> = b.first_items(12).map(interval => interval)
+  best = best_match(typed, saved)
+  expect best.score == score_by_trying_all(typed, saved)
+
+  var earned = 0, end = 0
+  for passage in best.passages {
+    expect passage.typed >= end
+    end = passage.typed + passage.size
+    earned += passage_score(typed[passage.typed..end], saved[passage.saved..][..passage.size])
+  }
+
+  expect earned == best.score
+}
+
+// Sixteen bars that wander by small steps, in which each part plays its opening twice.
+fn invented_notes(edit rng: random.Rng) -> List<Int> {
+  var steps = List<Int>(), step = 0
+  for at in 0..32 {
+    step = if 8 <= at % 16 < 12 { steps[at - 8] } else { (step + rng.below(7) - 3).floor_mod(7) }
+    steps.push(step)
+  }
+
+  steps
+}
+
+fn intervals_of(steps: [Int]) -> List<Interval> {
+  Tune {
+    meter: "2/4",
+    notes: steps.chunks(2)
+      .map(bar => bar.map(step => "{Char("CDEFGAB"[step])}2").join(""))
+      .join("|"),
+  }.read().intervals
+}
+
+test "variants with one strong note in six changed are found, and strangers seldom are" {
+  var rng = random.new(1), tunes = List<List<Int>>()
+  for _ in 0..100 { tunes.push(invented_notes(edit rng)) }
+  collection = tunes.map(steps => intervals_of(steps))
+
+  var recognized = 0, strangers = 0
+  for index, steps in tunes {
+    var variant = copy steps
+    for _ in 0..5 {
+      at = rng.below(32)
+      variant[at] = (variant[at] + 1 + rng.below(6)) % 7
+    }
+
+    found = relatives(intervals_of(variant), collection)
+    if found.first()?.index == index { recognized += 1 }
+    strangers += found.count(relative => relative.index != index)
+  }
+
+  expect recognized >= 98 and strangers <= 10
+}
