@@ -1,0 +1,46 @@
+// The notebook's file, which is JSON that a person can read.
+import io
+import json
+import ./notebook { Change, ChangedElsewhere, Entry, Notebook }
+
+// The screen is frozen while we wait for another window to finish saving.
+const max_wait = 5s
+
+pub data Failure { message: Text }
+
+// A file that isn't there yet is an empty notebook.
+pub fn load(path: Path) -> Notebook {
+  contents = io.read(path) catch e {
+    if e.reason is :missing { return Notebook {} }
+    fail Failure { message: e.unquoted() }
+  }
+
+  decode(contents)
+}
+
+fn decode(contents: [u8]) -> Notebook {
+  json.decode_saved<Notebook>(contents) catch e {
+    fail Failure { message: "the file isn't a tune notebook: {e}" }
+  }
+}
+
+// Applies the change to what the file holds now, so tunes filed from another window are kept.
+// Returns the notebook as it was saved, and the entry that was filed or removed.
+pub fn save(path: Path, change: Change) -> (Notebook, Entry) {
+  var saved: (Notebook, Entry)? = none
+  io.update(path, wait: max_wait, contents => {
+    var current = if contents is some(bytes) { decode(bytes) } else { Notebook {} }
+    entry = current.apply(change)
+    encoded = json.pretty(json.encode(current))
+    saved = (current, entry)
+    encoded.into_bytes()
+  }) catch e {
+    fail match e {
+      Failure(failure) => failure
+      io.Error(problem) => Failure { message: problem.unquoted() }
+      ChangedElsewhere(_) => Failure { message: "that tune has been changed in another window" }
+    }
+  }
+
+  saved else panic("an update that succeeds has called its closure")
+}

@@ -1,0 +1,34 @@
+import system { FakeDisk }
+import tasks
+import ./tune { Tune }
+
+with Fs, Disk, FileInfo, FileControl = FakeDisk.new()
+
+fn titles() -> List<Text> { load("tunes.json").entries.map(entry => entry.tune.title) }
+
+test "a tune reads back just as it was filed" (typed: Tune) {
+  expect load("tunes.json") == Notebook {}
+  (saved, entry) = save("tunes.json", :add(typed))
+  expect load("tunes.json") == saved and saved.entries == [entry] and entry.tune == typed
+}
+
+test "a file that isn't a notebook, or is from a later version, is left alone" {
+  contents = each("", "shopping list", `{"entries":[],"sets":[]}`)
+  Fs.files["tunes.json"] = copy contents.bytes
+  expect load("tunes.json") fails Failure { .. }
+  expect save("tunes.json", :add(Tune {})) fails Failure { .. }
+  expect Fs.files["tunes.json"] == contents
+}
+
+test "windows that file at the same time keep every tune that they say is filed" {
+  _ = save("tunes.json", :add(Tune { title: "first" }))
+  simulate(() => {
+    filed = tasks.map(["a", "b", "c"], title => {
+      _ = save("tunes.json", :add(Tune { title })) catch _ { return "first" }
+      Text(title)
+    })
+
+    kept = titles() catch _ { return }
+    expect filed.all(title => kept.has(title)) and kept[0] == "first"
+  })
+}
