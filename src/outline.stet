@@ -75,10 +75,14 @@ fn played_in_lead_in(bar: Bar, time: Fraction, full: Fraction) -> Size? {
   )?.symbol
 }
 
-pub data StrongNote { bar: Size, pitch: Pitch }
+pub data StrongNote { bar: Size, symbol: Size, pitch: Pitch }
 
 pub fn strong_notes(beats: [Beat], heard: [Pitch?]) -> List<StrongNote> {
-  beats.filter_map(beat => heard[beat.symbol].map(pitch => StrongNote { bar: beat.bar, pitch }))
+  beats.filter_map(beat => heard[beat.symbol].map(pitch => StrongNote {
+    bar: beat.bar,
+    symbol: beat.symbol,
+    pitch,
+  }))
 }
 
 // Semitones upward, within an octave. Fiddlers drop a phrase by an octave to fit the strings, most

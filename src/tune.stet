@@ -4,8 +4,8 @@ import ./bar_check { Verdict }
 import ./fraction { Fraction }
 import ./meter { Meter, NoteValue, Signature }
 import ./notation { Problem, Span, Token }
-import ./outline { Interval, StrongNote }
-import ./pitch { Key }
+import ./outline { Interval }
+import ./pitch { Key, Pitch }
 
 pub data Tune {
   title: Text = "",
@@ -26,6 +26,8 @@ pub data Bar { number: Int, verdict: Verdict, length: Fraction, span: Span }
 
 // One that isn't a mistake is only a question.
 pub data Remark { message: Text, span: Span, is_mistake: Bool = true }
+
+pub data StrongNote { bar: Size, pitch: Pitch, span: Span }
 
 // `remarks` are in the order of the text.
 pub data Reading {
@@ -58,7 +60,11 @@ pub fn Tune.read(self) -> Reading {
     meter,
     bars,
     remarks: remarks.sorted_by(remark => remark.span.start),
-    strong_notes: found.strong_notes,
+    strong_notes: found.strong_notes.map(note => StrongNote {
+      bar: note.bar,
+      pitch: note.pitch,
+      span: counted[note.symbol].span,
+    }),
     intervals: outline.intervals(found.strong_notes),
   }
 }

@@ -1,0 +1,64 @@
+// Lays a relative beside the typed tune, bar by bar.
+import ./matching { Passage }
+import ./outline { Interval }
+import ./tune { Reading }
+
+// A typed strong note and its counterpart, by their positions. They're the same if they would be in
+// one key. There's no counterpart beyond either end of the saved tune.
+pub data Pair { typed: Size, saved: Size?, is_same: Bool }
+
+// A typed bar, and the saved bars that its counterparts are in. There can be several if the two
+// tunes are barred differently.
+pub data Row { bar: Size, pairs: List<Pair>, saved_bars: List<Size> }
+
+// `shift` goes from the saved tune up to the typed one. A bar with no strong note has no row.
+pub data Comparison { shift: Interval, rows: List<Row> }
+
+pub fn compare(typed: Reading, saved: Reading, passages: [Passage]) -> Comparison {
+  longest = passages.max_by(passage => passage.size) else panic("a relative has a passage")
+  var rows = List<Row>()
+  for pairs in pair_up(typed, saved, passages)
+      .chunks_by(pair => typed.strong_notes[pair.typed].bar) {
+    var saved_bars = pairs.filter_map(pair => pair.saved.map(at => saved.strong_notes[at].bar))
+    saved_bars.dedup()
+    rows.push(Row { bar: typed.strong_notes[pairs[0].typed].bar, pairs, saved_bars })
+  }
+
+  Comparison { shift: usual_shift(typed, saved, longest), rows }
+}
+
+// Each passage carries on until the next one starts, and the first also reaches back to the start,
+// so bars that differ are still shown beside the ones that they replace.
+fn pair_up(typed: Reading, saved: Reading, passages: [Passage]) -> List<Pair> {
+  var pairs = List<Pair>()
+  for index, passage in passages {
+    shift = usual_shift(typed, saved, passage)
+    end = passages.get(index + 1)?.typed else typed.strong_notes.size
+    for at in pairs.size..end {
+      other = at - passage.typed + passage.saved
+      pairs.push(
+        if 0 <= other < saved.strong_notes.size {
+          Pair { typed: at, saved: other, is_same: shift_at(typed, at, saved, other) == shift }
+        } else {
+          Pair { typed: at, saved: none, is_same: false }
+        }
+      )
+    }
+  }
+
+  pairs
+}
+
+fn shift_at(typed: Reading, at: Size, saved: Reading, other: Size) -> Interval {
+  outline.interval_between(saved.strong_notes[other].pitch, typed.strong_notes[at].pitch)
+}
+
+// The distance between the tunes at most of the passage's notes.
+fn usual_shift(typed: Reading, saved: Reading, passage: Passage) -> Interval {
+  var votes = [0; 12]
+  for offset in 0..=passage.size {
+    votes[shift_at(typed, passage.typed + offset, saved, passage.saved + offset)] += 1
+  }
+
+  u8(votes.find_max_by(count => count) else panic("there are twelve"))
+}
