@@ -1,5 +1,6 @@
 // The tune that's being typed.
 import extra/tui
+import ./outline { Interval }
 import ./tune { BadHeading, Reading, Tune }
 
 pub type Outcome = readable(Frozen<Reading>) | unreadable(BadHeading)
@@ -38,6 +39,10 @@ pub fn Draft.refresh(edit self) -> Bool {
   @outcome = outcome_of(typed)
   @tune = typed
   true
+}
+
+pub fn Draft.intervals(self) -> [Interval] {
+  if @outcome is :readable(reading) { reading.intervals } else { [] }
 }
 
 pub fn Draft.bar_at_cursor(self) -> Size? {

@@ -1,16 +1,20 @@
-// fiddle
+// fiddle FILE
 //
 // A full-screen editor for fiddle tunes in letter notation.
 import cli
 import io
 import screen_io { ScreenIo }
+import system
 import terminal
 import extra/term_ui as ui
 import ./app { App }
+import ./storage
 import ./view
 
-// A notebook for fiddle tunes.
-data Options is cli.Cli {}
+// A notebook for fiddle tunes, which are kept in FILE.
+data Options { file: cli.File }
+
+Options is cli.Cli { file as "FILE" }
 
 // How long the program has to finish after a signal such as SIGTERM.
 const time_to_stop = 5s
@@ -29,8 +33,12 @@ fn run_on_screen(edit app: App) -> ui.Ending {
 }
 
 fn main() -> u8 {
-  _ = cli.read<Options>("fiddle") catch e { return cli.report(e) }
-  var app = App.new()
+  options = cli.read<Options>("fiddle") catch e { return cli.report(e) }
+  notebook = storage.load(options.file.path()) catch e {
+    return io.report(1, "fiddle: can't open the notebook: {system.unquoted_line(e.message)}")
+  }
+
+  var app = App.new(notebook)
   ending = run_on_screen(edit app) catch e {
     return io.report(1, "fiddle: can't use the terminal: {e}")
   }

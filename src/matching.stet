@@ -79,10 +79,13 @@ fn passages_behind(best_before: [Best]) -> List<Passage> {
   passages
 }
 
-// Five intervals in a row are the least that counts, which is three bars of a reel or a jig. Longer
-// tunes have more chances to agree by luck, so they need more, up to what one shared part earns.
+// The shortest passage that counts, which is three bars of a reel or a jig.
+pub const min_intervals = 5
+
+// Longer tunes have more chances to agree by luck, so they need more, up to a score that one shared
+// part of eight bars earns with a note to spare.
 fn score_needed(typed_size: Size, saved_size: Size) -> Int {
-  (2 * min(typed_size, saved_size) / 3 + 2).clamp(6, 22)
+  (2 * min(typed_size, saved_size) / 3 + 2).clamp(min_intervals * points_if_same - passage_cost, 20)
 }
 
 // `index` is the saved tune's position, and `same` is how many typed intervals agree with it.

@@ -2,6 +2,7 @@
 import extra/term_ui as ui
 import ./app { App }
 import ./draft_view
+import ./relatives_view
 
 // This runs again after every key, so it changes the state only inside a handler.
 pub fn show(edit app: App) {
@@ -10,6 +11,7 @@ pub fn show(edit app: App) {
   draft_view.notes(edit app.draft)
   app.refresh()
   draft_view.bar_counts(app.draft)
+  relatives_view.show(edit app)
   if ui.is_pressed(:char('q'), mods: :ctrl, help: "quit") { ui.quit() }
   ui.key_help()
 }

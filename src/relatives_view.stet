@@ -1,0 +1,114 @@
+// The bottom of the screen: the likely relatives, and one of them beside the draft.
+import extra/term_ui as ui
+import extra/tui { Run, StyledRange }
+import ./app { App, Shown }
+import ./comparison { Row }
+import ./matching
+import ./notation { Span }
+import ./outline { Interval }
+import ./styles
+import ./tune { Bar, Reading }
+
+pub fn show(edit app: App) {
+  ui.row(height: :weighted(3), () => {
+    ui.panel("Relatives", width: :weighted(1), () => relative_list(edit app))
+    ui.panel("Bar by bar", width: :weighted(2), () => {
+      if app.shown is some(shown) and app.draft.outcome is :readable(typed) {
+        bar_by_bar(app.draft.tune.notes, typed, app.draft.bar_at_cursor(), shown)
+      }
+    })
+  })
+}
+
+fn relative_list(edit app: App) {
+  if app.relatives.is_empty() { return ui.text(why_none(app), style: styles.muted) }
+
+  typed_count = app.draft.intervals().size
+  app.select(ui.list("relatives", app.relatives.size, app.selected, row => ui.row(gap: 1, () => {
+    relative = app.relatives[row]
+    ui.label(app.library.entries[relative.index].tune.title, width: :fill)
+    ui.label("{relative.same}/{typed_count}")
+  })))
+}
+
+fn why_none(app: App) -> Text {
+  count = app.library.entries.size
+  if count == 0 { return "No tunes are filed yet." }
+  if app.draft.intervals().size < matching.min_intervals {
+    return "Relatives appear after a few bars."
+  }
+
+  "None among {count.with_noun("tune", "tunes")}."
+}
+
+fn bar_by_bar(notes: Str, typed: Reading, current_bar: Size?, shown: Shown) {
+  rows = shown.comparison.rows
+  ui.label("{shown.entry.tune.title}, in {shown.reading.key.name()}", style: styles.strong)
+  ui.label("Yours, on the left, is {shift_name(shown.comparison.shift)}.", style: styles.muted)
+  ui.scroll_list("comparison", rows.size, at => comparison_row(notes, typed, shown, rows[at]))
+
+  // It follows the cursor, but can be scrolled by hand until that moves to another bar.
+  current = rows.find_last_where(row => current_bar is some(bar) and row.bar <= bar) else 0
+  if ui.has_changed("current row", "{current}") { ui.scroll_to("comparison", current) }
+}
+
+table shift_name(shift: Interval) -> Str {
+  0    => "at the same pitch"
+  1    => "a semitone higher"
+  2    => "a tone higher"
+  3    => "a minor third higher"
+  4    => "a major third higher"
+  5    => "a fourth higher"
+  6    => "a tritone away"
+  7    => "a fifth higher"
+  8    => "a major third lower"
+  9    => "a minor third lower"
+  10   => "a tone lower"
+  else => "a semitone lower"
+}
+
+fn comparison_row(notes: Str, typed: Reading, shown: Shown, row: Row) {
+  var mine = List<StyledRange>(), theirs = List<StyledRange>(), marks = List<Run>()
+  for pair in row.pairs {
+    style = if pair.is_same { styles.same } else { styles.mistake }
+    mine.push(styled(typed.strong_notes[pair.typed].span, style))
+    if pair.saved is some(at) {
+      theirs.push(styled(shown.reading.strong_notes[at].span, style))
+    }
+
+    marks.push(
+      if pair.is_same {
+        Run { text: "=", style: styles.good }
+      } else {
+        Run { text: "x", style: styles.warning }
+      }
+    )
+  }
+
+  ui.row(gap: 1, () => {
+    bars_cell(notes, [typed.bars[row.bar]], mine)
+    ui.styled_text(marks, wraps: false, width: :fixed(typed.meter.strong_beats().size))
+    bars_cell(shown.entry.tune.notes, row.saved_bars.map(at => shown.reading.bars[at]), theirs)
+  })
+}
+
+fn styled(span: Span, style: tui.Style) -> StyledRange {
+  StyledRange { start: span.start, end: span.end, style }
+}
+
+// The first bar's number, and then the bars as they're written, with their strong notes marked.
+fn bars_cell(notes: Str, bars: [Bar], ranges: [StyledRange]) {
+  var runs = List<Run>()
+  for bar in bars {
+    if not runs.is_empty() { runs.push(Run { text: "|" }) }
+    runs += tui.styled_runs(notes[bar.span.start..bar.span.end], ranges, bar.span.start)
+  }
+
+  number = match bars.first() {
+    none => ""
+    some(bar) => if bar.verdict is :lead_in { "in" } else { "{bar.number}" }
+  }
+
+  ui.label(number, style: styles.muted, align: :right, width: :fixed(max(number.size, 2)))
+  ui.styled_text(runs, width: :fill)
+}
