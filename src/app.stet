@@ -4,22 +4,34 @@ import ./comparison { Comparison }
 import ./draft { Draft }
 import ./library { Library }
 import ./matching { Relative }
-import ./notebook { Entry, Notebook }
+import ./notebook { Change, Entry, Notebook }
+import ./storage
 import ./tune { Reading, Tune }
 
 // The relative that's selected, laid beside the draft.
 pub data Shown { entry: Entry, reading: Reading, comparison: Comparison }
 
+// What's in front of the editor.
+pub type Dialog = filing
+
+// A line for her to read, which stays until the next key.
+pub data Notice { text: Text, is_warning: Bool = false }
+
+// `opened` is the entry that the draft was opened from, or was last filed as.
 pub type App {
+  path: Path,
   pub readonly library: Frozen<Library>,
   pub draft: Draft,
+  pub readonly opened: Entry? = none,
+  pub dialog: Dialog? = none,
+  pub notice: Notice? = none,
   pub readonly relatives: Frozen<List<Relative>> = Frozen.of([]),
   pub readonly selected: Size = 0,
   pub readonly shown: Frozen<Shown>? = none,
 }
 
-pub fn App.new(notebook: Notebook) -> App {
-  App { library: Frozen.of(Library.new(notebook)), draft: Draft.new(Tune {}) }
+pub fn App.new(path: Path, notebook: Notebook) -> App {
+  App { path, library: Frozen.of(Library.new(notebook)), draft: Draft.new(Tune {}) }
 }
 
 // Call this after the inputs have had a key.
@@ -34,7 +46,9 @@ pub fn App.refresh(edit self) {
 // The closest relative is selected, unless she has chosen another and that's still a relative.
 fn App.search(edit self) {
   chosen = if @selected > 0 { some(@relatives[@selected].index) } else { none }
-  @relatives = Frozen.of(@library.relatives(@draft.intervals()))
+  itself = if @opened is some(entry) { @library.entries.find(entry) } else { none }
+  found = @library.relatives(@draft.intervals())
+  @relatives = Frozen.of(found.filter(relative => itself != relative.index))
   @selected = @relatives.find_where(relative => chosen == relative.index) else 0
   @compare()
 }
@@ -53,4 +67,60 @@ fn App.compare(edit self) {
   reading = entry.tune.read() catch _ { panic("a relative has intervals, so it can be read") }
   compared = comparison.compare(typed, reading, relative.passages)
   @shown = Frozen.of(Shown { entry, reading, comparison: compared })
+}
+
+pub fn App.warn(edit self, text: Str) { @notice = Notice { text, is_warning: true } }
+
+// Mistakes don't stop a tune from being filed, since some tunes really have a crooked bar.
+pub fn App.start_filing(edit self) {
+  if @draft.outcome is :unreadable(problem) { return @warn(problem.message) }
+  if @draft.tune.notes.is_blank() { return @warn("There are no notes to file yet.") }
+  if @draft.tune.title.is_blank() { return @warn("Give the tune a title first.") }
+  @dialog = :filing
+}
+
+// If it can't be saved, the draft stays as it is.
+pub fn App.file(edit self, change: Change) {
+  @dialog = none
+  if @save(change) is some(entry) {
+    @opened = entry
+    @notice = Notice { text: "{filed_as(change)} Ctrl-N starts another tune." }
+  }
+
+  @search_afresh()
+}
+
+fn filed_as(change: Change) -> Text {
+  match change {
+    :add(_) => "Filed as a new tune."
+    :add_variant(_, original) => "Filed as a variant of {original.tune.title}."
+    :revise(_, _) => "Saved."
+    :remove(entry) => "Removed {entry.tune.title}."
+  }
+}
+
+// This changes the library, so the relatives have to be found afresh after it.
+fn App.save(edit self, change: Change) -> Entry? {
+  (saved, entry) = storage.save(@path, change) catch failure {
+    @warn("Not saved: {failure.message}")
+
+    // Another window may have caused that, so catch up with it. The warning covers a failure here.
+    @library = Frozen.of(Library.new(storage.load(@path) catch _ { return none }))
+    return none
+  }
+
+  @library = Frozen.of(Library.new(saved))
+  entry
+}
+
+fn App.search_afresh(edit self) {
+  @selected = 0
+  @search()
+}
+
+// The next tune is likely to be in the same key and meter as the last.
+pub fn App.start_new_tune(edit self) {
+  @draft = Draft.new(Tune { ..@draft.tune, title: "", notes: "" })
+  @opened = none
+  @search_afresh()
 }

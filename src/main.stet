@@ -38,7 +38,7 @@ fn main() -> u8 {
     return io.report(1, "fiddle: can't open the notebook: {system.unquoted_line(e.message)}")
   }
 
-  var app = App.new(notebook)
+  var app = App.new(options.file.path(), notebook)
   ending = run_on_screen(edit app) catch e {
     return io.report(1, "fiddle: can't use the terminal: {e}")
   }

@@ -1,17 +1,73 @@
 // What the screen shows, and what each key does.
 import extra/term_ui as ui
+import extra/tui { Run }
 import ./app { App }
+import ./dialogs
 import ./draft_view
 import ./relatives_view
+import ./styles
+
+// Each is Ctrl with its letter.
+table Command | letter: Char | label: Str {
+  file        | 's'          | "file"
+  new         | 'n'          | "new"
+  quit        | 'q'          | "quit"
+}
 
 // This runs again after every key, so it changes the state only inside a handler.
 pub fn show(edit app: App) {
+  // The inputs have their own uses for some of these keys, so we have to see them first.
+  ui.intercept_keys(event => handle_key(edit app, event))
+
   ui.autofocus("notes")
   draft_view.heading(edit app.draft)
   draft_view.notes(edit app.draft)
   app.refresh()
   draft_view.bar_counts(app.draft)
   relatives_view.show(edit app)
-  if ui.is_pressed(:char('q'), mods: :ctrl, help: "quit") { ui.quit() }
-  ui.key_help()
+  status_line(app)
+
+  match app.dialog {
+    none => {}
+    some(:filing) => dialogs.filing(edit app)
+  }
+}
+
+fn handle_key(edit app: App, event: tui.Event) -> Bool {
+  app.notice = none
+  if app.dialog is not none { return false }
+  :key(:char(letter), :ctrl) = event else return false
+  command = Command.all.first_where(each => each.letter == letter) else return false
+  match command {
+    :file => {
+      app.start_filing()
+      if app.draft.tune.title.is_blank() and not app.draft.tune.notes.is_blank() {
+        ui.focus("Title")
+      }
+    }
+    :new => {
+      app.start_new_tune()
+      ui.focus("notes")
+    }
+    :quit => ui.quit()
+  }
+
+  true
+}
+
+fn status_line(app: App) {
+  if app.notice is some(notice) {
+    return ui.text(notice.text, style: if notice.is_warning { styles.warning } else { styles.good })
+  }
+
+  var runs = key_hint("Tab", "next field")
+  for command in Command.all {
+    runs += key_hint("^{"{command.letter}".upper_ascii()}", command.label)
+  }
+
+  ui.styled_text(runs, wraps: false)
+}
+
+fn key_hint(key: Str, label: Str) -> List<Run> {
+  [Run { text: " {key} ", style: styles.strong }, Run { text: "{label} ", style: styles.muted }]
 }

@@ -1,19 +1,24 @@
 // A Session runs the view with no terminal.
-import ./notebook { Notebook }
+import system { FakeDisk }
 import ./session_tunes { kesh, kesh_in_a }
+import ./storage
 import ./tune { Tune }
+
+with Fs, Disk, FileInfo, FileControl = FakeDisk.new()
 
 const left = "\x1b[D"
 const down = "\x1b[B"
 const back_tab = "\x1b[Z"
+const escape = "\x1b"
+const file = "\x13"
+const new_tune = "\x0e"
 const clear_field = "\x15"
 
 type Desk { app: App, session: ui.Session }
 
 fn Desk.new(tunes: [Tune] = []) -> Desk {
-  var notebook = Notebook {}
-  for saved in tunes { _ = notebook.apply(:add(saved)) }
-  Desk { app: App.new(notebook), session: ui.Session.new((80, 24)) }
+  for saved in tunes { _ = storage.save("tunes.json", :add(saved)) }
+  Desk { app: App.new("tunes.json", storage.load("tunes.json")), session: ui.Session.new((80, 24)) }
 }
 
 // Returns the text on the screen after these keys are typed.
@@ -93,4 +98,60 @@ test "a relative that she has chosen stays selected as she types" {
   expect desk.type_tune(kesh).contains("The Kesh, in G")
   expect desk.press("\t{down}").contains("Mary's Jig, in A")
   expect desk.press("{back_tab}G3 GAB|").contains("Mary's Jig, in A")
+}
+
+// The family and title of each tune in the file.
+fn filed() -> List<Text> {
+  storage.load("tunes.json").entries.map(entry => "{entry.family} {entry.tune.title}")
+}
+
+test "a tune that's filed is the next one's relative, but not its own" {
+  var desk = Desk()
+  _ = desk.type_tune(kesh)
+  screen = desk.press("{file}n")
+  expect screen.contains("Filed as a new tune.") and screen.contains("None among")
+
+  _ = desk.press(new_tune)
+  _ = desk.type_tune(kesh_in_a)
+  expect desk.press(file).contains("File it as a variant of The Kesh")
+  expect desk.press("v").contains("Filed as a variant of The Kesh.")
+  expect filed() == ["1 The Kesh", "1 Mary's Jig"]
+  expect storage.load("tunes.json").entries[1].tune == kesh_in_a
+}
+
+test "a tune with relatives can still be filed as new" {
+  var desk = Desk([kesh])
+  _ = desk.type_tune(kesh_in_a)
+  _ = desk.press("{file}n")
+  expect filed() == ["1 The Kesh", "2 Mary's Jig"]
+}
+
+test "filing needs notes and a title, and only warns of mistakes" {
+  var desk = Desk()
+  expect desk.press(file).contains("no notes to file")
+  expect desk.press("d8|d7|d8|d{file}").contains("Give the tune a title")
+  screen = desk.press("Crooked{file}")
+  expect screen.contains("It still has 1 mistake.") and screen.contains("Its last bar is short")
+  expect not desk.press(escape).contains("File it") and filed().is_empty()
+  _ = desk.press("{file}n")
+  expect filed() == ["1 Crooked"]
+}
+
+test "a correction replaces the tune, or is kept beside it" {
+  var desk = Desk()
+  _ = desk.type_tune(kesh)
+  _ = desk.press("{file}nG6|{file}s")
+  expect storage.load("tunes.json").entries.map(entry => entry.tune.notes) == [kesh.notes + "G6|"]
+  _ = desk.press("A6|{file}k")
+  expect filed() == ["1 The Kesh", "1 The Kesh"]
+}
+
+test "a tune that can't be saved stays in the editor" {
+  var desk = Desk()
+  _ = desk.type_tune(kesh)
+  Fs.free_bytes = 0
+  expect desk.press("{file}n").contains("Not saved")
+  Fs.free_bytes = 1 << 20
+  _ = desk.press("{file}n")
+  expect filed() == ["1 The Kesh"]
 }

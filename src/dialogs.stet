@@ -1,0 +1,55 @@
+// The questions that appear in front of the editor. Each is answered with a single key.
+import extra/term_ui as ui
+import ./app { App }
+import ./styles
+import ./tune { Reading }
+
+const width = ui.Length.fixed(64)
+
+// Shows one answer, and returns true when its key is pressed.
+fn choice(key: Char, meaning: Str) -> Bool {
+  ui.row(gap: 2, () => {
+    ui.label("{key}", style: styles.strong)
+    ui.text(meaning, width: :fill)
+  })
+
+  ui.is_pressed(:char(key))
+}
+
+fn close_on_escape(edit app: App) {
+  ui.label("Esc goes back.", style: styles.muted)
+  if ui.is_pressed(:escape) { app.dialog = none }
+}
+
+pub fn filing(edit app: App) {
+  typed = copy app.draft.tune
+  ui.dialog("filing", "File {typed.title}", width: width, () => {
+    if app.draft.outcome is :readable(reading) { filing_warnings(reading) }
+
+    if copy app.opened is some(entry) {
+      if choice('s', "Save it in place of {entry.tune.title}") { app.file(:revise(entry, typed)) }
+      if choice('k', "Keep both, with this as a variant of {entry.tune.title}") {
+        app.file(:add_variant(typed, entry))
+      }
+    }
+
+    if choice('n', "File it as a new tune") { app.file(:add(typed)) }
+    if app.shown is some(shown)
+        and choice('v', "File it as a variant of {shown.entry.tune.title}") {
+      app.file(:add_variant(typed, shown.entry))
+    }
+
+    close_on_escape(edit app)
+  })
+}
+
+fn filing_warnings(reading: Reading) {
+  mistakes = reading.mistake_count()
+  if mistakes > 0 {
+    ui.label("It still has {mistakes.with_noun("mistake", "mistakes")}.", style: styles.warning)
+  }
+
+  if reading.bars.last()?.verdict == :unfinished {
+    ui.label("Its last bar is short, and has no bar line yet.", style: styles.warning)
+  }
+}
