@@ -11,8 +11,11 @@ import ./tune { Reading, Tune }
 // The relative that's selected, laid beside the draft.
 pub data Shown { entry: Entry, reading: Reading, comparison: Comparison }
 
+// The ways to leave the draft behind.
+pub type Departure = new_tune | quit
+
 // What's in front of the editor.
-pub type Dialog = filing
+pub type Dialog = filing | confirming(Departure)
 
 // A line for her to read, which stays until the next key.
 pub data Notice { text: Text, is_warning: Bool = false }
@@ -25,6 +28,7 @@ pub type App {
   pub readonly opened: Entry? = none,
   pub dialog: Dialog? = none,
   pub notice: Notice? = none,
+  pub readonly has_quit: Bool = false,
   pub readonly relatives: Frozen<List<Relative>> = Frozen.of([]),
   pub readonly selected: Size = 0,
   pub readonly shown: Frozen<Shown>? = none,
@@ -118,9 +122,27 @@ fn App.search_afresh(edit self) {
   @search()
 }
 
-// The next tune is likely to be in the same key and meter as the last.
-pub fn App.start_new_tune(edit self) {
-  @draft = Draft.new(Tune { ..@draft.tune, title: "", notes: "" })
-  @opened = none
+pub fn App.has_unfiled_work(self) -> Bool {
+  if @opened is some(entry) { return @draft.tune != entry.tune }
+  not (@draft.tune.notes.is_blank() and @draft.tune.title.is_blank())
+}
+
+pub fn App.ask_to_leave(edit self, departure: Departure) {
+  if @has_unfiled_work() { @dialog = :confirming(departure) } else { @leave(departure) }
+}
+
+// Discards the draft.
+pub fn App.leave(edit self, departure: Departure) {
+  @dialog = none
+  match departure {
+    // The next tune is likely to be in the same key and meter as the last.
+    :new_tune => @start_draft(Tune { ..@draft.tune, title: "", notes: "" }, none)
+    :quit => @has_quit = true
+  }
+}
+
+fn App.start_draft(edit self, typed: Tune, opened: Entry?) {
+  @draft = Draft.new(typed)
+  @opened = opened
   @search_afresh()
 }

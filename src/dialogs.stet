@@ -1,6 +1,6 @@
 // The questions that appear in front of the editor. Each is answered with a single key.
 import extra/term_ui as ui
-import ./app { App }
+import ./app { App, Departure }
 import ./styles
 import ./tune { Reading }
 
@@ -52,4 +52,11 @@ fn filing_warnings(reading: Reading) {
   if reading.bars.last()?.verdict == :unfinished {
     ui.label("Its last bar is short, and has no bar line yet.", style: styles.warning)
   }
+}
+
+pub fn confirming(edit app: App, departure: Departure) {
+  ui.dialog("confirming", "This tune isn't filed as it stands", width: width, () => {
+    if choice('d', "Discard what isn't filed") { app.leave(departure) }
+    close_on_escape(edit app)
+  })
 }

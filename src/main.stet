@@ -9,6 +9,7 @@ import terminal
 import extra/term_ui as ui
 import ./app { App }
 import ./storage
+import ./tune { Tune }
 import ./view
 
 // A notebook for fiddle tunes, which are kept in FILE.
@@ -39,13 +40,27 @@ fn main() -> u8 {
   }
 
   var app = App.new(options.file.path(), notebook)
-  ending = run_on_screen(edit app) catch e {
-    return io.report(1, "fiddle: can't use the terminal: {e}")
-  }
-
-  // Save the user's work however it ended, but act on what they chose only after a quit.
-  match ending {
+  exit_code: u8 = match run_on_screen(edit app) {
     :quit => 0
     :interrupted => 130  // as a shell reports Ctrl-C
+  } catch e {
+    io.report(1, "fiddle: can't use the terminal: {e}")
   }
+
+  if app.has_unfiled_work() and not app.has_quit { rescue(options.file.path(), app.draft.tune) }
+  exit_code
+}
+
+// After Ctrl-C or a closed window there's nobody to ask, so the draft is filed as a tune of its
+// own.
+fn rescue(path: Path, draft: Tune) {
+  title = Text("{draft.title} (recovered)".trim())
+  _ = storage.save(path, :add(Tune { ..draft, title })) catch e {
+    io.print_error("fiddle: can't save the unfiled tune, so here it is: {e.message}")
+    return io.print_error(
+      "T:{draft.title}\nM:{draft.meter}\nL:{draft.unit}\nK:{draft.key}\n{draft.notes}"
+    )
+  }
+
+  Log.line("fiddle: the unfiled tune was saved as {title}")
 }

@@ -15,9 +15,9 @@ test "Ctrl-Q quits, and the terminal is put back" {
   // If the key were lost, the program would rightly keep running.
   run_as_written()
   Stdin.after(1s, "GABc")
-  Stdin.after(2s, "\x11")
+  Stdin.after(2s, "\x11d")
   expect main() == 0 and Terminal.mode is :normal
-  expect Stdout.out.contains("Notes")
+  expect Stdout.out.contains("Notes") and not Fs.files.has("tunes.json")
 }
 
 test "Ctrl-C isn't a success" {
@@ -43,4 +43,25 @@ test "a file that isn't a notebook is left alone" {
   Fs.files["tunes.json"] = copy "shopping list".bytes
   expect main() == 1 and Fs.files["tunes.json"] == "shopping list"
   expect Log.lines.any(line => line.contains("isn't a tune notebook"))
+}
+
+test "a tune that isn't filed is saved after Ctrl-C or a signal" {
+  run_as_written()
+  Stdin.after(1s, "GABc")
+  match each("Ctrl-C", "SIGTERM", "SIGHUP") {
+    "Ctrl-C" => Stdin.after(2s, "\x03")
+    "SIGTERM" => Signals.after(2s, :term)
+    else => Signals.after(2s, :hup)
+  }
+
+  _ = main()
+  expect storage.load("tunes.json").entries.map(entry => entry.tune)
+    == [Tune { title: "(recovered)", notes: "GABc" }]
+}
+
+test "it's printed if it can't be saved" {
+  run_as_written()
+  Fs.free_bytes = 0
+  Stdin.after(1s, "GABc\x03")
+  expect main() == 130 and Stderr.write.calls.any(call => call.args.bytes.contains("K:D\nGABc"))
 }

@@ -27,10 +27,13 @@ pub fn show(edit app: App) {
   relatives_view.show(edit app)
   status_line(app)
 
-  match app.dialog {
+  match copy app.dialog {
     none => {}
     some(:filing) => dialogs.filing(edit app)
+    some(:confirming(departure)) => dialogs.confirming(edit app, departure)
   }
+
+  if app.has_quit { ui.quit() }
 }
 
 fn handle_key(edit app: App, event: tui.Event) -> Bool {
@@ -46,10 +49,10 @@ fn handle_key(edit app: App, event: tui.Event) -> Bool {
       }
     }
     :new => {
-      app.start_new_tune()
+      app.ask_to_leave(:new_tune)
       ui.focus("notes")
     }
-    :quit => ui.quit()
+    :quit => app.ask_to_leave(:quit)
   }
 
   true

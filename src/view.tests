@@ -12,6 +12,7 @@ const back_tab = "\x1b[Z"
 const escape = "\x1b"
 const file = "\x13"
 const new_tune = "\x0e"
+const quit = "\x11"
 const clear_field = "\x15"
 
 type Desk { app: App, session: ui.Session }
@@ -154,4 +155,20 @@ test "a tune that can't be saved stays in the editor" {
   Fs.free_bytes = 1 << 20
   _ = desk.press("{file}n")
   expect filed() == ["1 The Kesh"]
+}
+
+test "she's asked before a tune that isn't filed is discarded" {
+  var desk = Desk()
+  key = each(new_tune, quit)
+  expect desk.press("GABc{key}").contains("isn't filed")
+  expect desk.press(escape).contains("GABc") and not desk.session.has_quit()
+  _ = desk.press("{key}d")
+  expect if key == quit { desk.session.has_quit() } else { desk.app.draft.tune.notes.is_empty() }
+}
+
+test "once it's filed, she isn't asked" {
+  var desk = Desk()
+  _ = desk.type_tune(kesh)
+  _ = desk.press("{file}n{quit}")
+  expect desk.session.has_quit()
 }
