@@ -12,10 +12,15 @@ import ./tune { Reading, Tune }
 pub data Shown { entry: Entry, reading: Reading, comparison: Comparison }
 
 // The ways to leave the draft behind.
-pub type Departure = new_tune | quit
+pub type Departure = new_tune | open(Entry) | quit
+
+// Why the collection is being listed.
+pub type Purpose = open | choose_original
+
+pub data Browsing { query: Text = "", row: Size = 0 }
 
 // What's in front of the editor.
-pub type Dialog = filing | confirming(Departure)
+pub type Dialog = filing | confirming(Departure) | collection(Purpose) | removing(Entry)
 
 // A line for her to read, which stays until the next key.
 pub data Notice { text: Text, is_warning: Bool = false }
@@ -27,6 +32,7 @@ pub type App {
   pub draft: Draft,
   pub readonly opened: Entry? = none,
   pub dialog: Dialog? = none,
+  pub browsing: Browsing = Browsing {},
   pub notice: Notice? = none,
   pub readonly has_quit: Bool = false,
   pub readonly relatives: Frozen<List<Relative>> = Frozen.of([]),
@@ -88,13 +94,29 @@ pub fn App.file(edit self, change: Change) {
   @dialog = none
   if @save(change) is some(entry) {
     @opened = entry
-    @notice = Notice { text: "{filed_as(change)} Ctrl-N starts another tune." }
+    @notice = Notice { text: "{summary(change)} Ctrl-N starts another tune." }
   }
 
   @search_afresh()
 }
 
-fn filed_as(change: Change) -> Text {
+pub fn App.browse(edit self, purpose: Purpose) {
+  @browsing = Browsing {}
+  @dialog = :collection(purpose)
+}
+
+// If that tune is the one in the editor, it stays there, as a draft that isn't filed.
+pub fn App.remove(edit self, entry: Entry) {
+  @dialog = :collection(:open)
+  if @save(:remove(entry)) is not none {
+    if @opened == entry { @opened = none }
+    @notice = Notice { text: summary(:remove(entry)) }
+  }
+
+  @search_afresh()
+}
+
+fn summary(change: Change) -> Text {
   match change {
     :add(_) => "Filed as a new tune."
     :add_variant(_, original) => "Filed as a variant of {original.tune.title}."
@@ -137,6 +159,7 @@ pub fn App.leave(edit self, departure: Departure) {
   match departure {
     // The next tune is likely to be in the same key and meter as the last.
     :new_tune => @start_draft(Tune { ..@draft.tune, title: "", notes: "" }, none)
+    :open(entry) => @start_draft(entry.tune, entry)
     :quit => @has_quit = true
   }
 }

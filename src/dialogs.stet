@@ -1,6 +1,7 @@
 // The questions that appear in front of the editor. Each is answered with a single key.
 import extra/term_ui as ui
 import ./app { App, Departure }
+import ./notebook { Entry }
 import ./styles
 import ./tune { Reading }
 
@@ -39,6 +40,10 @@ pub fn filing(edit app: App) {
       app.file(:add_variant(typed, shown.entry))
     }
 
+    if not app.library.entries.is_empty() and choice('o', "File it as a variant of another tune…") {
+      app.browse(:choose_original)
+    }
+
     close_on_escape(edit app)
   })
 }
@@ -58,5 +63,13 @@ pub fn confirming(edit app: App, departure: Departure) {
   ui.dialog("confirming", "This tune isn't filed as it stands", width: width, () => {
     if choice('d', "Discard what isn't filed") { app.leave(departure) }
     close_on_escape(edit app)
+  })
+}
+
+pub fn removing(edit app: App, entry: Entry) {
+  ui.dialog("removing", "Remove {entry.tune.title}?", width: width, () => {
+    if choice('y', "Remove it for good. Its variants stay.") { app.remove(entry) }
+    ui.label("Esc keeps it.", style: styles.muted)
+    if ui.is_pressed(:escape) { app.dialog = :collection(:open) }
   })
 }

@@ -1,15 +1,28 @@
-// A notebook that's ready to be searched.
+// A notebook that's ready to be searched, by melody or by title.
+import unicode
 import ./matching { Relative }
 import ./notebook { Entry, Notebook }
 import ./outline { Interval }
 import ./tune
 
-pub type Library { pub readonly entries: List<Entry>, intervals: List<List<Interval>> }
+// An entry's position. If it's a variant, `original` is that of the first in its family.
+pub data Listed { index: Size, original: Size? }
+
+// `catalog` has the families in order of title, each with its members in the order they were filed.
+pub type Library {
+  pub readonly entries: List<Entry>,
+  intervals: List<List<Interval>>,
+  lower_titles: List<Text>,
+  catalog: List<Listed>,
+}
 
 pub fn Library.new(notebook: Notebook) -> Library {
+  lower_titles = notebook.entries.map(entry => unicode.lower(entry.tune.title))
   Library {
     entries: notebook.entries,
     intervals: notebook.entries.map(entry => intervals_of(entry)),
+    lower_titles,
+    catalog: catalog_of(notebook.entries, lower_titles),
   }
 }
 
@@ -19,6 +32,28 @@ fn intervals_of(entry: Entry) -> List<Interval> {
   entry.tune.read().intervals catch tune.BadHeading(_) { [] }
 }
 
+fn catalog_of(entries: [Entry], lower_titles: [Text]) -> List<Listed> {
+  var firsts = Map<Int, Size>(), catalog = List<Listed>()
+  for index, entry in entries {
+    catalog.push(Listed { index, original: firsts.get(entry.family) })
+    _ = firsts.get_or_insert(entry.family, index)
+  }
+
+  catalog.sorted_by(listed => {
+    first = listed.original else listed.index
+    (lower_titles[first][..], first)
+  })
+}
+
 pub fn Library.relatives(self, typed: [Interval]) -> List<Relative> {
   matching.relatives(typed, @intervals)
+}
+
+// The tunes with `query` in their own title, or in that of the tune they're a variant of.
+pub fn Library.titled(self, query: Str) -> List<Listed> {
+  wanted = unicode.lower(query.trim())
+  @catalog.filter(
+    listed => @lower_titles[listed.index].contains(wanted)
+      or @lower_titles[listed.original else listed.index].contains(wanted)
+  )
 }

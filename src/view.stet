@@ -2,6 +2,7 @@
 import extra/term_ui as ui
 import extra/tui { Run }
 import ./app { App }
+import ./collection_view
 import ./dialogs
 import ./draft_view
 import ./relatives_view
@@ -11,6 +12,7 @@ import ./styles
 table Command | letter: Char | label: Str {
   file        | 's'          | "file"
   new         | 'n'          | "new"
+  open        | 'o'          | "open"
   quit        | 'q'          | "quit"
 }
 
@@ -31,6 +33,8 @@ pub fn show(edit app: App) {
     none => {}
     some(:filing) => dialogs.filing(edit app)
     some(:confirming(departure)) => dialogs.confirming(edit app, departure)
+    some(:collection(purpose)) => collection_view.show(edit app, purpose)
+    some(:removing(entry)) => dialogs.removing(edit app, entry)
   }
 
   if app.has_quit { ui.quit() }
@@ -51,6 +55,10 @@ fn handle_key(edit app: App, event: tui.Event) -> Bool {
     :new => {
       app.ask_to_leave(:new_tune)
       ui.focus("notes")
+    }
+    :open => {
+      ui.focus("notes")
+      app.browse(:open)
     }
     :quit => app.ask_to_leave(:quit)
   }

@@ -13,6 +13,8 @@ const escape = "\x1b"
 const file = "\x13"
 const new_tune = "\x0e"
 const quit = "\x11"
+const open = "\x0f"
+const remove = "\x04"
 const clear_field = "\x15"
 
 type Desk { app: App, session: ui.Session }
@@ -171,4 +173,51 @@ test "once it's filed, she isn't asked" {
   _ = desk.type_tune(kesh)
   _ = desk.press("{file}n{quit}")
   expect desk.session.has_quit()
+}
+
+test "a saved tune is found by its title, opened and corrected" {
+  var desk = Desk(session_tunes.all())
+  expect desk.press(open).contains("Cooley's")
+  expect not desk.press("KESH").contains("Cooley's")
+  screen = desk.press("\r")
+  expect screen.contains("Title: The Kesh") and screen.contains("None among")
+  expect not desk.app.has_unfiled_work()
+  _ = desk.press("G6|{file}s")
+  expect storage.load("tunes.json").entries[0].tune.notes == kesh.notes + "G6|"
+}
+
+test "opening a tune asks before it discards the draft" {
+  var desk = Desk([kesh])
+  expect desk.press("cdef{open}\r").contains("isn't filed")
+  expect desk.press("d").contains("Title: The Kesh")
+}
+
+test "she can name an original that wasn't suggested, and it's listed with its variants" {
+  var desk = Desk([kesh, session_tunes.soldiers_joy])
+  _ = desk.type_tune(Tune { title: "A fragment", notes: "d8|" })
+  expect desk.press("{file}o{down}\r").contains("Filed as a variant of The Kesh.")
+  lines = desk.press(open).lines().map(line => Text(line))
+  at = lines.find_where(line => line.contains("Soldier's Joy")) else panic("it's listed")
+  expect lines[at + 1].contains("The Kesh")
+  expect lines[at + 2].contains("A fragment, a variant of The Kesh")
+}
+
+test "a tune is removed only after y, and is then nobody's relative" {
+  var desk = Desk([kesh])
+  _ = desk.type_tune(kesh_in_a)
+  expect desk.press("{open}{remove}").contains("Remove The Kesh?")
+  expect desk.press(escape).contains("Collection") and filed() == ["1 The Kesh"]
+  expect desk.press("{remove}y").contains("Removed The Kesh.") and filed().is_empty()
+  expect desk.press(escape).contains("No tunes are filed")
+}
+
+test "two windows keep each other's tunes and corrections" {
+  var first = Desk([kesh]), second = Desk()
+  _ = first.press("{open}\rG6|")
+  _ = second.press("{open}\rA6|")
+  expect first.press("{file}s").contains("Saved.")
+  expect second.press("{file}s").contains("changed in another window")
+  expect second.press("{file}v").contains("Filed as a variant")
+  expect storage.load("tunes.json").entries.map(entry => entry.tune.notes)
+    == [kesh.notes + "G6|", kesh.notes + "A6|"]
 }

@@ -1,0 +1,58 @@
+// The dialog that lists the whole collection, to open or remove a tune or to choose an original.
+import extra/term_ui as ui
+import ./app { App, Purpose }
+import ./library { Library, Listed }
+import ./notebook { Entry }
+import ./styles
+
+table wording(purpose: Purpose) -> (Str, Str) {
+  :open            => ("Collection", "Enter opens it, Ctrl-D removes it, and Esc goes back.")
+  :choose_original => ("Which tune is it a variant of?", "Enter files it, and Esc goes back.")
+}
+
+pub fn show(edit app: App, purpose: Purpose) {
+  (title, help) = wording(purpose)
+  ui.dialog("collection", title, width: :percent(90), height: :percent(90), () => {
+    is_chosen = ui.text_input("query", edit app.browsing.query, placeholder: "Type part of a title")
+    if ui.has_changed("new query", app.browsing.query) { app.browsing.row = 0 }
+    ui.separator()
+
+    listing = app.library.titled(app.browsing.query)
+    app.browsing.row = ui.list("tunes", listing.size, app.browsing.row, takes_focus: false, row => {
+      listed_row(app.library, listing[row])
+    })
+
+    selected = listing.get(app.browsing.row).map(listed => app.library.entries[listed.index])
+    ui.separator()
+    ui.column(height: :fixed(3), () => ui.text(selected?.tune.notes else "No tunes."))
+    ui.label(help, style: styles.muted)
+
+    if selected is some(entry) { handle_keys(edit app, purpose, entry, is_chosen) }
+    if ui.is_pressed(:escape) { app.dialog = none }
+  })
+}
+
+fn listed_row(library: Library, listed: Listed) {
+  saved = library.entries[listed.index].tune
+  ui.row(gap: 1, () => {
+    ui.label(saved_title(library, listed), width: :fill)
+    ui.label(saved.key, width: :fixed(7))
+    ui.label(saved.meter, width: :fixed(5))
+  })
+}
+
+fn saved_title(library: Library, listed: Listed) -> Text {
+  title = library.entries[listed.index].tune.title
+  original = listed.original else return title
+  "  {title}, a variant of {library.entries[original].tune.title}"
+}
+
+fn handle_keys(edit app: App, purpose: Purpose, entry: Entry, is_chosen: Bool) {
+  match purpose {
+    :choose_original => if is_chosen { app.file(:add_variant(app.draft.tune, entry)) }
+    :open => {
+      if is_chosen { app.ask_to_leave(:open(entry)) }
+      if ui.is_pressed(:char('d'), mods: :ctrl) { app.dialog = :removing(entry) }
+    }
+  }
+}
