@@ -5,7 +5,9 @@ import ./draft { Draft }
 import ./library { Library }
 import ./matching { Relative }
 import ./notebook { Change, Entry, Notebook }
+import ./pitch { Key }
 import ./storage
+import ./transposing { Direction }
 import ./tune { Reading, Tune }
 
 // The relative that's selected, laid beside the draft.
@@ -20,7 +22,7 @@ pub type Purpose = open | choose_original
 pub data Browsing { query: Text = "", row: Size = 0 }
 
 // What's in front of the editor.
-pub type Dialog = filing | confirming(Departure) | collection(Purpose) | removing(Entry)
+pub type Dialog = filing | confirming(Departure) | collection(Purpose) | removing(Entry) | moving
 
 // A line for her to read, which stays until the next key.
 pub data Notice { text: Text, is_warning: Bool = false }
@@ -33,6 +35,7 @@ pub type App {
   pub readonly opened: Entry? = none,
   pub dialog: Dialog? = none,
   pub browsing: Browsing = Browsing {},
+  pub target_key: Text = "",
   pub notice: Notice? = none,
   pub readonly has_quit: Bool = false,
   pub readonly relatives: Frozen<List<Relative>> = Frozen.of([]),
@@ -141,6 +144,22 @@ fn App.save(edit self, change: Change) -> Entry? {
 
 fn App.search_afresh(edit self) {
   @selected = 0
+  @search()
+}
+
+pub fn App.start_moving(edit self) {
+  if @draft.outcome is :unreadable(problem) { return @warn(problem.message) }
+  @target_key.clear()
+  @dialog = :moving
+}
+
+pub fn App.move_to(edit self, target: Key, direction: Direction) {
+  @dialog = none
+  moved = transposing.moved(@draft.tune, target, direction) catch refusal {
+    return @warn(refusal.message)
+  }
+
+  @draft = Draft.new(moved)
   @search()
 }
 

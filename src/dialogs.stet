@@ -1,8 +1,10 @@
-// The questions that appear in front of the editor. Each is answered with a single key.
+// The questions that appear in front of the editor.
 import extra/term_ui as ui
 import ./app { App, Departure }
 import ./notebook { Entry }
+import ./pitch { Key }
 import ./styles
+import ./transposing
 import ./tune { Reading }
 
 const width = ui.Length.fixed(64)
@@ -71,5 +73,23 @@ pub fn removing(edit app: App, entry: Entry) {
     if choice('y', "Remove it for good. Its variants stay.") { app.remove(entry) }
     ui.label("Esc keeps it.", style: styles.muted)
     if ui.is_pressed(:escape) { app.dialog = :collection(:open) }
+  })
+}
+
+pub fn moving(edit app: App) {
+  ui.dialog("moving", "Move to another key", width: width, () => {
+    is_entered =
+      ui.text_input("target", edit app.target_key, placeholder: "The new keynote, such as A or Bb")
+    if Key.read(app.target_key) is some(target) and app.draft.outcome is :readable(reading) {
+      name = transposing.destination(reading.key, target).name()
+      ui.text("Enter moves it to the nearest {name}. ↑ goes up, and ↓ down.")
+      if is_entered { app.move_to(target, :nearest) }
+      if ui.is_pressed(:up) { app.move_to(target, :up) }
+      if ui.is_pressed(:down) { app.move_to(target, :down) }
+    } else {
+      ui.text("Every note will be rewritten for the new key.")
+    }
+
+    close_on_escape(edit app)
   })
 }

@@ -57,7 +57,13 @@ pub table Problem   | message: Str {
 
 pub data Slip { problem: Problem, span: Span }
 
-pub data Notation { tokens: List<Token> = [], slips: List<Slip> = [] }
+// `notes` has every note letter with its accidental and octave, even in grace notes and double
+// stops.
+pub data Notation {
+  tokens: List<Token> = [],
+  notes: List<(Note, Span)> = [],
+  slips: List<Slip> = [],
+}
 
 const digits = ascii_set("0123456789")
 
@@ -166,6 +172,7 @@ fn Reader.eat_ending_number(edit self) -> Bool {
 
 // Returns none, having read nothing, if no note starts here.
 fn Reader.note(edit self) -> Note? {
+  start = @input.offset()
   accidental = @accidental()
   byte = @input.peek_byte()
   letter = if byte is some(found) { Letter.read(found) } else { none }
@@ -177,7 +184,20 @@ fn Reader.note(edit self) -> Note? {
   _ = @input.next()
   marks = @input.eat_while(ascii_set("',"))
   octave = (if byte is some('a'..='g') { 1 } else { 0 }) + marks.count("'") - marks.count(",")
-  Note { step: Int(known) + 7 * octave, accidental }
+  note = Note { step: Int(known) + 7 * octave, accidental }
+  @notation.notes.push((note, @span_from(start)))
+  note
+}
+
+pub fn Note.written(self) -> Text {
+  sign = if @accidental is some(accidental) { accidental_sign(accidental) } else { "" }
+  letter = pitch.letter_at(@step)
+  octave = @step.floor_div(7)
+  if octave > 0 {
+    "{sign}{letter.name}{"'".repeat(octave - 1)}"
+  } else {
+    "{sign}{letter.symbol}{",".repeat(-octave)}"
+  }
 }
 
 table accidental_sign(alteration: Alteration) -> Str {

@@ -45,14 +45,14 @@ pub fn Pitch.semitones(self) -> Int {
 pub fn Pitch.name(self) -> Text { "{letter_at(@step).symbol}{alteration_sign(@alteration)}" }
 
 // `fifths` is how many more sharps the mode has than the major key on the same note.
-table Mode   | fifths: Int | suffix: Str {
-  major      | 0           | ""
-  minor      | -3          | "m"
-  dorian     | -2          | "dor"
-  mixolydian | -1          | "mix"
-  lydian     | 1           | "lyd"
-  phrygian   | -4          | "phr"
-  locrian    | -5          | "loc"
+pub table Mode | fifths: Int | suffix: Str {
+  major        | 0           | ""
+  minor        | -3          | "m"
+  dorian       | -2          | "dor"
+  mixolydian   | -1          | "mix"
+  lydian       | 1           | "lyd"
+  phrygian     | -4          | "phr"
+  locrian      | -5          | "loc"
 }
 
 // Reads a mode's suffix, or at least three letters of its name.

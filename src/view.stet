@@ -13,6 +13,7 @@ table Command | letter: Char | label: Str {
   file        | 's'          | "file"
   new         | 'n'          | "new"
   open        | 'o'          | "open"
+  move        | 't'          | "transpose"
   quit        | 'q'          | "quit"
 }
 
@@ -35,6 +36,7 @@ pub fn show(edit app: App) {
     some(:confirming(departure)) => dialogs.confirming(edit app, departure)
     some(:collection(purpose)) => collection_view.show(edit app, purpose)
     some(:removing(entry)) => dialogs.removing(edit app, entry)
+    some(:moving) => dialogs.moving(edit app)
   }
 
   if app.has_quit { ui.quit() }
@@ -60,6 +62,7 @@ fn handle_key(edit app: App, event: tui.Event) -> Bool {
       ui.focus("notes")
       app.browse(:open)
     }
+    :move => app.start_moving()
     :quit => app.ask_to_leave(:quit)
   }
 

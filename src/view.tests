@@ -15,6 +15,7 @@ const new_tune = "\x0e"
 const quit = "\x11"
 const open = "\x0f"
 const remove = "\x04"
+const transpose = "\x14"
 const clear_field = "\x15"
 
 type Desk { app: App, session: ui.Session }
@@ -220,4 +221,14 @@ test "two windows keep each other's tunes and corrections" {
   expect second.press("{file}v").contains("Filed as a variant")
   expect storage.load("tunes.json").entries.map(entry => entry.tune.notes)
     == [kesh.notes + "G6|", kesh.notes + "A6|"]
+}
+
+test "moving the draft to another key keeps its relatives" {
+  var desk = Desk([kesh])
+  expect desk.type_tune(kesh_in_a).contains("a tone higher")
+  expect desk.press("{transpose}G").contains("nearest G")
+  screen = desk.press("\r")
+  expect screen.contains("Key: G") and screen.contains("The Kesh, in G")
+  expect screen.contains("at the same pitch")
+  expect desk.press("{transpose}G{down}").contains("D,|:G,")
 }

@@ -1,0 +1,57 @@
+// Rewrites a tune in another key. Only the notes' letters and accidentals change, so her spacing,
+// ornaments and comments are kept.
+import ./notation { Note }
+import ./pitch { Alteration, Key, Pitch }
+import ./tune { Tune }
+
+pub type Direction = up | down | nearest
+
+pub table Refusal | message: Str {
+  unreadable      | "Mend what can't be read before moving the tune."
+  too_remote      | "That key would need a triple sharp or flat."
+}
+
+// The tune keeps its mode, so only the tonic of `target` counts.
+pub fn destination(from: Key, target: Key) -> Key { Key { ..target, mode: from.mode } }
+
+pub fn moved(original: Tune, target: Key, direction: Direction) -> Tune {
+  from = Key.read(original.key) else fail Refusal.unreadable
+  written = notation.read(original.notes)
+  if not written.slips.is_empty() { fail Refusal.unreadable }
+
+  to = destination(from, target)
+  move = move_between(from, to, direction)
+  var notes = "", copied = 0
+  for (note, span) in written.notes {
+    notes += original.notes[copied..span.start]
+    notes += (moved_note(note, move) else fail Refusal.too_remote).written()
+    copied = span.end
+  }
+
+  Tune { ..original, key: to.name(), notes: notes + original.notes[copied..] }
+}
+
+// How far each note goes, on the staff and in sound.
+data Move { steps: Int, semitones: Int }
+
+// Up or down to the key that it's already in is an octave.
+fn move_between(from: Key, to: Key, direction: Direction) -> Move {
+  steps_up = (to.tonic().step - from.tonic().step).floor_mod(7)
+  rise = to.alteration - from.alteration
+  steps = match direction {
+    :up => if steps_up == 0 and rise <= 0 { 7 } else { steps_up }
+    :down => if steps_up == 0 and rise < 0 { 0 } else { steps_up - 7 }
+    :nearest => if steps_up <= 3 { steps_up } else { steps_up - 7 }
+  }
+
+  new_tonic = Pitch { step: from.tonic().step + steps, alteration: to.alteration }
+  Move { steps, semitones: new_tonic.semitones() - from.tonic().semitones() }
+}
+
+// A note with no accidental needs none afterward, since the key signature moves with it.
+fn moved_note(note: Note, move: Move) -> Note? {
+  step = note.step + move.steps
+  accidental = note.accidental else return Note { step }
+  wanted = Pitch { step: note.step, alteration: accidental }.semitones() + move.semitones
+  Note { step, accidental: try Alteration.of(wanted - Pitch { step, alteration: 0 }.semitones()) }
+}
