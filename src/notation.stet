@@ -46,6 +46,7 @@ pub data Token { symbol: Symbol, span: Span }
 
 pub table Problem   | message: Str {
   unknown           | "isn't part of the notation"
+  sharp_sign        | "is written as ^ before the letter, as in ^F"
   no_letter         | "needs a note letter after it"
   bad_length        | "isn't a length that can be counted"
   bad_tuplet        | "should be a group of 2 to 9 notes"
@@ -99,6 +100,7 @@ fn Reader.symbol(edit self) -> Symbol? {
     return none
   }
 
+  if @input.eat("#") { fail Problem.sharp_sign }
   if @input.eat("-") { return :tie }
   if @input.eat(">") { return :long_short }
   if @input.eat("<") { return :short_long }
@@ -125,10 +127,10 @@ fn Reader.tuplet(edit self) -> Symbol? {
   :tuplet(TupletSize.of(size) else fail Problem.bad_tuplet)
 }
 
+// Whatever else is in the braces is skipped, so that none of it can be taken for melody.
 fn Reader.grace_notes(edit self) -> Symbol {
-  loop {
-    @input.skip_while(ascii_set(" /0123456789"))
-    if @note() is none { break }
+  while @input.peek_byte() is not (none | some('}' | '{' | '|' | ':' | '%')) {
+    if @note() is none { _ = @input.next() }
   }
 
   if not @input.eat("}") { fail Problem.unclosed_grace }

@@ -59,3 +59,6 @@ test "any text can be read, into pieces that don't overlap" (text: Text) {
     end = span.end
   }
 }
+
+expect symbols("\{(~g>a)-z}B") == [:grace_notes] + symbols("B")
+expect slips("F#") == [("#", :sharp_sign)]
