@@ -14,8 +14,10 @@ pub fn show(edit app: App) {
     ui.panel("Relatives", width: :weighted(1), () => relative_list(edit app))
     ui.panel("Bar by bar", width: :weighted(2), () => {
       if app.shown is some(shown) and app.draft.outcome is :readable(typed) {
-        bar_by_bar(app.draft.tune.notes, typed, app.draft.bar_at_cursor(), shown)
+        bar_by_bar(app.draft.tune.notes, typed, shown)
       }
+
+      follow_cursor(app)
     })
   })
 }
@@ -32,8 +34,8 @@ fn relative_list(edit app: App) {
 }
 
 fn why_none(app: App) -> Text {
-  count = app.library.entries.size
-  if count == 0 { return "No tunes are filed yet." }
+  count = app.library.entries.count(entry => app.opened != entry)
+  if count == 0 { return "No other tunes are filed yet." }
   if app.draft.intervals().size < matching.min_intervals {
     return "Relatives appear after a few bars."
   }
@@ -41,14 +43,23 @@ fn why_none(app: App) -> Text {
   "None among {count.with_noun("tune", "tunes")}."
 }
 
-fn bar_by_bar(notes: Str, typed: Reading, current_bar: Size?, shown: Shown) {
+fn bar_by_bar(notes: Str, typed: Reading, shown: Shown) {
   rows = shown.comparison.rows
   ui.label("{shown.entry.tune.title}, in {shown.reading.key.name()}", style: styles.strong)
   ui.label("Yours, on the left, is {shift_name(shown.comparison.shift)}.", style: styles.muted)
   ui.scroll_list("comparison", rows.size, at => comparison_row(notes, typed, shown, rows[at]))
+}
 
-  // It follows the cursor, but can be scrolled by hand until that moves to another bar.
-  current = rows.find_last_where(row => current_bar is some(bar) and row.bar <= bar) else 0
+// The comparison can be scrolled by hand, until the cursor moves to another bar. This runs even
+// with nothing to show, so that a comparison which appears starts at the cursor.
+fn follow_cursor(app: App) {
+  bar = app.draft.bar_at_cursor() else 0
+  current = if app.shown is some(shown) {
+    shown.comparison.rows.find_last_where(row => row.bar <= bar) else 0
+  } else {
+    0
+  }
+
   if ui.has_changed("current row", "{current}") { ui.scroll_to("comparison", current) }
 }
 

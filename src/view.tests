@@ -97,6 +97,11 @@ test "the comparison follows the cursor" {
   expect desk.press(left.repeat(kesh_in_a.notes.size)).contains(" 1 G3 GAB")
 }
 
+test "a comparison that appears starts at the cursor" {
+  var desk = Desk([kesh, kesh_in_a])
+  expect desk.press("{open}kesh\r").contains("16 bgf g3")
+}
+
 test "a relative that she has chosen stays selected as she types" {
   var desk = Desk([kesh, kesh_in_a])
   expect desk.type_tune(kesh).contains("The Kesh, in G")
@@ -113,7 +118,7 @@ test "a tune that's filed is the next one's relative, but not its own" {
   var desk = Desk()
   _ = desk.type_tune(kesh)
   screen = desk.press("{file}n")
-  expect screen.contains("Filed as a new tune.") and screen.contains("None among")
+  expect screen.contains("Filed as a new tune.") and screen.contains("No other tunes")
 
   _ = desk.press(new_tune)
   _ = desk.type_tune(kesh_in_a)
@@ -209,7 +214,7 @@ test "a tune is removed only after y, and is then nobody's relative" {
   expect desk.press("{open}{remove}").contains("Remove The Kesh?")
   expect desk.press(escape).contains("Collection") and filed() == ["1 The Kesh"]
   expect desk.press("{remove}y").contains("Removed The Kesh.") and filed().is_empty()
-  expect desk.press(escape).contains("No tunes are filed")
+  expect desk.press(escape).contains("No other tunes")
 }
 
 test "two windows keep each other's tunes and corrections" {
