@@ -22,7 +22,13 @@ pub type Purpose = open | choose_original
 pub data Browsing { query: Text = "", row: Size = 0 }
 
 // What's in front of the editor.
-pub type Dialog = filing | confirming(Departure) | collection(Purpose) | removing(Entry) | moving
+pub type Dialog =
+  | filing
+  | confirming(Departure)
+  | collection(Purpose)
+  | removing(Entry)
+  | moving
+  | help
 
 // A line for her to read, which stays until the next key.
 pub data Notice { text: Text, is_warning: Bool = false }

@@ -5,6 +5,7 @@ import ./app { App }
 import ./collection_view
 import ./dialogs
 import ./draft_view
+import ./help_view
 import ./relatives_view
 import ./styles
 
@@ -36,6 +37,7 @@ pub fn show(edit app: App) {
     some(:confirming(departure)) => dialogs.confirming(edit app, departure)
     some(:collection(purpose)) => collection_view.show(edit app, purpose)
     some(:removing(entry)) => dialogs.removing(edit app, entry)
+    some(:help) => help_view.show(edit app)
     some(:moving) => dialogs.moving(edit app)
   }
 
@@ -45,6 +47,11 @@ pub fn show(edit app: App) {
 fn handle_key(edit app: App, event: tui.Event) -> Bool {
   app.notice = none
   if app.dialog is not none { return false }
+  if event is :key(:function(1), _) {
+    app.dialog = :help
+    return true
+  }
+
   :key(:char(letter), :ctrl) = event else return false
   command = Command.all.first_where(each => each.letter == letter) else return false
   match command {
@@ -74,7 +81,7 @@ fn status_line(app: App) {
     return ui.text(notice.text, style: if notice.is_warning { styles.warning } else { styles.good })
   }
 
-  var runs = key_hint("Tab", "next field")
+  var runs = key_hint("F1", "help") + key_hint("Tab", "next field")
   for command in Command.all {
     runs += key_hint("^{"{command.letter}".upper_ascii()}", command.label)
   }

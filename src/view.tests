@@ -1,5 +1,7 @@
 // A Session runs the view with no terminal.
 import system { FakeDisk }
+import ./draft { Draft }
+import ./library { Library }
 import ./session_tunes { kesh, kesh_in_a }
 import ./storage
 import ./tune { Tune }
@@ -236,4 +238,48 @@ test "moving the draft to another key keeps its relatives" {
   expect screen.contains("Key: G") and screen.contains("The Kesh, in G")
   expect screen.contains("at the same pitch")
   expect desk.press("{transpose}G{down}").contains("D,|:G,")
+}
+
+test "F1 explains the notation" {
+  var desk = Desk()
+  expect desk.press("\x1bOP").contains("A triplet.")
+  expect not desk.press(escape).contains("A triplet.")
+}
+
+table Action | keys: Str {
+  phrase     | "G3 GAB|A3 ABd|edd gdd|edB dBA|"
+  note       | "d"
+  bar_line   | "|"
+  new_line   | "\r"
+  rub_out    | "\x7f"
+  clear      | "\x15"
+  go_left    | "\x1b[D"
+  go_down    | "\x1b[B"
+  next       | "\t"
+  previous   | "\x1b[Z"
+  back       | "\x1b"
+  file_new   | "\x13n"
+  file_same  | "\x13s"
+  file_like  | "\x13v"
+  file_other | "\x13o"
+  start_new  | "\x0ed"
+  browse     | "\x0f"
+  open_first | "\x0f\r"
+  remove_one | "\x0f\x04y"
+  move_to_a  | "\x14A\r"
+}
+
+test "whatever she does, what's shown is up to date" (actions: List<Action>, size: (u8, u8)) {
+  var desk = Desk([kesh, kesh_in_a])
+  desk.type_heading(kesh)
+  desk.session.resize((size.0 / 2, size.1 / 4))
+  for action in actions.first_items(30) {
+    _ = desk.press(action.keys)
+    saved = storage.load("tunes.json")
+    expect desk.app.library.entries == saved.entries
+
+    itself = if desk.app.opened is some(entry) { saved.entries.find(entry) } else { none }
+    fresh = Library.new(saved).relatives(Draft.new(desk.app.draft.tune).intervals())
+    expect desk.app.relatives[..] == fresh.filter(relative => itself != relative.index)
+  }
 }
