@@ -1,39 +1,14 @@
-// Types into the built program, PROGRAM, on a terminal of its own, and checks what it draws.
-//
-// Keep this to starting, a key or two and quitting. Test whole screens with a ui.Session.
-import exec
-import net
-import settings
-import tasks
-import extra/tui
-
-// Plays the program's output on `screen`, which is a terminal emulator, until that shows `text`.
-fn wait_for(terminal: net.Conn, edit screen: tui.Pane, text: Str) {
-  while not screen.frame(0).text().contains(text) {
-    output = tasks.limit_waits(10s, () => terminal.next()) catch _ { none }
-    _ = screen.push(output else panic("it didn't show {text}, but {screen.frame(0).text()}"))
-  }
-}
+// Files a tune, starts the program again, and types the tune in another key.
+import ./driver
 
 fn main() {
-  program = settings.program("PROGRAM") else panic("PROGRAM isn't set")
-  options = exec.Start {
-    input: :terminal,
-    output: :terminal,
-    rows: 24,
-    columns: 80,
-    input_permit: exec.any_input(),
-  }
+  var first = driver.start()
+  first.press("FG|AFDF AFDF|A2d2 d2cB|AFDF AFDF|G2E2 E2", until: "Bar 4 has 6 of 8")
+  first.press("\x13Soldier's Joy\x13n", until: "Filed as a new tune.")
+  first.quit()
 
-  :started(child) = exec.start("{program} tunes.json", options) else panic("it didn't start")
-  terminal = Exec.stream(child, :input) else panic("it has no terminal")
-  var screen = tui.Pane.new(80, 24, 0)
-  wait_for(terminal, edit screen, "Notes")
-  terminal.add("GABc".bytes)
-  wait_for(terminal, edit screen, "GABc")
-  terminal.add("\x11d".bytes)
-
-  // Read to the end, since it can't end while the terminal's buffer is full.
-  while tasks.limit_waits(10s, () => terminal.next()) is not none {}
-  if not exec.wait_for_end(child) is :exited(0) { panic("it didn't end cleanly") }
+  var second = driver.start()
+  second.press("Bc|dBGB dBGB|d2\{a}g2 g2fe|dBGB (3ded GB|=c2A2 A2|]", until: "Soldier's Joy, in D")
+  second.press("\x13Joy in G\x13v", until: "Filed as a variant of Soldier's Joy.")
+  second.quit()
 }

@@ -1,0 +1,40 @@
+// A lifetime's collection, and then one tune that's far longer than any real one.
+import io
+import json
+import random
+import ./driver
+
+fn invented_notes(edit rng: random.Rng, bar_count: Int) -> Text {
+  var notes = ""
+  for _ in 0..bar_count {
+    for _ in 0..8 { notes.push_char(Char("DEFGABcdefga"[rng.below(12)])) }
+    notes += "|"
+  }
+
+  notes
+}
+
+fn find_the_last(tune_count: Int, bar_count: Int) {
+  var rng = random.new(1), entries = List<Text>(), notes = ""
+  for family in 1..=tune_count {
+    notes = invented_notes(edit rng, bar_count)
+    tune = json.object().put("title", "Reel {family}").put("notes", notes).finish()
+    entries.push("\{\"family\":{family},\"tune\":{tune}}")
+  }
+
+  io.save("tunes.json", "\{\"entries\":[{entries.join(",")}]}")
+  var program = driver.start()
+  program.press("\x1b[200~{notes}\x1b[201~", until: "Reel {tune_count}, in D")
+  program.press("d", until: "Bar {bar_count + 1} has 1 of")
+  program.press("d", until: "Bar {bar_count + 1} has 2 of")
+  program.press("\x13Again\x13v", until: "Filed as a variant of Reel {tune_count}.")
+  program.press("\x14A\r", until: "a fifth higher")
+  program.press("\x13s\x0fagain", until: "Again, a variant of Reel {tune_count}")
+  program.press("\r", until: "Bar by bar")
+  program.quit()
+}
+
+fn main() {
+  find_the_last(tune_count: 10_000, bar_count: 32)
+  find_the_last(tune_count: 1, bar_count: 5000)
+}
