@@ -19,6 +19,9 @@ pub data Match { score: Int, passages: List<Passage> }
 // The best score for the typed intervals up to some point, and the last passage that earns it.
 data Best { score: Int, passage: Passage? }
 
+// The best score with a passage that's still going on, and the typed interval where that started.
+data Lane { score: Int, start: Size }
+
 spec fn is_opening_of(typed: [Interval], saved: [Interval]) -> Bool {
   typed.size <= saved.size and every at in 0..typed.size { typed[at] == saved[at] }
 }
@@ -26,46 +29,57 @@ spec fn is_opening_of(typed: [Interval], saved: [Interval]) -> Bool {
 pub fn best_match(typed: [Interval], saved: [Interval]) -> Match {
   claim if is_opening_of(typed, saved) { result.score >= 2 * typed.size - 4 }
 
-  // `scores[end]` is the best score whose last passage ends at the current typed interval and just
-  // before `saved[end]`, and `sizes[end]` is that passage's size.
-  var scores = List.filled(saved.size + 1, -passage_cost), sizes = List.filled(saved.size + 1, 0)
+  // There's a lane for each way to slide one tune along the other. A passage stays in its lane.
+  // They start below any fresh score, so that each begins a passage when it's first crossed.
+  var lanes = List.filled(typed.size + saved.size + 1, Lane { score: -passage_cost - 1, start: 0 })
   var best = Best { score: 0, passage: none }, best_before: List<Best> = [best]
   for at, interval in typed {
-    invariant scores.size == saved.size + 1
-    invariant if is_opening_of(typed, saved) { min(scores[at], best.score) >= 2 * at - 4 }
+    invariant lanes.size == typed.size + saved.size + 1 and best.score >= 0
+    invariant if is_opening_of(typed, saved) and at > 0 {
+      min(lanes[typed.size].score, best.score) >= 2 * at - 4
+    }
 
-    fresh = best.score - passage_cost
-    so_far = best.score
-    for position in reverse 0..saved.size {
-      invariant scores.size == saved.size + 1 and best.score >= so_far
-      invariant if is_opening_of(typed, saved) {
-        if position > at {
-          scores[at] >= 2 * at - 4
-        } else {
-          min(scores[at + 1], best.score) >= 2 * at - 2
-        }
-      }
+    first = typed.size - at
+    edit crossed = lanes[first..first + saved.size]
+    top = extend(edit crossed, saved, interval, Lane {
+      score: best.score - passage_cost,
+      start: at,
+    })
 
-      goes_on = scores[position] >= fresh
-      points = if saved[position] == interval { points_if_same } else { points_if_different }
-      score = max(scores[position], fresh) + points
-      size = if goes_on { sizes[position] + 1 } else { 1 }
-      scores[position + 1] = score
-      sizes[position + 1] = size
-
-      // Where a phrase comes twice in the saved tune, the earlier one wins.
-      if score > so_far and score >= best.score {
-        best = Best {
-          score,
-          passage: Passage { typed: at + 1 - size, saved: position + 1 - size, size },
-        }
-      }
+    // Where a phrase comes twice in the saved tune, the earlier one wins.
+    if top > best.score {
+      position =
+        crossed.find_where(lane => lane.score == top) else panic("a lane has the top score")
+      start = crossed[position].start
+      passage = Passage { typed: start, saved: position - (at - start), size: at + 1 - start }
+      best = Best { score: top, passage }
     }
 
     best_before.push(best)
   }
 
   Match { score: best.score, passages: passages_behind(best_before) }
+}
+
+// Lays one more typed interval against every saved one. Each lane goes on with its passage, or
+// starts a `fresh` one if that's better. Returns the top score. A search spends its time here.
+fn extend(edit lanes: [Lane], saved: [Interval], interval: Interval, fresh: Lane) -> Int {
+  require lanes.size == saved.size
+
+  claim every at, lane in lanes {
+    lane.score <= result
+      and if saved[at] == interval { lane.score == max((old lanes)[at].score, fresh.score) + 2 }
+  }
+
+  var top = 0
+  for position, edit lane in lanes {
+    lane.start = if lane.score < fresh.score { fresh.start } else { lane.start }
+    lane.score = max(lane.score, fresh.score)
+      + if saved[position] == interval { points_if_same } else { points_if_different }
+    top = max(top, lane.score)
+  }
+
+  top
 }
 
 fn passages_behind(best_before: [Best]) -> List<Passage> {
