@@ -55,3 +55,41 @@ fn moved_note(note: Note, move: Move) -> Note? {
   wanted = Pitch { step: note.step, alteration: accidental }.semitones() + move.semitones
   Note { step, accidental: try Alteration.of(wanted - Pitch { step, alteration: 0 }.semitones()) }
 }
+
+// What the key signature, or else the note's own accidental, makes of it.
+fn sounding(note: Note, key: Key) -> Pitch {
+  Pitch {
+    step: note.step,
+    alteration: note.accidental else key.alteration_of(pitch.letter_at(note.step)),
+  }
+}
+
+pub proof fn every_note_moves_the_same_distance(
+  note: Note,
+  from: Key,
+  target: Key,
+  direction: Direction,
+) {
+  require -1_000_000 <= note.step <= 1_000_000
+
+  spec to = destination(from, target)
+  spec move = move_between(from, to, direction)
+  claim if moved_note(note, move) is some(new) {
+    sounding(new, to).semitones() == sounding(note, from).semitones() + move.semitones
+  }
+
+  // A key's notes are seven neighbors on the circle of fifths, and they all turn with the keynote.
+  spec new_tonic = Pitch { step: from.tonic().step + move.steps, alteration: to.alteration }
+  prove pitch.letter_at(new_tonic.step) == to.letter
+  height_by_fifths(from.tonic())
+  height_by_fifths(new_tonic)
+  height_by_fifths(sounding(note, from))
+  height_by_fifths(sounding(Note { step: note.step + move.steps }, to))
+}
+
+proof fn height_by_fifths(sound: Pitch) {
+  claim 7 * sound.semitones()
+      == 12 * sound.step + pitch.letter_at(sound.step).fifths + 7 * sound.alteration by {
+    cases sound.step.floor_mod(7)
+  }
+}
