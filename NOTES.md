@@ -16,3 +16,26 @@
 5. Adding grace notes never changes which relatives it finds, or how a bar is counted.
 6. If I type a tune that I already have, in any key, I'm shown it.
 7. Filing a tune never loses or changes another one.
+
+## Other rules that a user would notice
+- A new line doesn't start a part. It takes a double bar or a repeat sign.
+- A lead-in can't directly follow another, and a second ending doesn't begin with one.
+- A lead-in needs no bar to complete it, and has no bar number of its own.
+- A numbered ending starts at a bar line, and never in the middle of a bar.
+- An accidental lasts to the end of its bar in its own octave, and through a tie. One on a grace
+  note affects nothing else.
+- On a strong beat, a rest counts as the note before it, and a double stop as its top note.
+- In other meters the strong beats are every third count if the top number is 6, 9, 12 and so on,
+  each half of the bar if it's even, and otherwise the first. The top number is at most 99.
+- A length, or a bar's running total, whose fraction needs a number above 2,147,483,647 is reported
+  as a mistake. It's never rounded.
+- A tune needs a title, some notes and a readable key, meter and unit to be filed. Mistakes in its
+  notes only bring a warning, since some tunes are crooked.
+- A tune that has been filed or opened isn't listed as its own relative.
+- A variant of a variant joins the same family. If a family's first tune is removed, the next heads it.
+- Ctrl-N keeps the key, meter and unit. Ctrl-T keeps the mode, and clears the editor's undo history.
+- After Ctrl-C or a signal, a draft that isn't filed is saved as a new tune with "(recovered)" after
+  its title. If it can't be saved, it's printed.
+- A window sees other windows' tunes when it next files or removes one. It can't overwrite or remove
+  a tune that another window has changed since.
+- A file that isn't a notebook, or has fields that this version doesn't know, is refused and left alone.

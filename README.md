@@ -1,3 +1,78 @@
 # Fiddle Tune Notebook
 
-A full-screen editor for fiddle tunes in letter notation.
+A full-screen editor for fiddle tunes in letter notation. It counts each bar as you type, and tells
+you when your collection already holds the tune, in any key.
+
+    stet build
+    tmp/main tunes.json
+
+The collection is kept in the file that you name, which is made when you file your first tune.
+
+To try it, type this, press Ctrl-S, give it a title, and press Ctrl-S and then `n`:
+
+    FG|AFDF AFDF|A2d2 d2cB|AFDF AFDF|G2E2 E2|]
+
+Press Ctrl-N, and type the same tune a fourth higher. It's recognized in the third bar.
+
+    Bc|dBGB dBGB|d2{a}g2 g2fe|dBGB (3ded GB|=c2A2 A2|]
+
+| Key | What it does |
+|-|-|
+| Tab, Shift-Tab | Moves among the title, key, meter, unit, notes, relatives and comparison |
+| Ctrl-S | Files the tune as new or as a variant, or saves a correction |
+| Ctrl-N | Starts another tune |
+| Ctrl-O | Lists the collection, to open or remove a tune |
+| Ctrl-T | Rewrites the tune in another key |
+| F1 | Explains the notation and the marks on the screen |
+| Ctrl-Q | Quits, after asking about a tune that isn't filed |
+
+## The notation
+It's the everyday part of ABC, without header lines or chord names. A key is written as `G`, `Bb`,
+`F#m`, `Ador` or `Dmix`. The unit is the length of a plain letter.
+
+| Write | For |
+|-|-|
+| `G,` `C` `c` `c'` | Octaves. `C` is middle C. |
+| `^F` `_B` `=c` | Sharp, flat and natural |
+| `A2` `A/` `A3/2` `z2` | Lengths, and a rest |
+| `(3ABc` `A>B` `A<B` `A-A` | A triplet (or 2 to 9 notes), dotted pairs and a tie |
+| `{ga}B` `[DA]` | Grace notes, and a double stop |
+| `\|` `\|\|` `\|]` | A bar line, the end of a part, and the end of the tune |
+| `\|:` `:\|` `::` `\|1` `:\|2` | Repeats and endings |
+| `( ) ~ . u v` `% …` | Slurs, ornaments, bowings and comments, which are kept but not counted |
+
+## How bars are checked
+A part starts at the beginning, and after a double bar or a repeat sign. A short bar there is a
+lead-in. A part's last bar may be short if it makes a whole bar with that part's lead-in, the next
+part's, or the one that a repeat or the end of the tune goes back to. The bar that you're typing
+isn't a mistake until it's too long.
+
+## How relatives are found
+The strong beats are each half of the bar in a reel or a polka, each group of three in a jig, and
+the first beat in a waltz. The editor takes the intervals between the notes on them, ignoring
+octaves, and lays passages of yours against each saved tune wherever they fit best. Five intervals
+in a row are enough at first, and a longer tune needs more. One shared part of eight bars is enough
+in a reel or a jig.
+
+## What's proved
+- **Counting.** Adding or multiplying two lengths never rounds, and a bar's count is the exact sum
+  of the lengths that were given to its notes. Working those out from the text, as for a triplet,
+  is only tested.
+- **Lead-ins.** A short bar that opens a part is a lead-in, provided that the bar before it couldn't
+  be one too. Its part's last bar, or the bar before it, is no mistake if the two make a whole. The
+  rarer layouts, such as a lead-in outside its repeat sign, are only tested.
+- **Mistakes.** A bar that's too long is always a mistake. So is a short one inside a part, unless
+  it's one of the last two before a `|:`. Turning those verdicts into messages is only tested.
+- **Keys.** Moving all the strong notes the same distance leaves their intervals the same, and the
+  search sees nothing else. Ctrl-T moves each note the same distance, by its own accidental or the
+  key signature. Accidentals that carry through a bar or a tie, and picking the strong notes, are
+  only tested.
+- **Grace notes.** Adding them between any two symbols changes no count, verdict or strong note.
+  Reading the text into symbols is only tested.
+- **Recognizing.** If what's typed has the same intervals as a saved tune's first six or more strong
+  notes, the search finds that tune. Finding variants, and leaving out strangers, is only tested.
+- **Filing.** A change to the notebook adds, replaces or removes just the one tune. Reading and
+  writing the file are only tested, including with failing disks and several windows at once.
+
+The screen and its keys are only tested. With 10,000 tunes of 32 bars, a search takes about a tenth
+of a second, and starting or filing about half a second.
