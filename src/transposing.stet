@@ -89,7 +89,5 @@ pub proof fn every_note_moves_the_same_distance(
 
 proof fn height_by_fifths(sound: Pitch) {
   claim 7 * sound.semitones()
-      == 12 * sound.step + pitch.letter_at(sound.step).fifths + 7 * sound.alteration by {
-    cases sound.step.floor_mod(7)
-  }
+    == 12 * sound.step + pitch.letter_at(sound.step).fifths + 7 * sound.alteration
 }
