@@ -6,7 +6,7 @@ you when your collection already holds the tune, in any key.
     stet build
     tmp/main tunes.json
 
-The collection is kept in the file that you name, which is made when you file your first tune.
+The collection is kept in the file that you name, which is made if it isn't there.
 
 To try it, type this, press Ctrl-S, give it a title, and press Ctrl-S and then `n`:
 

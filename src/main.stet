@@ -35,7 +35,7 @@ fn run_on_screen(edit app: App) -> ui.Ending {
 
 fn main() -> u8 {
   options = cli.read<Options>("fiddle") catch e { return cli.report(e) }
-  notebook = storage.load(options.file.path()) catch e {
+  notebook = storage.open(options.file.path()) catch e {
     return io.report(1, "fiddle: can't open the notebook: {system.unquoted_line(e.message)}")
   }
 

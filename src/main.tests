@@ -17,7 +17,7 @@ test "Ctrl-Q quits, and the terminal is put back" {
   Stdin.after(1s, "GABc")
   Stdin.after(2s, "\x11d")
   expect main() == 0 and Terminal.mode is :normal
-  expect Stdout.out.contains("Notes") and not Fs.files.has("tunes.json")
+  expect Stdout.out.contains("Notes") and storage.load("tunes.json").entries.is_empty()
 }
 
 test "Ctrl-C isn't a success" {
@@ -61,7 +61,14 @@ test "a tune that isn't filed is saved after Ctrl-C or a signal" {
 
 test "it's printed if it can't be saved" {
   run_as_written()
+  _ = storage.save("tunes.json", :add(Tune {}))
   Fs.free_bytes = 0
   Stdin.after(1s, "GABc\x03")
   expect main() == 130 and Stderr.write.calls.any(call => call.args.bytes.contains("K:D\nGABc"))
+}
+
+test "a notebook that can't be made is reported at the start" {
+  run_as_written()
+  Fs.free_bytes = 0
+  expect main() == 1 and Log.lines.any(line => line.contains("can't open the notebook"))
 }

@@ -18,6 +18,20 @@ pub fn load(path: Path) -> Notebook {
   decode(contents)
 }
 
+// Makes the file if it's missing, so that a bad path shows up before a tune has been typed.
+pub fn open(path: Path) -> Notebook {
+  notebook = load(path)
+  if notebook.entries.is_empty() {
+    io.save_new(path, encode(notebook)) catch e {
+      if e.reason is not :exists { fail Failure { message: e.unquoted() } }
+    }
+  }
+
+  notebook
+}
+
+fn encode(notebook: Notebook) -> List<u8> { json.pretty(json.encode(notebook)).into_bytes() }
+
 fn decode(contents: [u8]) -> Notebook {
   json.decode_saved<Notebook>(contents) catch e {
     fail Failure { message: "the file isn't a tune notebook: {e}" }
@@ -31,9 +45,9 @@ pub fn save(path: Path, change: Change) -> (Notebook, Entry) {
   io.update(path, wait: max_wait, contents => {
     var current = if contents is some(bytes) { decode(bytes) } else { Notebook {} }
     entry = current.apply(change)
-    encoded = json.pretty(json.encode(current))
+    encoded = encode(current)
     saved = (current, entry)
-    encoded.into_bytes()
+    encoded
   }) catch e {
     fail match e {
       Failure(failure) => failure

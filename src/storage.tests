@@ -32,3 +32,10 @@ test "windows that file at the same time keep every tune that they say is filed"
     expect filed.all(title => kept.has(title)) and kept[0] == "first"
   })
 }
+
+test "opening makes an empty notebook, and never replaces one" {
+  expect open("tunes.json") == Notebook {} and Fs.files.has("tunes.json")
+  expect open("tunes.json") == Notebook {}
+  _ = save("tunes.json", :add(Tune { title: "first" }))
+  expect open("tunes.json").entries.size == 1 and titles() == ["first"]
+}
