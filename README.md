@@ -58,19 +58,21 @@ in a reel or a jig.
 - **Counting.** Adding or multiplying two lengths never rounds, and a bar's count is the exact sum
   of the lengths that were given to its notes. Working those out from the text, as for a triplet,
   is only tested.
-- **Lead-ins.** A short bar that opens a part is a lead-in, provided that the bar before it couldn't
-  be one too. Its part's last bar, or the bar before it, is no mistake if the two make a whole. The
-  rarer layouts, such as a lead-in outside its repeat sign, are only tested.
+- **Lead-ins.** A short bar that opens a longer part is a lead-in, if it starts the tune or follows
+  a whole bar, a `:|`, or the one short bar that ends a longer part. Its part's last bar, or the bar
+  before it, is no mistake if the two make a whole. Other layouts, such as a lead-in outside its
+  repeat sign, are only tested.
 - **Mistakes.** A bar that's too long is always a mistake. So is a short one inside a part, unless
   it's one of the last two before a `|:`. Turning those verdicts into messages is only tested.
 - **Keys.** Moving all the strong notes the same distance leaves their intervals the same, and the
   search sees nothing else. Ctrl-T moves each note the same distance, by its own accidental or the
-  key signature. Accidentals that carry through a bar or a tie, and picking the strong notes, are
-  only tested.
+  key signature. Accidentals that carry through a bar or a tie, writing the new text, and picking
+  the strong notes are only tested.
 - **Grace notes.** Adding them between any two symbols changes no count, verdict or strong note.
   Reading the text into symbols is only tested.
 - **Recognizing.** If what's typed has the same intervals as a saved tune's first six or more strong
-  notes, the search finds that tune. Finding variants, and leaving out strangers, is only tested.
+  notes, the search finds that tune. Finding variants, leaving out strangers, and keeping the list
+  on the screen up to date are only tested.
 - **Filing.** A change to the notebook adds, replaces or removes just the one tune. Reading and
   writing the file are only tested, including with failing disks and several windows at once.
 
