@@ -17,8 +17,7 @@ pub fn analyze(symbols: [Symbol], key: Key, meter: Meter) -> Analysis {
 
 fn analyze_counted(symbols: [Symbol], key: Key, meter: Meter) -> Analysis {
   timing = rhythm.read(symbols, meter)
-  verdicts =
-    List.filled_by(timing.bars.size, at => bar_check.verdict(timing.bars, meter.bar_length(), at))
+  verdicts = bar_check.verdicts(timing.bars, meter.bar_length())
   beats = outline.strong_beats(timing.bars, verdicts, meter)
   strong_notes = outline.strong_notes(beats, outline.heard_pitches(symbols, key))
   Analysis { rhythm: timing, verdicts, strong_notes }

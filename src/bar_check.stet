@@ -15,27 +15,38 @@ pub table Verdict | is_mistake: Bool {
 }
 
 // `full` is the length of a whole bar.
-pub fn verdict(bars: [Bar], full: Fraction, at: Size) -> Verdict {
-  require at < bars.size
+pub fn verdicts(bars: [Bar], full: Fraction) -> List<Verdict> {
+  claim result.size == bars.size
+  claim every at, found in result {
+    (found is :too_long) == is_long(bars, full, at)
+      and (found is :full) == not (is_short(bars, full, at) or is_long(bars, full, at))
+  }
 
-  claim (result is :too_long) == is_long(bars, full, at)
-  claim (result is :full) == not (is_short(bars, full, at) or is_long(bars, full, at))
+  is_lead_in = find_lead_ins(bars, full)
+  List.filled_by(bars.size, at => verdict(bars, full, is_lead_in, at))
+}
 
+fn verdict(bars: [Bar], full: Fraction, is_lead_in: [Bool], at: Size) -> Verdict {
   length = bars[at].count.length
   if length.equals(full) { return :full }
   if full.is_below(length) { return :too_long }
   if bars[at].closing is none { return :unfinished }
-  if is_lead_in(bars, full, at) { return :lead_in }
-  if lead_ins_completed_by(bars, full, at).is_empty() { :too_short } else { :completing }
+  if is_lead_in[at] { return :lead_in }
+  if lead_ins_completed_by(bars, full, is_lead_in, at).is_empty() {
+    :too_short
+  } else {
+    :completing
+  }
 }
 
 // Lead-ins of over half a bar that nothing completes. They may be whole bars with a note left out.
 pub fn doubtful_lead_ins(bars: [Bar], full: Fraction) -> List<Size> {
+  is_lead_in = find_lead_ins(bars, full)
   var long = List<Size>(), completed = Set<Size>()
   for at, bar in bars {
-    match verdict(bars, full, at) {
+    match verdict(bars, full, is_lead_in, at) {
       :lead_in => if is_over_half(bar.count.length, full) { long.push(at) }
-      :completing => completed.extend(lead_ins_completed_by(bars, full, at))
+      :completing => completed.extend(lead_ins_completed_by(bars, full, is_lead_in, at))
       :full | :unfinished | :too_short | :too_long => {}
     }
   }
@@ -79,14 +90,19 @@ fn looks_like_lead_in(bars: [Bar], full: Fraction, at: Size) -> Bool {
 
   // It may also stand just outside the repeat that it leads into, as in G6|ef|:g8.
   line.starts_repeat
-    and not starts_part(bars, at - 1)
     and bars[at - 1].count.length.is_below(full)
     and make_a_whole(bars, full, at - 1, at)
 }
 
-// A lead-in leads into a whole bar, so in D|:GAB| the second bar isn't another.
-fn is_lead_in(bars: [Bar], full: Fraction, at: Size) -> Bool {
-  looks_like_lead_in(bars, full, at) and (at == 0 or not looks_like_lead_in(bars, full, at - 1))
+// Whether each bar is a lead-in. One leads into a whole bar, so in D|:GAB| the second isn't
+// another.
+fn find_lead_ins(bars: [Bar], full: Fraction) -> List<Bool> {
+  var is_lead_in = List<Bool>()
+  for at in 0..bars.size {
+    is_lead_in.push(looks_like_lead_in(bars, full, at) and (at == 0 or not is_lead_in[at - 1]))
+  }
+
+  is_lead_in
 }
 
 fn start_of_part(bars: [Bar], at: Size) -> Size {
@@ -108,27 +124,27 @@ fn start_of_repeat(bars: [Bar], at: Size) -> Size {
 
 // Only the last bar of a part can complete a lead-in. That may be the next part's, its own part's,
 // the one that its repeat goes back to, or at the very end the tune's first.
-fn lead_ins_completed_by(bars: [Bar], full: Fraction, at: Size) -> List<Size> {
+fn lead_ins_completed_by(bars: [Bar], full: Fraction, is_lead_in: [Bool], at: Size) -> List<Size> {
   line = line_after(bars[at])
   is_last = at + 1 == bars.size
   var lead_ins = List<Size>()
-  if not is_last and is_lead_in(bars, full, at + 1) {
+  if not is_last and is_lead_in[at + 1] {
     lead_ins.push(at + 1)
   } else if not is_last and not divides_parts(line) {
     return []
   }
 
-  lead_ins.extend(lead_in_to(bars, full, start_of_part(bars, at)))
+  lead_ins.extend(lead_in_to(is_lead_in, start_of_part(bars, at)))
   if line.ends_repeat {
-    lead_ins.extend(lead_in_to(bars, full, start_of_repeat(bars, at)))
+    lead_ins.extend(lead_in_to(is_lead_in, start_of_repeat(bars, at)))
   }
 
-  if is_last { lead_ins.extend(lead_in_to(bars, full, 0)) }
+  if is_last { lead_ins.extend(lead_in_to(is_lead_in, 0)) }
   lead_ins.filter(lead_in => make_a_whole(bars, full, lead_in, at))
 }
 
 // The lead-in of a part that starts at that bar, which is written inside the part or just before.
-fn lead_in_to(bars: [Bar], full: Fraction, start: Size) -> List<Size> {
-  if is_lead_in(bars, full, start) { return [start] }
-  if start > 0 and is_lead_in(bars, full, start - 1) { [start - 1] } else { [] }
+fn lead_in_to(is_lead_in: [Bool], start: Size) -> List<Size> {
+  if is_lead_in[start] { return [start] }
+  if start > 0 and is_lead_in[start - 1] { [start - 1] } else { [] }
 }

@@ -9,54 +9,58 @@ fn bars_of(text: Str) -> List<Bar> {
 }
 
 // A word for each bar of a reel.
-fn verdicts(text: Str) -> Text {
-  bars = bars_of(text)
-  List.filled_by(bars.size, at => Text(verdict(bars, reel.bar_length(), at).name)).join(" ")
+fn judged(text: Str) -> Text {
+  verdicts(bars_of(text), reel.bar_length()).map(found => Text(found.name)).join(" ")
 }
 
 test "bars of the wrong length" {
-  expect verdicts("G8|G7|G9|(3GAB G5|G8|]") == "full too_short too_long too_short full"
-  expect verdicts("G8|G4|G4|G8") == "full too_short too_short full"
+  expect judged("G8|G7|G9|(3GAB G5|G8|]") == "full too_short too_long too_short full"
+  expect judged("G8|G4|G4|G8") == "full too_short too_short full"
 }
 
 test "the bar that's being typed isn't a mistake until it's too long" {
-  expect verdicts("GAB") == "unfinished"
-  expect verdicts("G8|G7") == "full unfinished"
-  expect verdicts("G8|G9") == "full too_long"
+  expect judged("GAB") == "unfinished"
+  expect judged("G8|G7") == "full unfinished"
+  expect judged("G8|G9") == "full too_long"
 }
 
 test "a lead-in, and the end of its own part" {
-  expect verdicts(each("D|G8|G7|]", "|:D|G8|G7:|", "D|:G8|G7:|", "D||G8|G7|", "(3DEF|G8|G6||"))
+  expect judged(each("D|G8|G7|]", "|:D|G8|G7:|", "D|:G8|G7:|", "D||G8|G7|", "(3DEF|G8|G6||"))
     == "lead_in full completing"
-  expect verdicts("D|G8|G6|]") == "lead_in full too_short"
-  expect verdicts("D|G8|G8|]") == "lead_in full full"
-  expect verdicts("D|G7|G8|]") == "lead_in too_short full"
+  expect judged("D|G8|G6|]") == "lead_in full too_short"
+  expect judged("D|G8|G8|]") == "lead_in full full"
+  expect judged("D|G7|G8|]") == "lead_in too_short full"
 }
 
 test "a part's last bar may complete the next part's lead-in" {
-  expect verdicts(each("G8|G6||ef|g8", "G8|G6:|\n|:ef|g8", "G8|G6::ef|g8", "G8|G6|ef|:g8"))
+  expect judged(each("G8|G6||ef|g8", "G8|G6:|\n|:ef|g8", "G8|G6::ef|g8", "G8|G6|ef|:g8"))
     == "full completing lead_in full"
-  expect verdicts("G8|G6||ef") == "full completing unfinished"
-  expect verdicts("G8|G6||e|g8") == "full too_short lead_in full"
-  expect verdicts("G8|G8|ef|:g8") == "full full too_short full"
+  expect judged("G8|G6||ef") == "full completing unfinished"
+  expect judged("G8|G6||e|g8") == "full too_short lead_in full"
+  expect judged("G8|G8|ef|:g8") == "full full too_short full"
 }
 
 test "first and second endings may complete different lead-ins" {
-  expect verdicts("|:D|G8|1 G7:|2 G6||ef|g8|g6|]")
+  expect judged("|:D|G8|1 G7:|2 G6||ef|g8|g6|]")
     == "lead_in full completing completing lead_in full completing"
-  expect verdicts("|:D|G8|[1 G7:|[2 G8|G7||g8") == "lead_in full completing full completing full"
+  expect judged("|:D|G8|[1 G7:|[2 G8|G7||g8") == "lead_in full completing full completing full"
 }
 
 test "a second ending isn't a lead-in, and nor is a bar that follows one" {
-  expect verdicts("|:G8|1 G8:|2 G3|G8||") == "full full too_short full"
-  expect verdicts("D|:G7|G8:|") == "lead_in too_short full"
-  expect verdicts("G8||G3|]") == "full too_short"
+  expect judged("|:G8|1 G8:|2 G3|G8||") == "full full too_short full"
+  expect judged("D|:G7|G8:|") == "lead_in too_short full"
+  expect judged("G8||G3|]") == "full too_short"
+}
+
+test "a part of one short bar doesn't stop the next part from having a lead-in" {
+  expect judged("D|:G7||ef|g8|g6|]") == "lead_in completing lead_in full completing"
+  expect judged("DE||G6|ef|:g8") == "lead_in completing lead_in full"
 }
 
 test "an earlier part's lead-in counts only where the player goes back to it" {
-  expect verdicts("|:D|G8||g8|g7:|a8") == "lead_in full full completing full"
-  expect verdicts("D|G8||g8|g7|]") == "lead_in full full completing"
-  expect verdicts("|:D|G7::g8|g7:|a8") == "lead_in completing full too_short full"
+  expect judged("|:D|G8||g8|g7:|a8") == "lead_in full full completing full"
+  expect judged("D|G8||g8|g7|]") == "lead_in full full completing"
+  expect judged("|:D|G7::g8|g7:|a8") == "lead_in completing full too_short full"
 }
 
 test "a long lead-in is in doubt until a bar completes it" {

@@ -38,14 +38,14 @@ spec fn is_short_opening(bars: [Bar], full: Fraction, at: Int) -> Bool {
 pub proof fn a_lead_in_is_no_mistake(bars: [Bar], full: Fraction, at: Size) {
   require is_short_opening(bars, full, at)
 
-  claim verdict(bars, full, at) is :lead_in
+  claim verdicts(bars, full)[at] is :lead_in
 }
 
 pub proof fn a_bar_may_complete_the_next_lead_in(bars: [Bar], full: Fraction, at: Size) {
   require is_short(bars, full, at) and is_short_opening(bars, full, at + 1)
   require full.is_sum(bars[at + 1].count.length, bars[at].count.length)
 
-  claim not verdict(bars, full, at).is_mistake
+  claim not verdicts(bars, full)[at].is_mistake
 }
 
 pub proof fn a_part_may_complete_its_own_lead_in(
@@ -59,7 +59,7 @@ pub proof fn a_part_may_complete_its_own_lead_in(
   require has_part_line_after(bars, last) or last == bars.size - 1
   require full.is_sum(bars[first].count.length, bars[last].count.length)
 
-  claim not verdict(bars, full, last).is_mistake
+  claim not verdicts(bars, full)[last].is_mistake
 }
 
 // The rest say that allowing for lead-ins doesn't hide real mistakes.
@@ -70,13 +70,13 @@ pub proof fn a_short_bar_inside_a_part_is_a_mistake(bars: [Bar], full: Fraction,
   require not is_first_of_part(bars, at) and not has_part_line_after(bars, at)
   require not (bars[at + 1].closing is some(line) and line.starts_repeat)
 
-  claim verdict(bars, full, at) is :too_short
+  claim verdicts(bars, full)[at] is :too_short
 }
 
 pub proof fn a_completing_bar_makes_an_exact_whole(bars: [Bar], full: Fraction, at: Size) {
   require at < bars.size
 
-  claim if verdict(bars, full, at) is :completing {
+  claim if verdicts(bars, full)[at] is :completing {
     any other in 0..bars.size {
       is_short(bars, full, other) and full.is_sum(bars[other].count.length, bars[at].count.length)
     }
