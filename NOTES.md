@@ -4,6 +4,9 @@
 - **How long may a lead-in be?** A first bar with a note missing looks just like a long lead-in.
   Any short bar at the start of a part is taken as a lead-in, and is never a mistake. If it's over
   half a bar and no bar completes it, the editor asks about it.
+- **Is a short bar just before `|:` or `||` a lead-in?** It looks just like a part's last bar with
+  notes missing, so it's a lead-in only if another bar completes it. In `G8|G8|ef|:g8|g6:|`, `ef` is
+  called short until `g6:|` is typed, and it stays so if that part ends with a whole bar.
 - **Which letter notation?** The spec names none, so it's the everyday part of ABC, which
   collectors already know. A tune has one key and one meter.
 - **How alike is a "likely relative"?** The spec gives no measure, so the one in README.md is ours.
@@ -20,7 +23,11 @@
 ## Other rules that a user would notice
 - A new line doesn't start a part. It takes a double bar or a repeat sign.
 - A lead-in can't directly follow another, and a second ending doesn't begin with one.
-- A lead-in needs no bar to complete it, and has no bar number of its own.
+- A bar that ends with `:|` or `|]` is never a lead-in.
+- A lead-in at the start of a part needs no bar to complete it. No lead-in has a bar number of its own.
+- A `||` with nothing after it yet opens no part.
+- A later bar doesn't make a lead-in of the bar before its part's sign if the part begins with a
+  lead-in, or if that bar is over half a bar and completes the lead-in of the part that it ends.
 - A numbered ending starts at a bar line, and never in the middle of a bar.
 - An accidental lasts to the end of its bar in its own octave, and through a tie. One on a grace
   note affects nothing else.

@@ -43,9 +43,10 @@ It's the everyday part of ABC, without header lines or chord names. A key is wri
 
 ## How bars are checked
 A part starts at the beginning, and after a double bar or a repeat sign. A short bar there is a
-lead-in. A part's last bar may be short if it makes a whole bar with that part's lead-in, the next
-part's, or the one that a repeat or the end of the tune goes back to. The bar that you're typing
-isn't a mistake until it's too long.
+lead-in. So is one just before the `|:` or `||` that opens a part, if the bar before it, or the end
+of that part or repeat, completes it. A part's last bar may be short if it makes a whole bar with
+that part's lead-in, the next part's, or the one that a repeat or the end of the tune goes back to.
+The bar that you're typing isn't a mistake until it's too long.
 
 ## How relatives are found
 The strong beats are each half of the bar in a reel or a polka, each group of three in a jig, and

@@ -83,26 +83,71 @@ fn make_a_whole(bars: [Bar], full: Fraction, a: Size, b: Size) -> Bool {
   fraction.add_up_to(bars[a].count.length, bars[b].count.length, full)
 }
 
-fn looks_like_lead_in(bars: [Bar], full: Fraction, at: Size) -> Bool {
-  line = line_after(bars[at])
-  if not bars[at].count.length.is_below(full) or line.ends_repeat or line.is_final { return false }
-  if starts_part(bars, at) { return true }
+fn is_under_full(bar: Bar, full: Fraction) -> Bool { bar.count.length.is_below(full) }
 
-  // It may also stand just outside the repeat that it leads into, as in G6|ef|:g8.
-  line.starts_repeat
-    and bars[at - 1].count.length.is_below(full)
-    and make_a_whole(bars, full, at - 1, at)
+fn could_lead_in(bar: Bar, full: Fraction) -> Bool {
+  line = line_after(bar)
+  is_under_full(bar, full) and not line.ends_repeat and not line.is_final
 }
 
-// Whether each bar is a lead-in. One leads into a whole bar, so in D|:GAB| the second isn't
-// another.
+// Whether a short bar stands just before the sign that opens a part, as in G6|ef|:g8. A double bar
+// with nothing after it may be the end of the tune.
+fn stands_before_part(bars: [Bar], full: Fraction, at: Size) -> Bool {
+  line = line_after(bars[at])
+  could_lead_in(bars[at], full)
+    and (line.starts_repeat or (line.is_double and at + 1 < bars.size))
+    and not line.starts_ending
+    and not (at > 0 and line_after(bars[at - 1]).starts_ending)
+}
+
+// Whether each bar is a lead-in.
 fn find_lead_ins(bars: [Bar], full: Fraction) -> List<Bool> {
   var is_lead_in = List<Bool>()
-  for at in 0..bars.size {
-    is_lead_in.push(looks_like_lead_in(bars, full, at) and (at == 0 or not is_lead_in[at - 1]))
+  for at in 0..bars.size { is_lead_in.push(leads_in(bars, full, is_lead_in, at)) }
+  is_lead_in
+}
+
+// `is_lead_in` has the answers for the bars before this one.
+fn leads_in(bars: [Bar], full: Fraction, is_lead_in: [Bool], at: Size) -> Bool {
+  // A lead-in leads into a whole bar, so in D|:GAB| the second bar isn't another.
+  if not could_lead_in(bars[at], full) or (at > 0 and is_lead_in[at - 1]) { return false }
+  if starts_part(bars, at) { return true }
+
+  // Before a part's sign it looks just like a last bar with notes left out, so it's a lead-in only
+  // if another bar completes it.
+  if not stands_before_part(bars, full, at) { return false }
+  if make_a_whole(bars, full, at, at - 1) { return true }
+
+  next_part_has_one = at + 1 < bars.size and could_lead_in(bars[at + 1], full)
+  if next_part_has_one { return false }
+
+  // In D|G8|G7||g8|g|], G7 completes D, and the mistake is in the last bar.
+  if is_over_half(bars[at].count.length, full)
+      and lead_in_to(is_lead_in, start_of_part(bars, at))
+        .any(own => make_a_whole(bars, full, own, at)) {
+    return false
   }
 
-  is_lead_in
+  is_completed_later(bars, full, at)
+}
+
+// Whether the part that starts after that bar, or a repeat that goes back there, ends with a bar
+// that completes it.
+fn is_completed_later(bars: [Bar], full: Fraction, lead_in: Size) -> Bool {
+  var is_in_part = true, is_in_repeat = starts_repeat(bars, lead_in + 1)
+  for at in lead_in + 1..bars.size {
+    if bars[at].closing is some(line) and make_a_whole(bars, full, lead_in, at) {
+      ends_part =
+        divides_parts(line) or at + 1 == bars.size or stands_before_part(bars, full, at + 1)
+      if (is_in_part and ends_part) or (is_in_repeat and line.ends_repeat) { return true }
+    }
+
+    is_in_part = is_in_part and not starts_part(bars, at + 1)
+    is_in_repeat = is_in_repeat and not starts_repeat(bars, at + 1)
+    if not is_in_part and not is_in_repeat { return false }
+  }
+
+  false
 }
 
 fn start_of_part(bars: [Bar], at: Size) -> Size {

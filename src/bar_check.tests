@@ -40,6 +40,38 @@ test "a part's last bar may complete the next part's lead-in" {
   expect judged("G8|G8|ef|:g8") == "full full too_short full"
 }
 
+test "a lead-in may stand before a double bar, as it may before a repeat sign" {
+  expect judged("G8|G6|ef||g8|g6|]") == "full completing lead_in full completing"
+  expect judged("G8|G6|ef||g8|g8|]") == "full completing lead_in full full"
+  expect judged("G8|G6|ef||g7|g8|]") == "full completing lead_in too_short full"
+  expect judged(each("G8|G6|ef||", "G8|G6|ef|]", "G8|G6|ef:|")) == "full too_short too_short"
+}
+
+test "a lead-in before its part's sign may be completed by that part alone" {
+  expect judged(each("G8|G8|ef|:g8|g6:|", "G8|G8|ef||g8|g6|]", "G8|G8|e6||g8|g2|"))
+    == "full full lead_in full completing"
+  expect judged("D|G7|ef|:g8|g6:|") == "lead_in completing lead_in full completing"
+  expect judged("G8|ef|:g8|1 g6:|2 g8|]") == "full lead_in full completing full"
+  expect judged("G8|ef|:g8|1 g8:|2 g6|]") == "full lead_in full full completing"
+  expect judged("G8|ef|:g8||a8|a6:|") == "full lead_in full full completing"
+  expect judged("G8|ef||g8|g6|a||a8|a7|]") == "full lead_in full completing lead_in full completing"
+  expect judged("G4|G8|e4|:g8|g4:|a8") == "lead_in full lead_in full completing full"
+}
+
+test "a short bar before a part's sign is a mistake if no bar in the right place completes it" {
+  expect judged("G8|ef|:") == "full too_short"
+  expect judged("G8|G7||g8|g8|]") == "full too_short full full"
+  expect judged("G8|ef|:g8|g5:|") == "full too_short full too_short"
+  expect judged("G8|ef|:g8|g6|g8:|") == "full too_short full too_short full"
+  expect judged(each("G8|ef|:g8::a8|a6:|", "G8|ef||g8||a8|a6:|", "G8|ef|:g8||a8|a6|]"))
+    == "full too_short full full too_short"
+}
+
+test "a part's last bar isn't taken for the next part's lead-in" {
+  expect judged("D|G8|G7||g8|g|]") == "lead_in full completing full too_short"
+  expect judged("G4|G8|G4||g4|g8|g4|]") == "lead_in full completing lead_in full completing"
+}
+
 test "first and second endings may complete different lead-ins" {
   expect judged("|:D|G8|1 G7:|2 G6||ef|g8|g6|]")
     == "lead_in full completing completing lead_in full completing"
@@ -48,6 +80,7 @@ test "first and second endings may complete different lead-ins" {
 
 test "a second ending isn't a lead-in, and nor is a bar that follows one" {
   expect judged("|:G8|1 G8:|2 G3|G8||") == "full full too_short full"
+  expect judged("|:D|G8|1 G7:|2 G|:g8") == "lead_in full completing too_short full"
   expect judged("D|:G7|G8:|") == "lead_in too_short full"
   expect judged("G8||G3|]") == "full too_short"
 }
