@@ -3,7 +3,7 @@ import ./fraction { Fraction }
 import ./notation { BarLine }
 import ./rhythm { Bar }
 
-part bar_rules
+part bar_terms, bar_rules
 
 pub table Verdict | is_mistake: Bool {
   full            | false
@@ -16,6 +16,7 @@ pub table Verdict | is_mistake: Bool {
 
 // `full` is the length of a whole bar.
 pub fn verdicts(bars: [Bar], full: Fraction) -> List<Verdict> {
+  claim never panics
   claim result.size == bars.size
   claim every at, found in result {
     (found is :too_long) == is_long(bars, full, at)
@@ -80,6 +81,8 @@ fn starts_repeat(bars: [Bar], at: Size) -> Bool {
 }
 
 fn make_a_whole(bars: [Bar], full: Fraction, a: Size, b: Size) -> Bool {
+  claim result == fill_a_bar(bars, full, a, b)
+
   fraction.add_up_to(bars[a].count.length, bars[b].count.length, full)
 }
 
@@ -93,6 +96,10 @@ fn could_lead_in(bar: Bar, full: Fraction) -> Bool {
 // Whether a short bar stands just before the sign that opens a part, as in G6|ef|:g8. A double bar
 // with nothing after it may be the end of the tune.
 fn stands_before_part(bars: [Bar], full: Fraction, at: Size) -> Bool {
+  require at < bars.size
+
+  claim result == is_before_sign(bars, full, at)
+
   line = line_after(bars[at])
   could_lead_in(bars[at], full)
     and (line.starts_repeat or (line.is_double and at + 1 < bars.size))
@@ -102,13 +109,32 @@ fn stands_before_part(bars: [Bar], full: Fraction, at: Size) -> Bool {
 
 // Whether each bar is a lead-in.
 fn find_lead_ins(bars: [Bar], full: Fraction) -> List<Bool> {
+  claim result.size == bars.size and marks_the_lead_ins(bars, full, result)
+
   var is_lead_in = List<Bool>()
-  for at in 0..bars.size { is_lead_in.push(leads_in(bars, full, is_lead_in, at)) }
+  for at in 0..bars.size {
+    invariant is_lead_in.size == at and marks_the_lead_ins(bars, full, is_lead_in)
+
+    next = leads_in(bars, full, is_lead_in, at)
+    prove every other in 0..=at {
+      fits_lead_in(bars, full, is_lead_in + [next], other)
+        == fits_lead_in(bars, full, is_lead_in, other)
+    } by {
+      later_marks_change_nothing(bars, full, is_lead_in, next, other)
+    }
+
+    is_lead_in.push(next)
+  }
+
   is_lead_in
 }
 
 // `is_lead_in` has the answers for the bars before this one.
 fn leads_in(bars: [Bar], full: Fraction, is_lead_in: [Bool], at: Size) -> Bool {
+  require at < bars.size and is_lead_in.size == at
+
+  claim result == fits_lead_in(bars, full, is_lead_in, at)
+
   // A lead-in leads into a whole bar, so in D|:GAB| the second bar isn't another.
   if not could_lead_in(bars[at], full) or (at > 0 and is_lead_in[at - 1]) { return false }
   if starts_part(bars, at) { return true }
@@ -116,7 +142,7 @@ fn leads_in(bars: [Bar], full: Fraction, is_lead_in: [Bool], at: Size) -> Bool {
   // Before a part's sign it looks just like a last bar with notes left out, so it's a lead-in only
   // if another bar completes it.
   if not stands_before_part(bars, full, at) { return false }
-  if make_a_whole(bars, full, at, at - 1) { return true }
+  if is_under_full(bars[at - 1], full) and make_a_whole(bars, full, at, at - 1) { return true }
 
   next_part_has_one = at + 1 < bars.size and could_lead_in(bars[at + 1], full)
   if next_part_has_one { return false }
@@ -134,17 +160,28 @@ fn leads_in(bars: [Bar], full: Fraction, is_lead_in: [Bool], at: Size) -> Bool {
 // Whether the part that starts after that bar, or a repeat that goes back there, ends with a bar
 // that completes it.
 fn is_completed_later(bars: [Bar], full: Fraction, lead_in: Size) -> Bool {
-  var is_in_part = true, is_in_repeat = starts_repeat(bars, lead_in + 1)
+  require lead_in < bars.size and starts_part(bars, lead_in + 1)
+
+  claim result
+    == any at in lead_in + 1..bars.size { completes_across_sign(bars, full, at, lead_in) }
+
+  var is_same_part = true, is_same_repeat = starts_repeat(bars, lead_in + 1)
   for at in lead_in + 1..bars.size {
+    invariant is_same_part == is_in_part(bars, lead_in + 1, at)
+    invariant is_same_repeat == is_in_repeat(bars, lead_in + 1, at)
+    invariant every earlier in lead_in + 1..at {
+      not completes_across_sign(bars, full, earlier, lead_in)
+    }
+
     if bars[at].closing is some(line) and make_a_whole(bars, full, lead_in, at) {
       ends_part =
         divides_parts(line) or at + 1 == bars.size or stands_before_part(bars, full, at + 1)
-      if (is_in_part and ends_part) or (is_in_repeat and line.ends_repeat) { return true }
+      if (is_same_part and ends_part) or (is_same_repeat and line.ends_repeat) { return true }
     }
 
-    is_in_part = is_in_part and not starts_part(bars, at + 1)
-    is_in_repeat = is_in_repeat and not starts_repeat(bars, at + 1)
-    if not is_in_part and not is_in_repeat { return false }
+    is_same_part = is_same_part and not starts_part(bars, at + 1)
+    is_same_repeat = is_same_repeat and not starts_repeat(bars, at + 1)
+    if not is_same_part and not is_same_repeat { return false }
   }
 
   false
@@ -153,8 +190,7 @@ fn is_completed_later(bars: [Bar], full: Fraction, lead_in: Size) -> Bool {
 fn start_of_part(bars: [Bar], at: Size) -> Size {
   require at < bars.size
 
-  claim result <= at and is_first_of_part(bars, result)
-  claim every later in result + 1..at + 1 { not is_first_of_part(bars, later) }
+  claim is_in_part(bars, result, at)
 
   var start = at
   while not starts_part(bars, start) { start -= 1 }
@@ -162,6 +198,10 @@ fn start_of_part(bars: [Bar], at: Size) -> Size {
 }
 
 fn start_of_repeat(bars: [Bar], at: Size) -> Size {
+  require at < bars.size
+
+  claim is_in_repeat(bars, result, at)
+
   var start = at
   while not starts_repeat(bars, start) { start -= 1 }
   start
@@ -170,6 +210,13 @@ fn start_of_repeat(bars: [Bar], at: Size) -> Size {
 // Only the last bar of a part can complete a lead-in. That may be the next part's, its own part's,
 // the one that its repeat goes back to, or at the very end the tune's first.
 fn lead_ins_completed_by(bars: [Bar], full: Fraction, is_lead_in: [Bool], at: Size) -> List<Size> {
+  require at < bars.size and is_lead_in.size == bars.size
+
+  claim every lead_in in result { completes(bars, full, is_lead_in, at, lead_in) }
+  claim every lead_in in 0..bars.size {
+    if completes(bars, full, is_lead_in, at, lead_in) { result.has(lead_in) }
+  }
+
   line = line_after(bars[at])
   is_last = at + 1 == bars.size
   var lead_ins = List<Size>()
@@ -190,6 +237,17 @@ fn lead_ins_completed_by(bars: [Bar], full: Fraction, is_lead_in: [Bool], at: Si
 
 // The lead-in of a part that starts at that bar, which is written inside the part or just before.
 fn lead_in_to(is_lead_in: [Bool], start: Size) -> List<Size> {
-  if is_lead_in[start] { return [start] }
-  if start > 0 and is_lead_in[start - 1] { [start - 1] } else { [] }
+  require start < is_lead_in.size
+
+  claim every at in result {
+    at < is_lead_in.size and is_lead_in[at] and start - 1 <= at <= start
+  }
+
+  claim if is_lead_in[start] { result.has(start) }
+  claim if start > 0 and is_lead_in[start - 1] { result.has(start - 1) }
+
+  var lead_ins = List<Size>()
+  if start > 0 and is_lead_in[start - 1] { lead_ins.push(start - 1) }
+  if is_lead_in[start] { lead_ins.push(start) }
+  lead_ins
 }

@@ -1,84 +1,118 @@
-// What's proved about the verdicts. The terms are defined again here, apart from the code.
+// What's proved about the verdicts, in the terms of bar_terms.stet.
 part of bar_check
 
-spec fn is_short(bars: [Bar], full: Fraction, at: Int) -> Bool {
-  0 <= at < bars.size
-    and bars[at].count.length.top * full.bottom < full.top * bars[at].count.length.bottom
+// It may still be being typed, as ef is in G6||ef.
+spec fn is_taken_as_lead_in(bars: [Bar], found: [Verdict], at: Int) -> Bool {
+  found.get(at) == :lead_in or (found.get(at) == :unfinished and is_first_of_part(bars, at))
 }
 
-spec fn is_long(bars: [Bar], full: Fraction, at: Int) -> Bool {
-  0 <= at < bars.size
-    and bars[at].count.length.top * full.bottom > full.top * bars[at].count.length.bottom
+pub proof fn a_short_bar_that_opens_a_part_is_a_lead_in(bars: [Bar], full: Fraction, at: Size) {
+  require is_first_of_part(bars, at)
+    and is_short_and_leads_on(bars, full, at)
+    and is_closed(bars, at)
+
+  spec found = verdicts(bars, full)
+  claim found[at] is :lead_in or found.get(at - 1) == :lead_in
+
+  // The one short bar that ends a longer part never takes its place.
+  claim if not is_first_of_part(bars, at - 1) and not is_short(bars, full, at - 2) {
+    found[at] is :lead_in
+  }
 }
 
-spec fn has_part_line_after(bars: [Bar], at: Int) -> Bool {
-  0 <= at < bars.size
-    and bars[at].closing is some(line)
-    and (line.is_double or line.is_final or line.starts_repeat or line.ends_repeat)
+// As in G8|G6|ef||g8.
+pub proof fn a_bar_may_be_split_before_a_sign(bars: [Bar], full: Fraction, at: Size) {
+  require is_short(bars, full, at) and is_before_sign(bars, full, at + 1)
+  require fill_a_bar(bars, full, at + 1, at)
+
+  spec found = verdicts(bars, full)
+  claim not found[at].is_mistake
+  claim found[at + 1] is :lead_in or is_taken_as_lead_in(bars, found, at)
 }
 
-spec fn is_first_of_part(bars: [Bar], at: Int) -> Bool {
-  at == 0
-    or (has_part_line_after(bars, at - 1)
-      and bars[at - 1].closing is some(line)
-      and not line.starts_ending)
-}
+// As in G8|G8|ef|:g8|g6:|. A long one may turn out to complete the lead-in of the part before.
+pub proof fn a_part_may_complete_the_bar_before_its_sign(
+  bars: [Bar],
+  full: Fraction,
+  at: Size,
+  last: Size,
+) {
+  require is_before_sign(bars, full, at) and not is_short_and_leads_on(bars, full, at + 1)
+  require completes_across_sign(bars, full, last, at)
 
-// A short bar that opens a part and doesn't also close it. What comes before it is nothing, a whole
-// bar, a :| or the short last bar of a longer part.
-spec fn is_short_opening(bars: [Bar], full: Fraction, at: Int) -> Bool {
-  is_short(bars, full, at)
-    and is_first_of_part(bars, at)
-    and (bars[at].closing is some(line) and not line.ends_repeat and not line.is_final)
-    and (not is_short(bars, full, at - 1)
-      or (bars[at - 1].closing is some(before) and before.ends_repeat)
-      or (not is_first_of_part(bars, at - 1) and not is_short(bars, full, at - 2)))
-}
-
-pub proof fn a_lead_in_is_no_mistake(bars: [Bar], full: Fraction, at: Size) {
-  require is_short_opening(bars, full, at)
-
-  claim verdicts(bars, full)[at] is :lead_in
+  spec found = verdicts(bars, full)
+  claim found[at] is :lead_in
+    or is_taken_as_lead_in(bars, found, at - 1)
+    or (found[at] is :completing and is_most_of_a_bar(bars, full, at))
 }
 
 pub proof fn a_bar_may_complete_the_next_lead_in(bars: [Bar], full: Fraction, at: Size) {
-  require is_short(bars, full, at) and is_short_opening(bars, full, at + 1)
-  require full.is_sum(bars[at + 1].count.length, bars[at].count.length)
+  require is_short(bars, full, at) and fill_a_bar(bars, full, at + 1, at)
 
-  claim not verdicts(bars, full)[at].is_mistake
+  spec found = verdicts(bars, full)
+  claim if is_taken_as_lead_in(bars, found, at + 1) { not found[at].is_mistake }
 }
 
-pub proof fn a_part_may_complete_its_own_lead_in(
+// That's its own part's lead-in, or the one that its repeat or the end of the tune goes back to.
+pub proof fn a_part_may_complete_an_earlier_lead_in(
   bars: [Bar],
   full: Fraction,
-  first: Size,
+  lead_in: Size,
   last: Size,
 ) {
-  require first < last and is_short_opening(bars, full, first) and is_short(bars, full, last)
-  require every at in first + 1..last + 1 { not is_first_of_part(bars, at) }
-  require has_part_line_after(bars, last) or last == bars.size - 1
-  require full.is_sum(bars[first].count.length, bars[last].count.length)
+  require is_short(bars, full, last) and completes_earlier(bars, full, last, lead_in)
 
-  claim not verdicts(bars, full)[last].is_mistake
+  spec found = verdicts(bars, full)
+  spec ends_part = is_last_of_part(bars, last) or found.get(last + 1) == :lead_in
+  claim if found.get(lead_in) == :lead_in and ends_part { not found[last].is_mistake }
 }
 
 // The rest say that allowing for lead-ins doesn't hide real mistakes.
 
-// The bar before the last of a part is left out only if a |: follows, as in G6|ef|:g8.
 pub proof fn a_short_bar_inside_a_part_is_a_mistake(bars: [Bar], full: Fraction, at: Size) {
-  require is_short(bars, full, at) and at + 1 < bars.size and bars[at].closing is not none
-  require not is_first_of_part(bars, at) and not has_part_line_after(bars, at)
-  require not (bars[at + 1].closing is some(line) and line.starts_repeat)
+  require is_short(bars, full, at) and is_closed(bars, at)
+  require not is_first_of_part(bars, at) and not is_last_of_part(bars, at)
 
-  claim verdicts(bars, full)[at] is :too_short
+  // The next part's lead-in may stand before its sign, and then this bar is the last of its part.
+  spec found = verdicts(bars, full)
+  claim found[at] is :too_short
+    or (found[at] is :completing
+      and found[at + 1] is :lead_in
+      and is_before_sign(bars, full, at + 1))
 }
 
-pub proof fn a_completing_bar_makes_an_exact_whole(bars: [Bar], full: Fraction, at: Size) {
-  require at < bars.size
+pub proof fn a_lead_in_opens_a_part_or_is_completed(bars: [Bar], full: Fraction, at: Size) {
+  spec found = verdicts(bars, full)
+  claim if found.get(at) == :lead_in {
+    is_short_and_leads_on(bars, full, at)
+      and not is_first_of_ending(bars, at)
+      and found.get(at - 1) != :lead_in
+  }
 
-  claim if verdicts(bars, full)[at] is :completing {
-    any other in 0..bars.size {
-      is_short(bars, full, other) and full.is_sum(bars[other].count.length, bars[at].count.length)
+  claim if found.get(at) == :lead_in and not is_first_of_part(bars, at) {
+    is_before_sign(bars, full, at)
+      and ((is_short(bars, full, at - 1) and fill_a_bar(bars, full, at, at - 1))
+        or (not is_short_and_leads_on(bars, full, at + 1)
+          and any later in at + 1..bars.size { completes_across_sign(bars, full, later, at) }))
+  }
+}
+
+pub proof fn a_completing_bar_ends_a_part_and_completes_a_lead_in(
+  bars: [Bar],
+  full: Fraction,
+  at: Size,
+) {
+  spec found = verdicts(bars, full)
+  claim if found.get(at) == :completing {
+    is_last_of_part(bars, at) or found.get(at + 1) == :lead_in
+  }
+
+  claim if found.get(at) == :completing {
+    any lead_in in 0..bars.size {
+      lead_in != at
+        and is_taken_as_lead_in(bars, found, lead_in)
+        and fill_a_bar(bars, full, lead_in, at)
+        and (lead_in == at + 1 or completes_earlier(bars, full, at, lead_in))
     }
   }
 }
