@@ -40,6 +40,11 @@ test "a part's last bar may complete the next part's lead-in" {
   expect judged("G8|G8|ef|:g8") == "full full too_short full"
 }
 
+test "a new line neither starts a part nor hides the sign that does" {
+  expect judged(each("G8|G6||\n|ef|g8|", "G8|G6|\n||ef|g8|")) == "full completing lead_in full"
+  expect judged("G8|G6|\n|ef|g8|") == "full too_short too_short full"
+}
+
 test "a lead-in may stand before a double bar, as it may before a repeat sign" {
   expect judged("G8|G6|ef||g8|g6|]") == "full completing lead_in full completing"
   expect judged("G8|G6|ef||g8|g8|]") == "full completing lead_in full full"

@@ -3,6 +3,8 @@ import ./fraction { Fraction }
 import ./meter { Meter }
 import ./notation { BarLine, Problem, Symbol, TupletSize }
 
+part rhythm_terms
+
 // A note or a rest, `start` into its bar. `symbol` is its position among the tune's symbols.
 pub data Timed { symbol: Size, start: Fraction, length: Fraction }
 
@@ -38,22 +40,47 @@ pub data Slip { problem: Problem, symbol: Size }
 pub data Rhythm { bars: List<Bar> = [], slips: List<Slip> = [] }
 
 pub fn read(symbols: [Symbol], meter: Meter) -> Rhythm {
+  // The bars are what lies between the bar lines, in order, and no line's marks are lost.
+  claim every bar in result.bars { is_between_lines(symbols, bar.first, bar.end) }
+  claim every at in 1..result.bars.size {
+    result.bars[at - 1].end < result.bars[at].first
+      and closes_as_written(result.bars[at - 1], symbols, result.bars[at].first)
+  }
+
+  claim if result.bars.last() is some(bar) { closes_as_written(bar, symbols, symbols.size) }
+
   var rhythm = Rhythm {}, first = 0
   for at, symbol in symbols {
+    invariant 0 <= first <= at and (first == 0 or is_bar_line(symbols, first - 1))
+    invariant every inside in first..at { not is_bar_line(symbols, inside) }
+    invariant every bar in rhythm.bars { is_between_lines(symbols, bar.first, bar.end) }
+    invariant every index in 1..rhythm.bars.size {
+      rhythm.bars[index - 1].end < rhythm.bars[index].first
+        and closes_as_written(rhythm.bars[index - 1], symbols, rhythm.bars[index].first)
+    }
+
+    invariant if rhythm.bars.last() is some(bar) {
+      bar.closing is not none and bar.end < first and closes_as_written(bar, symbols, first)
+    }
+
     :bar_line(line) = symbol else continue
     count = count_bar(symbols, first, at, meter, edit rhythm.slips)
     if count.notes.is_empty() {
       // Bar lines with no notes between them, as at a line break, act as one.
       if edit rhythm.bars.last() is some(previous) {
+        spec before = previous
         previous.closing = previous.closing.map(closing => closing.merged_with(line))
+        proof another_line_closes(before, previous, symbols, first, at, line)
       }
     } else {
       rhythm.bars.push(Bar { count, closing: line, first, end: at })
+      proof one_line_closes(rhythm.bars[rhythm.bars.size - 1], symbols, line)
     }
 
     first = at + 1
   }
 
+  proof if rhythm.bars.last() is some(bar) { no_more_lines_close(bar, symbols, first) }
   count = count_bar(symbols, first, symbols.size, meter, edit rhythm.slips)
   if not count.notes.is_empty() {
     rhythm.bars.push(Bar { count, closing: none, first, end: symbols.size })

@@ -35,6 +35,13 @@ test "bar lines with nothing between them are one" {
   expect bars.map(bar => bar.closing) == [some(both), some(BarLine { starts_ending: true }), none]
 }
 
+test "a plain bar line on either side of another takes nothing from it" {
+  sign = each("||", "|]", "|:", ":|", "|1")
+  alone = rhythm_of("A{sign} B").bars[0].closing
+  expect alone != BarLine {}
+  expect rhythm_of(each("A{sign}\n|B", "A|\n{sign} B")).bars[0].closing == alone
+}
+
 test "a triplet or a dotted pair can't cross a bar line, but may be half typed" {
   expect problems(each("(3AB|c", "(3AB(3cde")) == [:unfinished_tuplet]
   expect lengths("(3AB|c") == ["1 1/3", "1"]
