@@ -44,6 +44,9 @@ pub fn Fraction.plus(self, other: Fraction) -> Fraction? {
 
 pub fn Fraction.times(self, other: Fraction) -> Fraction? {
   claim if result is some(product) { product.has_value(@top * other.top, @bottom * other.bottom) }
+  claim if max(@top, @bottom) <= 30_000 and max(other.top, other.bottom) <= 30_000 {
+    result is not none
+  }
 
   reduced(@top * other.top, @bottom * other.bottom)
 }

@@ -49,6 +49,17 @@ pub fn read(symbols: [Symbol], meter: Meter) -> Rhythm {
 
   claim if result.bars.last() is some(bar) { closes_as_written(bar, symbols, symbols.size) }
 
+  // Every note is counted once, in its own bar and at its written length, or else it's reported.
+  claim every bar in result.bars {
+    bar.count.notes.size > 0 and are_notes_of(bar.count.notes, symbols, bar.first, bar.end, meter)
+  }
+
+  claim every at, symbol in symbols {
+    if is_sound(symbol) {
+      is_reported(result.slips, at) or any bar in result.bars { is_counted_in(bar.count, at) }
+    }
+  }
+
   var rhythm = Rhythm {}, first = 0
   for at, symbol in symbols {
     invariant 0 <= first <= at and (first == 0 or is_bar_line(symbols, first - 1))
@@ -61,6 +72,16 @@ pub fn read(symbols: [Symbol], meter: Meter) -> Rhythm {
 
     invariant if rhythm.bars.last() is some(bar) {
       bar.closing is not none and bar.end < first and closes_as_written(bar, symbols, first)
+    }
+
+    invariant every bar in rhythm.bars {
+      bar.count.notes.size > 0 and are_notes_of(bar.count.notes, symbols, bar.first, bar.end, meter)
+    }
+
+    invariant every done in 0..first {
+      if is_sound(symbols[done]) {
+        is_reported(rhythm.slips, done) or any bar in rhythm.bars { is_counted_in(bar.count, done) }
+      }
     }
 
     :bar_line(line) = symbol else continue
@@ -96,13 +117,31 @@ fn count_bar(
   meter: Meter,
   edit slips: List<Slip>,
 ) -> Count {
+  proved require is_between_lines(symbols, first, end)
+
+  claim are_notes_of(result.notes, symbols, first, end, meter)
+  claim every at in first..end {
+    if is_sound(symbols[at]) { is_counted_in(result, at) or is_reported(slips, at) }
+  }
+
+  claim (old slips).is_prefix_of(slips)
+
   var count = Count {}, tuplet: OpenTuplet? = none
   is_closed = end < symbols.size
   for at in first..end {
+    invariant is_open_at(tuplet, symbols, at, meter)
+    invariant are_notes_of(count.notes, symbols, first, at, meter)
+    invariant every done in first..at {
+      if is_sound(symbols[done]) { is_counted_in(count, done) or is_reported(slips, done) }
+    }
+
+    invariant (old slips).is_prefix_of(slips)
+
     match symbols[at] {
       :sound(sound) => {
-        scales = [take_from(edit tuplet), dotting_before(symbols, at), dotting_after(symbols, at)]
-        if scaled(sound.length, scales) is not some(length) or not count.add(at, length) {
+        scale = take_from(edit tuplet)
+        if played_length(symbols, at, sound.length, scale) is not some(length)
+            or not count.add(at, length) {
           slips.push(Slip { problem: :bad_length, symbol: at })
         }
       }
@@ -124,10 +163,32 @@ fn count_bar(
   count
 }
 
-fn scaled(length: Fraction, scales: [Fraction]) -> Fraction? {
-  var product = length
-  for scale in scales { product = try product.times(scale) }
-  product
+// The length of the note at `at`, given what its tuplet multiplies that by.
+fn played_length(symbols: [Symbol], at: Size, written: Fraction, scale: Fraction) -> Fraction? {
+  spec quarters = halves_kept(symbols, at, -1) * halves_kept(symbols, at, 1)
+  claim if result is some(length) {
+    length.has_value(written.top * scale.top * quarters, written.bottom * scale.bottom * 4)
+  }
+
+  (before, after) = (dotting_before(symbols, at), dotting_after(symbols, at))
+  grouped = try written.times(scale)
+  partly = try grouped.times(before)
+  length = try partly.times(after)
+  proof scaling_twice(
+    grouped,
+    partly,
+    written.top * scale.top,
+    written.bottom * scale.bottom,
+    before,
+  )
+  proof scaling_twice(
+    partly,
+    length,
+    written.top * scale.top * before.top,
+    written.bottom * scale.bottom * before.bottom,
+    after,
+  )
+  length
 }
 
 type OpenTuplet { symbol: Size, scale: Fraction, notes_left: Size }
@@ -162,8 +223,17 @@ const halved = Fraction { top: 1, bottom: 2 }
 
 // The symbol before (-1) or after (1) the one at `at`, looking past ties and tuplet signs.
 fn neighbor(symbols: [Symbol], at: Size, direction: Int) -> read Symbol? {
+  require direction.abs() == 1
+
+  claim result == symbols.get(nearest(symbols, at + direction, direction))
+
   var next = at + direction
-  while symbols.get(next) is some(:tie | :tuplet(_)) { next += direction }
+  while symbols.get(next) is some(:tie | :tuplet(_)) {
+    invariant nearest(symbols, next, direction) == nearest(symbols, at + direction, direction)
+
+    next += direction
+  }
+
   symbols.get(next)
 }
 
