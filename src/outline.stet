@@ -6,17 +6,39 @@ import ./notation { Note, Symbol }
 import ./pitch { Alteration, Key, Pitch }
 import ./rhythm { Bar }
 
+part outline_rules
+
 // The pitch that's heard at each symbol. That's the top note of a double stop, and during a rest
 // it's the note before, so that A2z2 is the same melody as A4. It's none before the first note.
 pub fn heard_pitches(symbols: [Symbol], key: Key) -> List<Pitch?> {
+  claim result.size == symbols.size
+  claim every at, top in result { is_top_of(top, ringing_before(symbols, key, at + 1)) }
+
   var heard = List<Pitch?>(), accidentals = Map<Int, Alteration>()
   var ringing = List<Pitch>(), is_tied = false
-  for symbol in symbols {
+  for at, symbol in symbols {
+    invariant every step: Int { accidentals.get(step) == carried_to(symbols, at, step) }
+    invariant ringing == ringing_before(symbols, key, at) and is_tied == is_tied_to(symbols, at)
+    invariant heard.size == at
+    invariant every done, top in heard { is_top_of(top, ringing_before(symbols, key, done + 1)) }
+
     match symbol {
       :sound(sound) => {
         tied = if is_tied { copy ringing } else { [] }
         if not sound.notes.is_empty() { ringing.clear() }
-        for note in sound.notes {
+        for count, note in sound.notes {
+          invariant every step: Int {
+            accidentals.get(step)
+              == (accidental_among(sound.notes, count, step) else carried_to(symbols, at, step))
+          }
+
+          invariant ringing
+            == if sound.notes.is_empty() {
+              ringing_before(symbols, key, at)
+            } else {
+              played(symbols, key, at, tied, count)
+            }
+
           if note.accidental is some(accidental) { accidentals[note.step] = accidental }
           ringing.push(pitch_of(note, accidentals, tied, key))
         }
@@ -108,9 +130,12 @@ pub fn intervals(notes: [StrongNote]) -> List<Interval> {
   )
 }
 
-spec fn height(pitch: Pitch) -> Int {
-  12 * pitch.step.floor_div(7) + [0, 2, 4, 5, 7, 9, 11][pitch.step.floor_mod(7)] + pitch.alteration
+spec fn natural_height(step: Int) -> Int {
+  opaque
+  12 * step.floor_div(7) + [0, 2, 4, 5, 7, 9, 11][step.floor_mod(7)]
 }
+
+spec fn height(pitch: Pitch) -> Int { natural_height(pitch.step) + pitch.alteration }
 
 // Each note may also be moved by its own number of octaves, and be spelled in any way.
 pub proof fn a_new_key_keeps_the_intervals(notes: [StrongNote], moved: [StrongNote], shift: Int) {
