@@ -2,8 +2,8 @@
 // here can depend on them, and positions count only the other symbols.
 import ./bar_check { Verdict }
 import ./meter { Meter }
-import ./notation { Symbol }
-import ./outline { StrongNote }
+import ./notation { Sound, Symbol }
+import ./outline { KeyChange, StrongNote }
 import ./pitch { Key }
 import ./rhythm { Rhythm }
 
@@ -15,8 +15,13 @@ pub fn analyze(symbols: [Symbol], key: Key, meter: Meter) -> Analysis {
   analyze_counted(symbols.filter(symbol => is_counted(symbol)), key, meter)
 }
 
+// The bars are counted with every note as a rest, so that no key can change them or their beats.
+fn without_pitch(symbol: Symbol) -> Symbol {
+  if symbol is :sound(sound) { :sound(Sound { notes: [], length: sound.length }) } else { symbol }
+}
+
 fn analyze_counted(symbols: [Symbol], key: Key, meter: Meter) -> Analysis {
-  timing = rhythm.read(symbols, meter)
+  timing = rhythm.read(symbols.map(symbol => without_pitch(symbol)), meter)
   verdicts = bar_check.verdicts(timing.bars, meter.bar_length())
   beats = outline.strong_beats(timing.bars, verdicts, meter)
   strong_notes = outline.strong_notes(beats, outline.heard_pitches(symbols, key))
@@ -34,5 +39,42 @@ pub proof fn grace_notes_change_nothing(
 
   claim if analyze(plain, key, meter) returns before {
     if analyze(graced, key, meter) returns after { after == before }
+  }
+}
+
+pub spec fn counted(symbols: [Symbol]) -> [Symbol] { symbols.filter(symbol => is_counted(symbol)) }
+
+// Either tune may also have any grace notes of its own.
+pub proof fn a_new_key_changes_no_verdict_or_interval(
+  symbols: [Symbol],
+  moved: [Symbol],
+  change: KeyChange,
+  meter: Meter,
+) {
+  require outline.is_moved(counted(symbols), counted(moved), change)
+
+  claim if analyze(symbols, change.from, meter) returns before {
+    if analyze(moved, change.to, meter) returns after {
+      after.verdicts == before.verdicts
+        and outline.intervals(after.strong_notes) == outline.intervals(before.strong_notes)
+    }
+  }
+
+  if analyze(symbols, change.from, meter) returns before {
+    if analyze(moved, change.to, meter) returns after {
+      prove counted(moved).map(symbol => without_pitch(symbol))
+        == counted(symbols).map(symbol => without_pitch(symbol))
+      prove after.rhythm == before.rhythm and after.verdicts == before.verdicts
+      outline.all_that_is_heard_moves(counted(symbols), counted(moved), change)
+      outline.the_strong_notes_move(
+        outline.strong_beats(before.rhythm.bars, before.verdicts, meter),
+        outline.heard_pitches(counted(symbols), change.from),
+        outline.heard_pitches(counted(moved), change.to),
+        change.semitones,
+      )
+      outline.a_new_key_keeps_the_intervals(
+        before.strong_notes, after.strong_notes, change.semitones,
+      )
+    }
   }
 }

@@ -100,6 +100,8 @@ fn played_in_lead_in(bar: Bar, time: Fraction, full: Fraction) -> Size? {
 pub data StrongNote { bar: Size, symbol: Size, pitch: Pitch }
 
 pub fn strong_notes(beats: [Beat], heard: [Pitch?]) -> List<StrongNote> {
+  claim result == notes_on(beats, heard)
+
   beats.filter_map(beat => heard[beat.symbol].map(pitch => StrongNote {
     bar: beat.bar,
     symbol: beat.symbol,

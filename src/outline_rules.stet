@@ -278,3 +278,30 @@ pub proof fn all_that_is_heard_moves(symbols: [Symbol], moved: [Symbol], change:
     }
   }
 }
+
+pub spec fn notes_on(beats: [Beat], heard: [Pitch?]) -> [StrongNote] {
+  beat = beats.last() else return []
+  earlier = notes_on(beats[..beats.size - 1], heard)
+  some(some(pitch)) = heard.get(beat.symbol) else return earlier
+  earlier + [StrongNote { bar: beat.bar, symbol: beat.symbol, pitch }]
+}
+
+pub proof fn the_strong_notes_move(
+  beats: [Beat],
+  heard: [Pitch?],
+  moved: [Pitch?],
+  semitones: Int,
+) {
+  require are_higher_by(heard, moved, semitones)
+
+  spec before = notes_on(beats, heard)
+  spec after = notes_on(beats, moved)
+  claim after.size == before.size
+  claim every at in 0..before.size {
+    height(after[at].pitch) == height(before[at].pitch) + semitones
+  }
+
+  if beats.size > 0 {
+    the_strong_notes_move(beats[..beats.size - 1], heard, moved, semitones)
+  }
+}

@@ -1,6 +1,7 @@
 // Rewrites a tune in another key. Only the notes' letters and accidentals change, so her spacing,
 // ornaments and comments are kept.
 import ./notation { Note }
+import ./outline { KeyChange }
 import ./pitch { Alteration, Key, Pitch }
 import ./tune { Tune }
 
@@ -76,6 +77,16 @@ pub proof fn every_note_moves_the_same_distance(
   spec move = move_between(from, to, direction)
   claim if moved_note(note, move) is some(new) {
     sounding(new, to).semitones() == sounding(note, from).semitones() + move.semitones
+  }
+
+  // That's what a_new_key_changes_no_verdict_or_interval asks of each note.
+  claim if moved_note(note, move) is some(new) {
+    outline.is_moved_note(note, new, KeyChange {
+      from,
+      to,
+      steps: move.steps,
+      semitones: move.semitones,
+    })
   }
 
   // A key's notes are seven neighbors on the circle of fifths, and they all turn with the keynote.
