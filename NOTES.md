@@ -6,7 +6,8 @@
   half a bar and no bar completes it, the editor asks about it.
 - **Is a short bar just before `|:` or `||` a lead-in?** It looks just like a part's last bar with
   notes missing, so it's a lead-in only if another bar completes it. In `G8|G8|ef|:g8|g6:|`, `ef` is
-  called short until `g6:|` is typed, and it stays so if that part ends with a whole bar.
+  called short until `g6:|` is typed, and it stays so if that part ends with a whole bar. In
+  `D|G8|G7||g8|g|]`, either `G7` is a lead-in or `g` is a mistake, so the editor asks about `G7`.
 - **Which letter notation?** The spec names none, so it's the everyday part of ABC, which
   collectors already know. A tune has one key and one meter.
 - **How alike is a "likely relative"?** The spec gives no measure, so the one in README.md is ours.
@@ -26,8 +27,7 @@
 - A bar that ends with `:|` or `|]` is never a lead-in.
 - A lead-in at the start of a part needs no bar to complete it. No lead-in has a bar number of its own.
 - A `||` with nothing after it yet opens no part.
-- A later bar doesn't make a lead-in of the bar before its part's sign if the part begins with a
-  lead-in, or if that bar is over half a bar and completes the lead-in of the part that it ends.
+- If a part begins with a lead-in, its last bar doesn't make another of the bar before its sign.
 - A numbered ending starts at a bar line, and never in the middle of a bar.
 - An accidental lasts to the end of its bar in its own octave, and through a tie. One on a grace
   note affects nothing else.

@@ -41,6 +41,7 @@ fn verdict(bars: [Bar], full: Fraction, is_lead_in: [Bool], at: Size) -> Verdict
 }
 
 // Lead-ins of over half a bar that nothing completes. They may be whole bars with a note left out.
+// One that would itself complete another is in doubt too, as G7 is in D|G8|G7||g8|g|].
 pub fn doubtful_lead_ins(bars: [Bar], full: Fraction) -> List<Size> {
   is_lead_in = find_lead_ins(bars, full)
   var long = List<Size>(), completed = Set<Size>()
@@ -52,7 +53,9 @@ pub fn doubtful_lead_ins(bars: [Bar], full: Fraction) -> List<Size> {
     }
   }
 
-  long.filter(at => not completed.has(at))
+  long.filter(
+    at => not completed.has(at) or not lead_ins_completed_by(bars, full, is_lead_in, at).is_empty()
+  )
 }
 
 fn is_over_half(length: Fraction, full: Fraction) -> Bool {
@@ -145,16 +148,7 @@ fn leads_in(bars: [Bar], full: Fraction, is_lead_in: [Bool], at: Size) -> Bool {
   if is_under_full(bars[at - 1], full) and make_a_whole(bars, full, at, at - 1) { return true }
 
   next_part_has_one = at + 1 < bars.size and could_lead_in(bars[at + 1], full)
-  if next_part_has_one { return false }
-
-  // In D|G8|G7||g8|g|], G7 completes D, and the mistake is in the last bar.
-  if is_over_half(bars[at].count.length, full)
-      and lead_in_to(is_lead_in, start_of_part(bars, at))
-        .any(own => make_a_whole(bars, full, own, at)) {
-    return false
-  }
-
-  is_completed_later(bars, full, at)
+  not next_part_has_one and is_completed_later(bars, full, at)
 }
 
 // Whether the part that starts after that bar, or a repeat that goes back there, ends with a bar

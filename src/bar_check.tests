@@ -55,7 +55,8 @@ test "a lead-in may stand before a double bar, as it may before a repeat sign" {
 test "a lead-in before its part's sign may be completed by that part alone" {
   expect judged(each("G8|G8|ef|:g8|g6:|", "G8|G8|ef||g8|g6|]", "G8|G8|e6||g8|g2|"))
     == "full full lead_in full completing"
-  expect judged("D|G7|ef|:g8|g6:|") == "lead_in completing lead_in full completing"
+  expect judged(each("D|G7|ef|:g8|g6:|", "D|G7|e7|:g8|g:|"))
+    == "lead_in completing lead_in full completing"
   expect judged("G8|ef|:g8|1 g6:|2 g8|]") == "full lead_in full completing full"
   expect judged("G8|ef|:g8|1 g8:|2 g6|]") == "full lead_in full full completing"
   expect judged("G8|ef|:g8||a8|a6:|") == "full lead_in full full completing"
@@ -72,8 +73,7 @@ test "a short bar before a part's sign is a mistake if no bar in the right place
     == "full too_short full full too_short"
 }
 
-test "a part's last bar isn't taken for the next part's lead-in" {
-  expect judged("D|G8|G7||g8|g|]") == "lead_in full completing full too_short"
+test "a part's last bar doesn't take the place of the next part's lead-in" {
   expect judged("G4|G8|G4||g4|g8|g4|]") == "lead_in full completing lead_in full completing"
 }
 
@@ -104,4 +104,11 @@ test "an earlier part's lead-in counts only where the player goes back to it" {
 test "a long lead-in is in doubt until a bar completes it" {
   expect doubtful_lead_ins(bars_of("G8:|g7|g8"), reel.bar_length()) == [1]
   expect doubtful_lead_ins(bars_of(each("G6|G8|G2|]", "G4|G8")), reel.bar_length()).is_empty()
+}
+
+test "a long bar that could be a lead-in or complete one is in doubt, and nothing is a mistake" {
+  expect judged("D|G8|G7||g8|g|]") == "lead_in full lead_in full completing"
+  expect doubtful_lead_ins(bars_of("D|G8|G7||g8|g|]"), reel.bar_length()) == [2]
+  expect not judged("G6|G8|G2||g8|g6||a8|a2||b8").contains("too_short")
+  expect doubtful_lead_ins(bars_of("G8|G7||g8|g|]"), reel.bar_length()).is_empty()
 }

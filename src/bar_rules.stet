@@ -30,7 +30,7 @@ pub proof fn a_bar_may_be_split_before_a_sign(bars: [Bar], full: Fraction, at: S
   claim found[at + 1] is :lead_in or is_taken_as_lead_in(bars, found, at)
 }
 
-// As in G8|G8|ef|:g8|g6:|. A long one may turn out to complete the lead-in of the part before.
+// As in G8|G8|ef|:g8|g6:|.
 pub proof fn a_part_may_complete_the_bar_before_its_sign(
   bars: [Bar],
   full: Fraction,
@@ -41,9 +41,7 @@ pub proof fn a_part_may_complete_the_bar_before_its_sign(
   require completes_across_sign(bars, full, last, at)
 
   spec found = verdicts(bars, full)
-  claim found[at] is :lead_in
-    or is_taken_as_lead_in(bars, found, at - 1)
-    or (found[at] is :completing and is_most_of_a_bar(bars, full, at))
+  claim found[at] is :lead_in or is_taken_as_lead_in(bars, found, at - 1)
 }
 
 pub proof fn a_bar_may_complete_the_next_lead_in(bars: [Bar], full: Fraction, at: Size) {

@@ -99,11 +99,6 @@ spec fn completes_across_sign(bars: [Bar], full: Fraction, at: Int, lead_in: Int
     and (is_last_of_part(bars, at) or is_before_sign(bars, full, at + 1))
 }
 
-spec fn is_most_of_a_bar(bars: [Bar], full: Fraction, at: Int) -> Bool {
-  0 <= at < bars.size
-    and 2 * bars[at].count.length.top * full.bottom > full.top * bars[at].count.length.bottom
-}
-
 // Whether a bar is a lead-in, given which of the bars before it are.
 spec fn fits_lead_in(bars: [Bar], full: Fraction, marks: [Bool], at: Int) -> Bool {
   opaque
@@ -113,16 +108,7 @@ spec fn fits_lead_in(bars: [Bar], full: Fraction, marks: [Bool], at: Int) -> Boo
       or (is_before_sign(bars, full, at)
         and ((is_short(bars, full, at - 1) and fill_a_bar(bars, full, at, at - 1))
           or (not is_short_and_leads_on(bars, full, at + 1)
-            and not (is_most_of_a_bar(bars, full, at) and completes_own(bars, full, marks, at))
             and any later in at + 1..bars.size { completes_across_sign(bars, full, later, at) }))))
-}
-
-spec fn completes_own(bars: [Bar], full: Fraction, marks: [Bool], at: Int) -> Bool {
-  any own in 0..min(at, marks.size) {
-    marks[own]
-      and fill_a_bar(bars, full, own, at)
-      and (is_in_part(bars, own, at) or is_in_part(bars, own + 1, at))
-  }
 }
 
 spec fn marks_the_lead_ins(bars: [Bar], full: Fraction, marks: [Bool]) -> Bool {
@@ -147,6 +133,4 @@ proof fn later_marks_change_nothing(
   require 0 <= at <= marks.size
 
   claim fits_lead_in(bars, full, marks + [next], at) == fits_lead_in(bars, full, marks, at)
-
-  prove completes_own(bars, full, marks + [next], at) == completes_own(bars, full, marks, at)
 }

@@ -1,3 +1,6 @@
+import random
+import ./drawn_tunes { DrawnTune }
+
 fn messages(notes: Str) -> List<Text> {
   Tune { notes }.read().remarks.map(remark => remark.message)
 }
@@ -33,4 +36,36 @@ test "the bar at a place in the text" {
 
 test "any notes can be read" (notes: Text) {
   for remark in Tune { notes }.read().remarks { expect remark.span.end <= notes.size }
+}
+
+fn check_drawn_tune(seed: u64, meter: Meter, key: Key) {
+  var rng = random.new(seed)
+  var drawn = DrawnTune.new(edit rng, meter)
+  in_d = drawn.written_in(edit rng, Key { letter: :d, alteration: 0, mode: :major }, false)
+  drawn.settle_double_readings(in_d.read().bars.map(bar => bar.verdict))
+  for has_grace_notes in [false, true] {
+    reading = drawn.written_in(edit rng, key, has_grace_notes).read()
+    expect reading.bars.map(bar => bar.verdict) == drawn.verdicts()
+    expect reading.mistake_count() == 0
+    expect reading.intervals.map(interval => Int(interval)) == drawn.intervals()
+  }
+}
+
+test "a well-made tune reads as it sounds, in any key and meter" (
+  seed: u64,
+  meter: Meter,
+  key: Key,
+) {
+  check_drawn_tune(seed, meter, key)
+}
+
+// In a short bar, lead-ins and last bars often add up by chance.
+test "so does one in a dance meter" (seed: u64, unit: NoteValue, key: Key) {
+  for name in ["2/4", "3/4", "4/4", "6/8", "9/8"] {
+    check_drawn_tune(
+      seed,
+      Meter { signature: Signature.read(name) else panic("it's a meter"), unit },
+      key,
+    )
+  }
 }
