@@ -110,6 +110,17 @@ fn stands_before_part(bars: [Bar], full: Fraction, at: Size) -> Bool {
     and not (at > 0 and line_after(bars[at - 1]).starts_ending)
 }
 
+// Whether such a bar makes a whole with the one before it.
+fn is_split_off(bars: [Bar], full: Fraction, at: Size) -> Bool {
+  require 0 < at < bars.size
+
+  claim result == is_rest_of_split_bar(bars, full, at)
+
+  stands_before_part(bars, full, at)
+    and is_under_full(bars[at - 1], full)
+    and make_a_whole(bars, full, at, at - 1)
+}
+
 // Whether each bar is a lead-in.
 fn find_lead_ins(bars: [Bar], full: Fraction) -> List<Bool> {
   claim result.size == bars.size and marks_the_lead_ins(bars, full, result)
@@ -145,7 +156,7 @@ fn leads_in(bars: [Bar], full: Fraction, is_lead_in: [Bool], at: Size) -> Bool {
   // Before a part's sign it looks just like a last bar with notes left out, so it's a lead-in only
   // if another bar completes it.
   if not stands_before_part(bars, full, at) { return false }
-  if is_under_full(bars[at - 1], full) and make_a_whole(bars, full, at, at - 1) { return true }
+  if is_split_off(bars, full, at) { return true }
 
   next_part_has_one = at + 1 < bars.size and could_lead_in(bars[at + 1], full)
   not next_part_has_one and is_completed_later(bars, full, at)
@@ -167,7 +178,9 @@ fn is_completed_later(bars: [Bar], full: Fraction, lead_in: Size) -> Bool {
       not completes_across_sign(bars, full, earlier, lead_in)
     }
 
-    if bars[at].closing is some(line) and make_a_whole(bars, full, lead_in, at) {
+    if bars[at].closing is some(line)
+        and make_a_whole(bars, full, lead_in, at)
+        and not is_split_off(bars, full, at) {
       ends_part =
         divides_parts(line) or at + 1 == bars.size or stands_before_part(bars, full, at + 1)
       if (is_same_part and ends_part) or (is_same_repeat and line.ends_repeat) { return true }

@@ -77,6 +77,10 @@ test "a part's last bar doesn't take the place of the next part's lead-in" {
   expect judged("G4|G8|G4||g4|g8|g4|]") == "lead_in full completing lead_in full completing"
 }
 
+test "a later part's lead-in doesn't excuse an earlier part's short ending" {
+  expect judged("G8|G6||g8|g6|ef|:a8") == "full too_short full completing lead_in full"
+}
+
 test "first and second endings may complete different lead-ins" {
   expect judged("|:D|G8|1 G7:|2 G6||ef|g8|g6|]")
     == "lead_in full completing completing lead_in full completing"

@@ -89,7 +89,7 @@ pub proof fn a_lead_in_opens_a_part_or_is_completed(bars: [Bar], full: Fraction,
 
   claim if found.get(at) == :lead_in and not is_first_of_part(bars, at) {
     is_before_sign(bars, full, at)
-      and ((is_short(bars, full, at - 1) and fill_a_bar(bars, full, at, at - 1))
+      and (is_rest_of_split_bar(bars, full, at)
         or (not is_short_and_leads_on(bars, full, at + 1)
           and any later in at + 1..bars.size { completes_across_sign(bars, full, later, at) }))
   }

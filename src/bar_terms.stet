@@ -60,6 +60,13 @@ spec fn is_before_sign(bars: [Bar], full: Fraction, at: Int) -> Bool {
     and (at + 1 < bars.size or is_first_of_repeat(bars, at + 1))
 }
 
+// As ef is in G6|ef|:g8.
+spec fn is_rest_of_split_bar(bars: [Bar], full: Fraction, at: Int) -> Bool {
+  is_before_sign(bars, full, at)
+    and is_short(bars, full, at - 1)
+    and fill_a_bar(bars, full, at, at - 1)
+}
+
 spec fn is_in_part(bars: [Bar], first: Int, at: Int) -> Bool {
   first <= at
     and is_first_of_part(bars, first)
@@ -96,6 +103,7 @@ spec fn completes_across_sign(bars: [Bar], full: Fraction, at: Int, lead_in: Int
   fill_a_bar(bars, full, lead_in, at)
     and goes_back_to(bars, at, lead_in + 1)
     and is_closed(bars, at)
+    and not is_rest_of_split_bar(bars, full, at)
     and (is_last_of_part(bars, at) or is_before_sign(bars, full, at + 1))
 }
 
@@ -106,7 +114,7 @@ spec fn fits_lead_in(bars: [Bar], full: Fraction, marks: [Bool], at: Int) -> Boo
     and marks.get(at - 1) != true
     and (is_first_of_part(bars, at)
       or (is_before_sign(bars, full, at)
-        and ((is_short(bars, full, at - 1) and fill_a_bar(bars, full, at, at - 1))
+        and (is_rest_of_split_bar(bars, full, at)
           or (not is_short_and_leads_on(bars, full, at + 1)
             and any later in at + 1..bars.size { completes_across_sign(bars, full, later, at) }))))
 }
