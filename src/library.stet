@@ -15,8 +15,11 @@ pub type Library {
   lower_titles: List<Text>,
   catalog: List<Listed>,
 }
+  claim @intervals == @entries.map(entry => intervals_of(entry))
 
 pub fn Library.new(notebook: Notebook) -> Library {
+  claim result.entries == notebook.entries
+
   lower_titles = notebook.entries.map(entry => unicode.lower(entry.tune.title))
   Library {
     entries: notebook.entries,
@@ -46,6 +49,13 @@ fn catalog_of(entries: [Entry], lower_titles: [Text]) -> List<Listed> {
 }
 
 pub fn Library.relatives(self, typed: [Interval]) -> List<Relative> {
+  // A saved tune is always found from six or more of its opening strong notes.
+  claim every index, entry in @entries {
+    if typed.size >= 5 and entry.tune.read() returns saved {
+      if typed.is_prefix_of(saved.intervals) { result.any(relative => relative.index == index) }
+    }
+  }
+
   matching.relatives(typed, @intervals)
 }
 

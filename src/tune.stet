@@ -3,7 +3,7 @@ import ./analysis { Analysis }
 import ./bar_check { Verdict }
 import ./fraction { Fraction }
 import ./meter { Meter, NoteValue, Signature }
-import ./notation { Problem, Span, Token }
+import ./notation { Notation, Slip, Span, Token }
 import ./outline { Interval }
 import ./pitch { Key, Pitch }
 
@@ -40,6 +40,32 @@ pub data Reading {
 }
 
 pub fn Tune.read(self) -> Reading {
+  claim succeeds
+    == (Key.read(@key) is not none
+      and Signature.read(@meter) is not none
+      and NoteValue.read(@unit) is not none)
+  claim if succeeds {
+    Key.read(@key) == result.key
+      and Signature.read(@meter) == result.meter.signature
+      and NoteValue.read(@unit) == result.meter.unit
+  }
+
+  // What's proved of the analysis holds of the reading, and nothing else is called a mistake.
+  claim if succeeds and analysis_of(notation.read(@notes), result.key, result.meter) returns found {
+    result.intervals == outline.intervals(found.strong_notes)
+      and are_bars_of(result.bars, found)
+      and result.mistake_count()
+        == notation.read(@notes).slips.size
+          + found.rhythm.slips.size
+          + result.bars.count(bar => is_wrong(bar))
+  }
+
+  claim if succeeds {
+    every bar in result.bars {
+      if is_wrong(bar) { is_pointed_out(bar, result.remarks) }
+    }
+  }
+
   key = Key.read(@key) else fail BadHeading.key
   meter = Meter {
     signature: Signature.read(@meter) else fail BadHeading.meter,
@@ -47,25 +73,42 @@ pub fn Tune.read(self) -> Reading {
   }
 
   written = notation.read(@notes)
-  found = analysis.analyze(written.tokens.map(token => token.symbol), key, meter)
+  found = analysis_of(written, key, meter)
   counted = written.tokens.filter(token => analysis.is_counted(token.symbol))
   bars = numbered_bars(found, counted)
-  remarks = written.slips.map(slip => slip_remark(@notes, slip.problem, slip.span))
-    + found.rhythm.slips.map(slip => slip_remark(@notes, slip.problem, counted[slip.symbol].span))
-    + bars.filter(bar => bar.verdict.is_mistake).map(bar => length_remark(bar, meter))
-    + bar_check.doubtful_lead_ins(found.rhythm.bars, meter.bar_length())
-      .map(at => lead_in_remark(bars[at], meter))
+  slips = written.slips + found.rhythm.slips.map(slip => Slip {
+    problem: slip.problem,
+    span: counted[slip.symbol].span,
+  })
+
+  doubtful = bar_check.doubtful_lead_ins(found.rhythm.bars, meter.bar_length())
   Reading {
     key,
     meter,
     bars,
-    remarks: remarks.sorted_by(remark => remark.span.start),
+    remarks: remarks_on(@notes, slips, bars, doubtful, meter),
     strong_notes: found.strong_notes.map(note => StrongNote {
       bar: note.bar,
       pitch: note.pitch,
       span: counted[note.symbol].span,
     }),
     intervals: outline.intervals(found.strong_notes),
+  }
+}
+
+fn analysis_of(written: Notation, key: Key, meter: Meter) -> Analysis {
+  analysis.analyze(written.tokens.map(token => token.symbol), key, meter)
+}
+
+spec fn is_wrong(bar: Bar) -> Bool { bar.verdict is :too_short | :too_long }
+
+spec fn is_pointed_out(bar: Bar, remarks: [Remark]) -> Bool {
+  any remark in remarks { remark.is_mistake and remark.span == bar.span }
+}
+
+spec fn are_bars_of(bars: [Bar], found: Analysis) -> Bool {
+  bars.size == found.rhythm.bars.size and every at, bar in bars {
+    found.verdicts.get(at) == bar.verdict and bar.length == found.rhythm.bars[at].count.length
   }
 }
 
@@ -77,6 +120,8 @@ pub fn Reading.bar_at(self, offset: Size) -> Size? {
 pub fn Reading.mistake_count(self) -> Int { @remarks.count(remark => remark.is_mistake) }
 
 fn numbered_bars(found: Analysis, counted: [Token]) -> List<Bar> {
+  claim are_bars_of(result, found)
+
   var bars = List<Bar>(), number = 1
   for at, bar in found.rhythm.bars {
     verdict = found.verdicts[at]
@@ -88,8 +133,34 @@ fn numbered_bars(found: Analysis, counted: [Token]) -> List<Bar> {
   bars
 }
 
-fn slip_remark(notes: Str, problem: Problem, span: Span) -> Remark {
-  Remark { message: "\"{notes[span.start..span.end]}\" {problem.message}.", span }
+fn remarks_on(
+  notes: Str,
+  slips: [Slip],
+  bars: [Bar],
+  doubtful: [Size],
+  meter: Meter,
+) -> List<Remark> {
+  claim result.count(remark => remark.is_mistake) == slips.size + bars.count(bar => is_wrong(bar))
+  claim every bar in bars {
+    if is_wrong(bar) { is_pointed_out(bar, result) }
+  }
+
+  var remarks = List<Remark>()
+  for slip in slips { remarks.push(slip_remark(notes, slip)) }
+  for bar in bars {
+    if bar.verdict.is_mistake { remarks.push(length_remark(bar, meter)) }
+  }
+
+  for at in doubtful { remarks.push(lead_in_remark(bars[at], meter)) }
+  remarks.sort_by(remark => remark.span.start)
+  remarks
+}
+
+fn slip_remark(notes: Str, slip: Slip) -> Remark {
+  Remark {
+    message: "\"{notes[slip.span.start..slip.span.end]}\" {slip.problem.message}.",
+    span: slip.span,
+  }
 }
 
 // Such as "7 of 8 eighths".
