@@ -106,7 +106,7 @@ test "an earlier part's lead-in counts only where the player goes back to it" {
 }
 
 test "a long lead-in is in doubt until a bar completes it" {
-  expect doubtful_lead_ins(bars_of("G8:|g7|g8"), reel.bar_length()) == [1]
+  expect doubtful_lead_ins(bars_of(each("G8:|g7|g8", "G8:|g9/2|g8")), reel.bar_length()) == [1]
   expect doubtful_lead_ins(bars_of(each("G6|G8|G2|]", "G4|G8")), reel.bar_length()).is_empty()
 }
 

@@ -43,6 +43,13 @@ test "the closest relative comes first" {
   expect found.map(relative => relative.index) == [2, 0] and found[0].same == 31
 }
 
+test "a long tune is a relative if it shares twelve intervals in a row, but not eleven" {
+  shared_count = each(11, 12)
+  typed = List.filled_by(63, at => Interval(if at < shared_count { 1 } else { 2 }))
+  saved = List.filled_by(63, at => Interval(if at < shared_count { 1 } else { 3 }))
+  expect relatives(typed, [saved]).is_empty() == (shared_count == 11)
+}
+
 // The best score, found by trying every way to choose the passages.
 fn score_by_trying_all(typed: [Interval], saved: [Interval]) -> Int {
   if typed.is_empty() { return 0 }

@@ -7,6 +7,8 @@ fn described(signature: Str, unit: Str) -> Text? {
 expect described(each("4/4", "2/2", "C", "C|"), "1/8") == "8: 0 4"
 expect described("2/4", "1/8") == "4: 0 2"
 expect described("2/4", "1/16") == "8: 0 4"
+expect described("2/4", "1/32") == "16: 0 8"
+expect described("6/4", "1/2") == "3: 0 1 1/2"
 expect described("3/4", "1/8") == "6: 0"
 expect described(" 6/8 ", "1/8") == "6: 0 3"
 expect described("9/8", "1/8") == "9: 0 3 6"

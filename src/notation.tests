@@ -62,3 +62,23 @@ test "any text can be read, into pieces that don't overlap" (text: Text) {
 
 expect symbols("\{(~g>a)-z}B") == [:grace_notes] + symbols("B")
 expect slips("F#") == [("#", :sharp_sign)]
+
+test "a double bar keeps its meaning inside a longer sign" {
+  expect symbols(each("||:", "[|:"))
+    == [:bar_line(BarLine { is_double: true, starts_repeat: true })]
+  expect symbols(":||") == [:bar_line(BarLine { is_double: true, ends_repeat: true })]
+}
+
+expect symbols("|1-3 A") == symbols("|1 A")
+expect slips("A\tB\r\nc").is_empty()
+
+test "grace notes that aren't closed yet don't swallow a repeat sign or a comment" {
+  rest = each("|B", ":|B", "% ab} c\nB")
+  expect symbols("A\{g{rest}") == symbols("A{rest}")
+}
+
+test "a written length is read exactly" (top: fraction.Bottom, bottom: fraction.Bottom) {
+  length = "{top}/{bottom}"
+  read_lengths = sounds("A{length} z{length} [DF]{length} [D{length}F]").map(sound => sound.length)
+  expect read_lengths.count(found => found.top * bottom == top * found.bottom) == 4
+}
