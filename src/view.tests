@@ -1,7 +1,10 @@
 // A Session runs the view with no terminal.
+import random
 import system { FakeDisk }
 import ./draft { Draft }
+import ./drawn_tunes { DrawnTune }
 import ./library { Library }
+import ./pitch { Key }
 import ./session_tunes { kesh, kesh_in_a }
 import ./storage
 import ./tune { Tune }
@@ -9,6 +12,7 @@ import ./tune { Tune }
 with Fs, Disk, FileInfo, FileControl = FakeDisk.new()
 
 const left = "\x1b[D"
+const up = "\x1b[A"
 const down = "\x1b[B"
 const back_tab = "\x1b[Z"
 const escape = "\x1b"
@@ -28,9 +32,11 @@ fn Desk.new(tunes: [Tune] = []) -> Desk {
 }
 
 // Returns the text on the screen after these keys are typed.
-fn Desk.press(edit self, keys: Str) -> Text {
+fn Desk.press(edit self, keys: Str) -> Text { @frame_after(keys).text() }
+
+fn Desk.frame_after(edit self, keys: Str) -> tui.Frame {
   @session.send_keys(keys)
-  @session.render((edit provider) => with ui.View = edit provider { show(edit @app) }).text()
+  @session.render((edit provider) => with ui.View = edit provider { show(edit @app) })
 }
 
 // Fills in the heading, from the notes backward, and returns to the notes.
@@ -67,6 +73,15 @@ test "the remark that's shown follows the cursor" {
   expect desk.press(left.repeat(4)).contains("Bar 2 is too short: it has 7 of 8 eighths. (1 of 2)")
 }
 
+test "the wrong bars are marked among the notes and the counts, and no others are" {
+  var desk = Desk()
+  frame = desk.frame_after("A5|G8|B7|c9|G6|ef||g8|g6|]")
+  notes = frame.runs()[2]
+  expect notes.filter(run => run.style == styles.mistake).map(run => run.text) == ["B7", "c9"]
+  expect notes.filter(run => run.style == styles.question).map(run => run.text) == ["A5"]
+  expect frame.text().contains("Counts: 5+│8│7!│9!│6+│2+│8│6+│")
+}
+
 test "the counts scroll with a long tune" {
   var desk = Desk()
   expect desk.press("d8|".repeat(100) + "d3").contains("8│3…│")
@@ -88,6 +103,45 @@ test "a tune in another key is recognized while it's typed" {
   expect screen.contains(" 9/11") and screen.contains(" 4 fec BcB              =x  4 edB dBA")
 }
 
+test "correcting the key or the unit searches again" {
+  var desk = Desk([kesh])
+  (mistyped, fields_back, correction) =
+    each((Tune { ..kesh, key: "Bb" }, 3, "G"), (Tune { ..kesh, unit: "1/4" }, 1, "1/8"))
+  expect not desk.type_tune(mistyped).contains("31/31")
+  expect desk.press("{back_tab.repeat(fields_back)}{clear_field}{correction}").contains("31/31")
+}
+
+test "a saved tune is shown when it's typed in another key, with grace notes" {
+  (name, distance) = each(
+    ("D", "at the same pitch"),
+    ("Eb", "a semitone higher"),
+    ("E", "a tone higher"),
+    ("F", "a minor third higher"),
+    ("F#", "a major third higher"),
+    ("G", "a fourth higher"),
+    ("Ab", "a tritone away"),
+    ("A", "a fifth higher"),
+    ("Bb", "a major third lower"),
+    ("B", "a minor third lower"),
+    ("C", "a tone lower"),
+    ("C#", "a semitone lower"),
+  )
+  var rng = random.new(1)
+  reel_in_d = Tune {}.read()
+  drawn = DrawnTune.new(edit rng, reel_in_d.meter)
+  var desk =
+    Desk([kesh, Tune { ..drawn.written_in(edit rng, reel_in_d.key, false), title: "Ed's" }])
+  screen = desk.type_tune(drawn.written_in(edit rng, Key.read(name) else panic("it's a key"), true))
+  expect screen.contains("Ed's, in D") and screen.contains(distance)
+}
+
+test "a saved tune whose heading can't be read is kept, and doesn't stop the search" {
+  var desk = Desk([Tune { ..kesh, title: "Smudged", key: "H" }, kesh])
+  expect desk.type_tune(kesh_in_a).contains("The Kesh, in G")
+  _ = desk.press("{file}v")
+  expect filed() == ["1 Smudged", "2 The Kesh", "2 Mary's Jig"]
+}
+
 test "a tune that's new has no relatives" {
   var desk = Desk([kesh])
   expect desk.type_tune(session_tunes.soldiers_joy).contains("None among 1 tune.")
@@ -97,6 +151,13 @@ test "the comparison follows the cursor" {
   var desk = Desk([kesh])
   expect desk.type_tune(kesh_in_a).contains("16 bgf g3")
   expect desk.press(left.repeat(kesh_in_a.notes.size)).contains(" 1 G3 GAB")
+}
+
+test "the comparison follows an edit that moves the bars but changes no interval" {
+  var desk = Desk([kesh])
+  _ = desk.type_tune(kesh)
+  expect desk.press("{left.repeat(kesh.notes.size)}z6")
+    .contains(" 2 G3 GAB               ==  1 G3 GAB")
 }
 
 test "a comparison that appears starts at the cursor" {
@@ -219,6 +280,13 @@ test "a tune is removed only after y, and is then nobody's relative" {
   expect desk.press(escape).contains("No other tunes")
 }
 
+test "removing the open tune leaves it as a draft that isn't filed" {
+  var desk = Desk([kesh])
+  _ = desk.press("{open}\r{open}{remove}y")
+  _ = desk.press(escape)
+  expect desk.press(quit).contains("isn't filed") and desk.app.draft.tune == kesh
+}
+
 test "two windows keep each other's tunes and corrections" {
   var first = Desk([kesh]), second = Desk()
   _ = first.press("{open}\rG6|")
@@ -238,6 +306,7 @@ test "moving the draft to another key keeps its relatives" {
   expect screen.contains("Key: G") and screen.contains("The Kesh, in G")
   expect screen.contains("at the same pitch")
   expect desk.press("{transpose}G{down}").contains("D,|:G,")
+  expect desk.press("{transpose}G{up}").contains("D|:G\{A}")
 }
 
 test "F1 explains the notation" {
@@ -277,6 +346,17 @@ test "whatever she does, what's shown is up to date" (actions: List<Action>, siz
     _ = desk.press(action.keys)
     saved = storage.load("tunes.json")
     expect desk.app.library.entries == saved.entries
+
+    draft = desk.app.draft
+    expect draft.tune == Tune {
+      title: draft.title,
+      key: draft.key,
+      meter: draft.meter,
+      unit: draft.unit,
+      notes: draft.editor.text(),
+    }
+
+    expect draft.outcome == Draft.new(draft.tune).outcome
 
     itself = if desk.app.opened is some(entry) { saved.entries.find(entry) } else { none }
     fresh = Library.new(saved).relatives(Draft.new(desk.app.draft.tune).intervals())
