@@ -39,3 +39,24 @@ test "opening makes an empty notebook, and never replaces one" {
   _ = save("tunes.json", :add(Tune { title: "first" }))
   expect open("tunes.json").entries.size == 1 and titles() == ["first"]
 }
+
+test "a notebook that can't be read isn't taken for an empty one" {
+  _ = save("tunes.json", :add(Tune { title: "first" }))
+  Fs.denied = ["tunes.json"]
+  expect load("tunes.json") fails Failure { .. }
+  expect save("tunes.json", :add(Tune { title: "second" })) fails Failure { .. }
+  Fs.denied = []
+  expect titles() == ["first"]
+}
+
+test "a power cut at any point in filing loses no tune, even one that has just been filed" {
+  _ = save("tunes.json", :add(Tune { title: "first" }))
+  most_changes = 16  // That many let a save finish.
+  cut_after = each(0..=most_changes)
+  Fs.power_loss_after = cut_after
+  var is_filed = true
+  _ = save("tunes.json", :add(Tune { title: "second" })) catch _ { is_filed = false }
+  Disk.restart(each(0..4))
+  expect is_filed or cut_after < most_changes
+  expect titles() == ["first", "second"] or (not is_filed and titles() == ["first"])
+}
