@@ -11,6 +11,7 @@
 - **Which letter notation?** The spec names none, so it's the everyday part of ABC, which
   collectors already know. A tune has one key and one meter.
 - **How alike is a "likely relative"?** The spec gives no measure, so the one in README.md is ours.
+  It never finds a tune of fewer than six strong notes, which is an exception to rule 6.
 
 ## Rules that must always hold
 1. My note lengths are added exactly. Three notes of a triplet fill two, with nothing left over.
@@ -28,6 +29,7 @@
 - A lead-in at the start of a part needs no bar to complete it. No lead-in has a bar number of its own.
 - A `||` with nothing after it yet opens no part.
 - If a part begins with a lead-in, its last bar doesn't make another of the bar before its sign.
+- In `G8|G6||g8|g6|ef|:a8`, `ef` belongs with `g6`, so it doesn't also make a lead-in of `G6`.
 - A numbered ending starts at a bar line, and never in the middle of a bar.
 - An accidental lasts to the end of its bar in its own octave, and through a tie. One on a grace
   note affects nothing else.

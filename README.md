@@ -56,26 +56,34 @@ in a row are enough at first, and a longer tune needs more. One shared part of e
 in a reel or a jig.
 
 ## What's proved
-- **Counting.** Adding or multiplying two lengths never rounds, and a bar's count is the exact sum
-  of the lengths that were given to its notes. Working those out from the text, as for a triplet,
-  is only tested.
-- **Lead-ins.** A short bar that opens a longer part is a lead-in, if it starts the tune or follows
-  a whole bar, a `:|`, or the one short bar that ends a longer part. Its part's last bar, or the bar
-  before it, is no mistake if the two make a whole. Other layouts, such as a lead-in outside its
-  repeat sign, are only tested.
-- **Mistakes.** A bar that's too long is always a mistake. So is a short one inside a part, unless
-  it's one of the last two before a `|:`. Turning those verdicts into messages is only tested.
-- **Keys.** Moving all the strong notes the same distance leaves their intervals the same, and the
-  search sees nothing else. Ctrl-T moves each note the same distance, by its own accidental or the
-  key signature. Accidentals that carry through a bar or a tie, writing the new text, and picking
-  the strong notes are only tested.
+The proofs start from the tune's symbols, key and meter. Reading those from the text, and working
+out a meter's bar length, are only tested.
+
+- **Counting.** Each note is counted once, in its own bar, at exactly the length that its number,
+  its tuplet and any `>` or `<` give it, or else it's reported as uncountable. A bar's count is the
+  exact sum. That ordinary notes are never reported is only tested.
+- **Bar lines.** Bar lines with no notes between them act as one, with all the signs of each.
+- **Lead-ins.** A short bar that opens a part is a lead-in. So is one just before a part's sign, if
+  the bar before it completes it, or if that part has no lead-in of its own and the last bar of the
+  part or its repeat does. NOTES.md lists the exceptions, such as a bar that follows a lead-in. A
+  part's last bar is no mistake if it completes that part's lead-in, the next part's, or the one
+  that its repeat or the end of the tune goes back to.
+- **Mistakes.** A bar that's too long is always a mistake. So is a finished short one, unless it's
+  such a lead-in, or ends a part and exactly completes another bar that is one. Each wrong bar gets
+  a remark on its text, and the only other mistakes are slips in the notation. The remarks' wording,
+  and the questions about long lead-ins, are only tested.
+- **Keys.** A tune that's written note for note in another key has the same verdicts and intervals,
+  in every meter, and the search sees only the intervals. That includes double stops, and
+  accidentals that carry through a bar or a tie. Ctrl-T moves each note in just that way. Writing
+  its new text, spelling a note differently (`^F` for `_G`), and which beats are the strong ones are
+  only tested, the last two on invented tunes in random keys and meters.
 - **Grace notes.** Adding them between any two symbols changes no count, verdict or strong note.
-  Reading the text into symbols is only tested.
 - **Recognizing.** If what's typed has the same intervals as a saved tune's first six or more strong
-  notes, the search finds that tune. Finding variants, leaving out strangers, and keeping the list
-  on the screen up to date are only tested.
+  notes, the search of the notebook finds that tune. Finding variants, leaving out strangers, and
+  keeping the list on the screen up to date are only tested.
 - **Filing.** A change to the notebook adds, replaces or removes just the one tune. Reading and
-  writing the file are only tested, including with failing disks and several windows at once.
+  writing the file are only tested, including with failing disks, power cuts and several windows at
+  once.
 
 The screen and its keys are only tested. With 10,000 tunes of 32 bars, a search takes about a tenth
 of a second, and starting or filing about half a second.

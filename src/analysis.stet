@@ -12,11 +12,16 @@ pub data Analysis { rhythm: Rhythm, verdicts: List<Verdict>, strong_notes: List<
 pub fn is_counted(symbol: Symbol) -> Bool { symbol is not :grace_notes }
 
 pub fn analyze(symbols: [Symbol], key: Key, meter: Meter) -> Analysis {
+  claim result.rhythm == rhythm.read(counted(symbols).map(symbol => without_pitch(symbol)), meter)
+  claim result.verdicts == bar_check.verdicts(result.rhythm.bars, meter.bar_length())
+
   analyze_counted(symbols.filter(symbol => is_counted(symbol)), key, meter)
 }
 
 // The bars are counted with every note as a rest, so that no key can change them or their beats.
 fn without_pitch(symbol: Symbol) -> Symbol {
+  claim outline.has_same_rhythm(symbol, result)
+
   if symbol is :sound(sound) { :sound(Sound { notes: [], length: sound.length }) } else { symbol }
 }
 
@@ -42,7 +47,9 @@ pub proof fn grace_notes_change_nothing(
   }
 }
 
-pub spec fn counted(symbols: [Symbol]) -> [Symbol] { symbols.filter(symbol => is_counted(symbol)) }
+pub spec fn counted(symbols: [Symbol]) -> [Symbol] {
+  symbols.filter(symbol => symbol is not :grace_notes)
+}
 
 // Either tune may also have any grace notes of its own.
 pub proof fn a_new_key_changes_no_verdict_or_interval(
