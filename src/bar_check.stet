@@ -129,15 +129,7 @@ fn find_lead_ins(bars: [Bar], full: Fraction) -> List<Bool> {
   for at in 0..bars.size {
     invariant is_lead_in.size == at and marks_the_lead_ins(bars, full, is_lead_in)
 
-    next = leads_in(bars, full, is_lead_in, at)
-    prove every other in 0..=at {
-      fits_lead_in(bars, full, is_lead_in + [next], other)
-        == fits_lead_in(bars, full, is_lead_in, other)
-    } by {
-      later_marks_change_nothing(bars, full, is_lead_in, next, other)
-    }
-
-    is_lead_in.push(next)
+    is_lead_in.push(leads_in(bars, full, is_lead_in, at))
   }
 
   is_lead_in

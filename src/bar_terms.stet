@@ -130,15 +130,3 @@ spec fn completes(bars: [Bar], full: Fraction, marks: [Bool], at: Int, lead_in: 
     and (completes_earlier(bars, full, at, lead_in)
       or (lead_in == at + 1 and fill_a_bar(bars, full, lead_in, at)))
 }
-
-proof fn later_marks_change_nothing(
-  bars: [Bar],
-  full: Fraction,
-  marks: [Bool],
-  next: Bool,
-  at: Int,
-) {
-  require 0 <= at <= marks.size
-
-  claim fits_lead_in(bars, full, marks + [next], at) == fits_lead_in(bars, full, marks, at)
-}

@@ -156,14 +156,6 @@ proof fn held_notes_move(tied: [Pitch], moved: [Pitch], change: KeyChange, step:
   claim is_moved_accidental(held_on(tied, step), held_on(moved, step + change.steps), step, change)
 }
 
-proof fn ties_stay(symbols: [Symbol], moved: [Symbol], change: KeyChange, at: Int) {
-  require is_moved(symbols, moved, change)
-
-  claim is_tied_to(moved, at) == is_tied_to(symbols, at)
-
-  if at > 0 { ties_stay(symbols, moved, change, at - 1) }
-}
-
 proof fn played_pitches_move(
   symbols: [Symbol],
   moved: [Symbol],
@@ -185,7 +177,6 @@ proof fn played_pitches_move(
   if count > 0 {
     played_pitches_move(symbols, moved, change, at, tied, moved_tied, count - 1)
     step = notes_of(symbols[at])[count - 1].step
-    prove is_moved_note(notes_of(symbols[at])[count - 1], notes_of(moved[at])[count - 1], change)
     accidentals_move(notes_of(symbols[at]), notes_of(moved[at]), change, count, step)
     carried_accidentals_move(symbols, moved, change, at, step)
     held_notes_move(tied, moved_tied, change, step)
@@ -203,7 +194,6 @@ proof fn ringing_pitches_move(symbols: [Symbol], moved: [Symbol], change: KeyCha
 
   if 0 < at <= symbols.size {
     ringing_pitches_move(symbols, moved, change, at - 1)
-    ties_stay(symbols, moved, change, at - 1)
     tied = if is_tied_to(symbols, at - 1) {
       ringing_before(symbols, change.from, at - 1)
     } else {
@@ -238,20 +228,6 @@ pub spec fn are_higher_by(heard: [Pitch?], moved: [Pitch?], semitones: Int) -> B
     and every at in 0..heard.size { is_higher_by(heard[at], moved[at], semitones) }
 }
 
-proof fn the_top_note_moves(
-  top: Pitch?,
-  moved_top: Pitch?,
-  pitches: [Pitch],
-  moved: [Pitch],
-  change: KeyChange,
-) {
-  require are_moved_pitches(pitches, moved, change)
-    and is_top_of(top, pitches)
-    and is_top_of(moved_top, moved)
-
-  claim is_higher_by(top, moved_top, change.semitones)
-}
-
 pub proof fn all_that_is_heard_moves(symbols: [Symbol], moved: [Symbol], change: KeyChange) {
   require is_moved(symbols, moved, change)
 
@@ -267,13 +243,6 @@ pub proof fn all_that_is_heard_moves(symbols: [Symbol], moved: [Symbol], change:
         is_higher_by(before[at], after[at], change.semitones)
       } by {
         ringing_pitches_move(symbols, moved, change, at + 1)
-        the_top_note_moves(
-          before[at],
-          after[at],
-          ringing_before(symbols, change.from, at + 1),
-          ringing_before(moved, change.to, at + 1),
-          change,
-        )
       }
     }
   }

@@ -62,20 +62,8 @@ pub fn read(symbols: [Symbol], meter: Meter) -> Rhythm {
 
   var rhythm = Rhythm {}, first = 0
   for at, symbol in symbols {
-    invariant 0 <= first <= at and (first == 0 or is_bar_line(symbols, first - 1))
-    invariant every inside in first..at { not is_bar_line(symbols, inside) }
-    invariant every bar in rhythm.bars { is_between_lines(symbols, bar.first, bar.end) }
-    invariant every index in 1..rhythm.bars.size {
-      rhythm.bars[index - 1].end < rhythm.bars[index].first
-        and closes_as_written(rhythm.bars[index - 1], symbols, rhythm.bars[index].first)
-    }
-
     invariant if rhythm.bars.last() is some(bar) {
       bar.closing is not none and bar.end < first and closes_as_written(bar, symbols, first)
-    }
-
-    invariant every bar in rhythm.bars {
-      bar.count.notes.size > 0 and are_notes_of(bar.count.notes, symbols, bar.first, bar.end, meter)
     }
 
     invariant every done in 0..first {
@@ -89,19 +77,15 @@ pub fn read(symbols: [Symbol], meter: Meter) -> Rhythm {
     if count.notes.is_empty() {
       // Bar lines with no notes between them, as at a line break, act as one.
       if edit rhythm.bars.last() is some(previous) {
-        spec before = previous
         previous.closing = previous.closing.map(closing => closing.merged_with(line))
-        proof another_line_closes(before, previous, symbols, first, at, line)
       }
     } else {
       rhythm.bars.push(Bar { count, closing: line, first, end: at })
-      proof one_line_closes(rhythm.bars[rhythm.bars.size - 1], symbols, line)
     }
 
     first = at + 1
   }
 
-  proof if rhythm.bars.last() is some(bar) { no_more_lines_close(bar, symbols, first) }
   count = count_bar(symbols, first, symbols.size, meter, edit rhythm.slips)
   if not count.notes.is_empty() {
     rhythm.bars.push(Bar { count, closing: none, first, end: symbols.size })
@@ -134,8 +118,6 @@ fn count_bar(
     invariant every done in first..at {
       if is_sound(symbols[done]) { is_counted_in(count, done) or is_reported(slips, done) }
     }
-
-    invariant (old slips).is_prefix_of(slips)
 
     match symbols[at] {
       :sound(sound) => {
@@ -174,13 +156,6 @@ fn played_length(symbols: [Symbol], at: Size, written: Fraction, scale: Fraction
   grouped = try written.times(scale)
   partly = try grouped.times(before)
   length = try partly.times(after)
-  proof scaling_twice(
-    grouped,
-    partly,
-    written.top * scale.top,
-    written.bottom * scale.bottom,
-    before,
-  )
   proof scaling_twice(
     partly,
     length,
@@ -228,11 +203,7 @@ fn neighbor(symbols: [Symbol], at: Size, direction: Int) -> read Symbol? {
   claim result == symbols.get(nearest(symbols, at + direction, direction))
 
   var next = at + direction
-  while symbols.get(next) is some(:tie | :tuplet(_)) {
-    invariant nearest(symbols, next, direction) == nearest(symbols, at + direction, direction)
-
-    next += direction
-  }
+  while symbols.get(next) is some(:tie | :tuplet(_)) { next += direction }
 
   symbols.get(next)
 }

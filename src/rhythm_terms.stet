@@ -39,42 +39,6 @@ spec fn closes_as_written(bar: Bar, symbols: [Symbol], next: Int) -> Bool {
   }
 }
 
-proof fn one_line_closes(bar: Bar, symbols: [Symbol], line: BarLine) {
-  require symbols.get(bar.end) == :bar_line(line) and bar.closing == line
-
-  claim closes_as_written(bar, symbols, bar.end + 1)
-}
-
-proof fn another_line_closes(
-  bar: Bar,
-  merged: Bar,
-  symbols: [Symbol],
-  next: Size,
-  at: Size,
-  line: BarLine,
-) {
-  require closes_as_written(bar, symbols, next) and is_between_lines(symbols, next, at)
-  require symbols.get(at) == :bar_line(line) and merged.end == bar.end
-  require bar.closing is some(closing) and merged.closing == closing.merged_with(line)
-
-  claim closes_as_written(merged, symbols, at + 1)
-
-  prove every mark: Mark {
-    is_written(mark, symbols, bar.end, at + 1)
-      == (is_written(mark, symbols, bar.end, next) or has_mark(line, mark))
-  }
-}
-
-proof fn no_more_lines_close(bar: Bar, symbols: [Symbol], next: Size) {
-  require closes_as_written(bar, symbols, next) and is_between_lines(symbols, next, symbols.size)
-
-  claim closes_as_written(bar, symbols, symbols.size)
-
-  prove every mark: Mark {
-    is_written(mark, symbols, bar.end, symbols.size) == is_written(mark, symbols, bar.end, next)
-  }
-}
-
 spec fn is_sound(symbol: Symbol) -> Bool { symbol is :sound(_) }
 
 // The position of the last tuplet sign or bar line before `at`, or -1.
