@@ -44,7 +44,7 @@
 - A variant of a variant joins the same family. If a family's first tune is removed, the next heads it.
 - Ctrl-N keeps the key, meter and unit. Ctrl-T keeps the mode, and clears the editor's undo history.
 - After Ctrl-C or a signal, a draft that isn't filed is saved as a new tune with "(recovered)" after
-  its title. If it can't be saved, it's printed.
+  its title. If it can't be saved, it's printed. A second Ctrl-C or signal doesn't cut that short.
 - A window sees other windows' tunes when it next files or removes one. It can't overwrite or remove
   a tune that another window has changed since.
 - A file that isn't a notebook, or has fields that this version doesn't know, is refused and left alone.

@@ -4,8 +4,10 @@
 import cli
 import io
 import screen_io { ScreenIo }
+import sockets
 import system
 import terminal
+import unix { SignalKind }
 import extra/term_ui as ui
 import ./app { App }
 import ./storage
@@ -17,20 +19,24 @@ data Options { file: cli.File }
 
 Options is cli.Cli { file as "FILE" }
 
-// How long the program has to finish after a signal such as SIGTERM.
+// How long the screen has to close after a signal such as SIGTERM.
 const time_to_stop = 5s
 
-// Takes over the terminal, runs the view until it ends, and then puts the terminal back.
-fn run_on_screen(edit app: App) -> ui.Ending {
+// Takes over the terminal, runs the view until it ends, and then puts the terminal back. Returns
+// the exit code, and the signal that closed the screen if one did.
+fn run_on_screen(edit app: App) -> (u8, SignalKind?) {
   (ending, received) = terminal.full_screen(time_to_stop, screen => with ScreenIo = screen.io() {
     ui.run(edit app, (edit draft, edit provider) => with ui.View = edit provider {
       view.show(edit draft)
     })
-  })
+  }) catch e {
+    return (io.report(1, "fiddle: can't use the terminal: {e}"), none)
+  }
 
-  // If a signal stopped the program, it exits by that signal once main has returned.
-  if received is some(signal) { Signals.exit_with_signal(signal) }
-  ending
+  match ending {
+    :quit => (0, received)
+    :interrupted => (130, received)  // as a shell reports Ctrl-C
+  }
 }
 
 fn main() -> u8 {
@@ -40,14 +46,16 @@ fn main() -> u8 {
   }
 
   var app = App.new(options.file.path(), notebook)
-  exit_code: u8 = match run_on_screen(edit app) {
-    :quit => 0
-    :interrupted => 130  // as a shell reports Ctrl-C
-  } catch e {
-    io.report(1, "fiddle: can't use the terminal: {e}")
-  }
 
-  if app.has_unfiled_work() and not app.has_quit { rescue(options.file.path(), app.draft.tune) }
+  // These signals still close the screen, but none can end the program before the draft is safe.
+  (exit_code, received) = sockets.ignore_signals([:int, :term, :hup, :quit], () => {
+    outcome = run_on_screen(edit app)
+    if app.has_unfiled_work() and not app.has_quit { rescue(options.file.path(), app.draft.tune) }
+    outcome
+  })
+
+  // This starts a countdown, so it has to come after the rescue.
+  if received is some(signal) { Signals.exit_with_signal(signal) }
   exit_code
 }
 
