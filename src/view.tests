@@ -237,6 +237,12 @@ test "she's asked before a tune that isn't filed is discarded" {
   expect if key == quit { desk.session.has_quit() } else { desk.app.draft.tune.notes.is_empty() }
 }
 
+test "typing the next tune straight after Ctrl-N doesn't discard one that isn't filed" {
+  var desk = Desk()
+  _ = desk.press("GABc dBGB|{new_tune}FG|AFDF AFDF|A2d2 d2cB|")
+  expect desk.app.draft.tune.notes == "GABc dBGB|"
+}
+
 test "once it's filed, she isn't asked" {
   var desk = Desk()
   _ = desk.type_tune(kesh)
