@@ -243,6 +243,16 @@ test "typing the next tune straight after Ctrl-N doesn't discard one that isn't 
   expect desk.app.draft.tune.notes == "GABc dBGB|"
 }
 
+test "no key of the notation answers a question in a way that loses anything" {
+  var desk = Desk([kesh, kesh_in_a])
+  _ = desk.press("{open}kesh\rG6|")
+  (draft, saved) = (desk.app.draft.tune, storage.load("tunes.json").entries)
+  _ = desk.press(each(file, new_tune, quit, transpose, "{open}\r", "{open}{remove}"))
+  _ = desk.press("{each(`CDEFGABcdefgabz0123456789/,'^_=|:[](){}<>-~.uv% `.char_list())}")
+  expect desk.app.draft.tune == draft and not desk.session.has_quit()
+  expect storage.load("tunes.json").entries.first_items(2) == saved
+}
+
 test "once it's filed, she isn't asked" {
   var desk = Desk()
   _ = desk.type_tune(kesh)
