@@ -9,7 +9,8 @@ import ./tune { Reading }
 
 const width = ui.Length.fixed(64)
 
-// Shows one answer, and returns true when its key is pressed.
+// Shows one answer, and returns true when its key is pressed. She may still be typing notes, so an
+// answer that loses anything needs a key that isn't in the notation.
 fn choice(key: Char, meaning: Str) -> Bool {
   ui.row(gap: 2, () => {
     ui.label("{key}", style: styles.strong)
@@ -63,7 +64,7 @@ fn filing_warnings(reading: Reading) {
 
 pub fn confirming(edit app: App, departure: Departure) {
   ui.dialog("confirming", "This tune isn't filed as it stands", width: width, () => {
-    if choice('d', "Discard what isn't filed") { app.leave(departure) }
+    if choice('y', "Discard what isn't filed") { app.leave(departure) }
     close_on_escape(edit app)
   })
 }

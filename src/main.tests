@@ -15,7 +15,7 @@ test "Ctrl-Q quits, and the terminal is put back" {
   // If the key were lost, the program would rightly keep running.
   run_as_written()
   Stdin.after(1s, "GABc")
-  Stdin.after(2s, "\x11d")
+  Stdin.after(2s, "\x11y")
   expect main() == 0 and Terminal.mode is :normal
   expect Stdout.out.contains("Notes") and storage.load("tunes.json").entries.is_empty()
 }

@@ -233,7 +233,7 @@ test "she's asked before a tune that isn't filed is discarded" {
   key = each(new_tune, quit)
   expect desk.press("GABc{key}").contains("isn't filed")
   expect desk.press(escape).contains("GABc") and not desk.session.has_quit()
-  _ = desk.press("{key}d")
+  _ = desk.press("{key}y")
   expect if key == quit { desk.session.has_quit() } else { desk.app.draft.tune.notes.is_empty() }
 }
 
@@ -274,7 +274,7 @@ test "a saved tune is found by its title, opened and corrected" {
 test "opening a tune asks before it discards the draft" {
   var desk = Desk([kesh])
   expect desk.press("cdef{open}\r").contains("isn't filed")
-  expect desk.press("d").contains("Title: The Kesh")
+  expect desk.press("y").contains("Title: The Kesh")
 }
 
 test "she can name an original that wasn't suggested, and it's listed with its variants" {
@@ -347,7 +347,7 @@ table Action | keys: Str {
   file_same  | "\x13s"
   file_like  | "\x13v"
   file_other | "\x13o"
-  start_new  | "\x0ed"
+  start_new  | "\x0ey\x7f"
   browse     | "\x0f"
   open_first | "\x0f\r"
   remove_one | "\x0f\x04y"
