@@ -314,6 +314,14 @@ test "two windows keep each other's tunes and corrections" {
     == [kesh.notes + "G6|", kesh.notes + "A6|"]
 }
 
+test "she's asked before quitting, once it's known that another window removed the open tune" {
+  var first = Desk([kesh]), second = Desk()
+  _ = first.press("{open}\r")
+  _ = second.press("{open}{remove}y")
+  expect first.press("{file}s").contains("Not saved")
+  expect first.press(quit).contains("isn't filed")
+}
+
 test "moving the draft to another key keeps its relatives" {
   var desk = Desk([kesh])
   expect desk.type_tune(kesh_in_a).contains("a tone higher")
