@@ -387,3 +387,29 @@ test "whatever she does, what's shown is up to date" (actions: List<Action>, siz
     expect desk.app.relatives[..] == fresh.filter(relative => itself != relative.index)
   }
 }
+
+// Each ends in the editor, if it's followed by Esc.
+table Errand | keys: Str {
+  reopen     | "\x0f\r"
+  correct    | "G6|\x13s"
+  save       | "\x13s"
+  keep_both  | "\x13k"
+  file_again | "\x13n"
+  remove_one | "\x0f\x04y"
+}
+
+test "in either of two windows, a draft counts as filed only while the collection has it" (
+  errands: [(Bool, Errand); 8],
+) {
+  var desks = [Desk([kesh, kesh_in_a]), Desk()]
+  for edit desk in desks { _ = desk.press("{open}\r") }
+  for (is_first, errand) in errands {
+    edit desk = desks[if is_first { 0 } else { 1 }]
+    _ = desk.press(errand.keys)
+    _ = desk.press(escape)
+
+    entries = desk.app.library.entries
+    expect desk.app.has_unfiled_work() or entries.any(entry => entry.tune == desk.app.draft.tune)
+    if desk.app.opened is some(entry) { expect entries.has(entry) }
+  }
+}
