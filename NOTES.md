@@ -46,5 +46,5 @@
 - After Ctrl-C or a signal, a draft that isn't filed is saved as a new tune with "(recovered)" after
   its title. If it can't be saved, it's printed. A second Ctrl-C or signal doesn't cut that short.
 - A window sees other windows' tunes when it next files or removes one. It can't overwrite or remove
-  a tune that another window has changed since.
+  a tune that another window has changed since. If that's the open tune, it then counts as unfiled.
 - A file that isn't a notebook, or has fields that this version doesn't know, is refused and left alone.

@@ -114,14 +114,9 @@ pub fn App.browse(edit self, purpose: Purpose) {
   @dialog = :collection(purpose)
 }
 
-// If that tune is the one in the editor, it stays there, as a draft that isn't filed.
 pub fn App.remove(edit self, entry: Entry) {
   @dialog = :collection(:open)
-  if @save(:remove(entry)) is not none {
-    if @opened == entry { @opened = none }
-    @notice = Notice { text: summary(:remove(entry)) }
-  }
-
+  if @save(:remove(entry)) is not none { @notice = Notice { text: summary(:remove(entry)) } }
   @search_afresh()
 }
 
@@ -140,12 +135,18 @@ fn App.save(edit self, change: Change) -> Entry? {
     @warn("Not saved: {failure.message}")
 
     // Another window may have caused that, so catch up with it. The warning covers a failure here.
-    @library = Frozen.of(Library.new(storage.load(@path) catch _ { return none }))
+    @adopt(storage.load(@path) catch _ { return none })
     return none
   }
 
-  @library = Frozen.of(Library.new(saved))
+  @adopt(saved)
   entry
+}
+
+// If the open tune has been removed or replaced, it stays in the editor, but isn't filed.
+fn App.adopt(edit self, notebook: Notebook) {
+  @library = Frozen.of(Library.new(notebook))
+  if @opened is some(entry) and not notebook.entries.has(entry) { @opened = none }
 }
 
 fn App.search_afresh(edit self) {
