@@ -1,3 +1,4 @@
+import file_details
 import system { FakeDisk }
 import tasks
 import ./tune { Tune }
@@ -38,6 +39,11 @@ test "opening makes an empty notebook, and never replaces one" {
   expect open("tunes.json") == Notebook {}
   _ = save("tunes.json", :add(Tune { title: "first" }))
   expect open("tunes.json").entries.size == 1 and titles() == ["first"]
+}
+
+test "a link to a folder that's gone isn't taken for an empty notebook" {
+  file_details.make_symlink("unplugged/tunes.json", "tunes.json")
+  expect open("tunes.json") fails Failure { .. }
 }
 
 test "a notebook that can't be read isn't taken for an empty one" {

@@ -228,6 +228,14 @@ test "a tune that can't be saved stays in the editor" {
   expect filed() == ["1 The Kesh"]
 }
 
+test "filing after the file has gone keeps the whole collection" {
+  var desk = Desk([kesh])
+  _ = desk.type_tune(session_tunes.soldiers_joy)
+  _ = Fs.files.swap_remove("tunes.json")
+  _ = desk.press("{file}n")
+  expect filed() == ["1 The Kesh", "2 Soldier's Joy"]
+}
+
 test "she's asked before a tune that isn't filed is discarded" {
   var desk = Desk()
   key = each(new_tune, quit)
