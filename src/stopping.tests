@@ -44,3 +44,14 @@ test "the draft is saved however it's stopped, however often, and however slow t
     expect editor.wait_for_exit(1m) == Int((first else :int).exit_code()) and is_filed()
   })
 }
+
+test "the collection is saved with the draft if its file has gone" with scenarios {
+  notebook = `{"entries":[{"family":1,"tune":{"title":"The Kesh"}}]}`
+  scenarios.run(main.main, autostart: false, files: [("tunes.json", notebook.bytes)], () => {
+    editor = start_with_a_draft()
+    scenarios.remove_file("tunes.json")
+    editor.type_text("\x03")
+    expect editor.wait_for_exit(1m) == 130 and is_filed()
+    expect scenarios.holds(read_file("tunes.json"), "The Kesh")
+  })
+}

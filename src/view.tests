@@ -4,6 +4,7 @@ import system { FakeDisk }
 import ./draft { Draft }
 import ./drawn_tunes { DrawnTune }
 import ./library { Library }
+import ./notebook { Entry }
 import ./pitch { Key }
 import ./session_tunes { kesh, kesh_in_a }
 import ./storage
@@ -420,4 +421,31 @@ test "in either of two windows, a draft counts as filed only while the collectio
     expect desk.app.has_unfiled_work() or entries.any(entry => entry.tune == desk.app.draft.tune)
     if desk.app.opened is some(entry) { expect entries.has(entry) }
   }
+}
+
+data Hazards { is_file_deleted: Bool, is_disk_full: Bool }
+
+// What the window holds after each errand.
+fn collections_after(errands: [(Errand, Hazards)]) -> List<List<Entry>> {
+  Fs.files.clear()
+  Fs.free_bytes = 1 << 20
+  var desk = Desk([kesh, kesh_in_a]), collections = List<List<Entry>>()
+  _ = desk.press("{open}\r")
+  for (errand, hazards) in errands {
+    if hazards.is_file_deleted { _ = Fs.files.swap_remove("tunes.json") }
+    Fs.free_bytes = if hazards.is_disk_full { 0 } else { 1 << 20 }
+    _ = desk.press(errand.keys)
+    _ = desk.press(escape)
+    collections.push(desk.app.library.entries)
+  }
+
+  collections
+}
+
+test "deleting the file under a window changes nothing that comes of her work" (
+  errands: [(Errand, Hazards); 5],
+) {
+  undisturbed =
+    errands.map(((errand, hazards)) => (errand, Hazards { ..hazards, is_file_deleted: false }))
+  expect collections_after(errands) == collections_after(undisturbed)
 }
