@@ -47,4 +47,6 @@
   its title. If it can't be saved, it's printed. A second Ctrl-C or signal doesn't cut that short.
 - A window sees other windows' tunes when it next files or removes one. It can't overwrite or remove
   a tune that another window has changed since. If that's the open tune, it then counts as unfiled.
+- If the file is deleted or moved while a window is open, its next change writes all its tunes there
+  again. If the file is replaced by another notebook, the window takes that one as it is.
 - A file that isn't a notebook, or has fields that this version doesn't know, is refused and left alone.

@@ -50,7 +50,7 @@ fn main() -> u8 {
   // These signals still close the screen, but none can end the program before the draft is safe.
   (exit_code, received) = sockets.ignore_signals([:int, :term, :hup, :quit], () => {
     outcome = run_on_screen(edit app)
-    if app.has_unfiled_work() and not app.has_quit { rescue(options.file.path(), app.draft.tune) }
+    if app.has_unfiled_work() and not app.has_quit { rescue(options.file.path(), app) }
     outcome
   })
 
@@ -61,9 +61,10 @@ fn main() -> u8 {
 
 // After Ctrl-C or a closed window there's nobody to ask, so the draft is filed as a tune of its
 // own.
-fn rescue(path: Path, draft: Tune) {
+fn rescue(path: Path, app: App) {
+  draft = app.draft.tune
   title = Text("{draft.title} (recovered)".trim())
-  _ = storage.save(path, :add(Tune { ..draft, title })) catch e {
+  _ = storage.save(path, :add(Tune { ..draft, title }), app.library.entries) catch e {
     io.print_error("fiddle: can't save the unfiled tune, so here it is: {e.message}")
     return io.print_error(
       "T:{draft.title}\nM:{draft.meter}\nL:{draft.unit}\nK:{draft.key}\n{draft.notes}"

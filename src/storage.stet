@@ -8,26 +8,21 @@ const max_wait = 5s
 
 pub data Failure { message: Text }
 
-// A file that isn't there yet is an empty notebook.
 pub fn load(path: Path) -> Notebook {
-  contents = io.read(path) catch e {
-    if e.reason is :missing { return Notebook {} }
-    fail Failure { message: e.unquoted() }
-  }
-
-  decode(contents)
+  decode(io.read(path) catch e { fail Failure { message: e.unquoted() } })
 }
 
 // Makes the file if it's missing, so that a bad path shows up before a tune has been typed.
 pub fn open(path: Path) -> Notebook {
-  notebook = load(path)
-  if notebook.entries.is_empty() {
-    io.save_new(path, encode(notebook)) catch e {
-      if e.reason is not :exists { fail Failure { message: e.unquoted() } }
-    }
-  }
+  create_if_missing(path) catch e { fail Failure { message: e.unquoted() } }
+  load(path)
+}
 
-  notebook
+// Unlike `io.save_new`, an update follows a link. Another window may get there first.
+fn create_if_missing(path: Path) {
+  if io.stat(path) is not none { return }
+  empty = encode(Notebook {})
+  io.update(path, wait: max_wait, contents => copy (contents else empty))
 }
 
 fn encode(notebook: Notebook) -> List<u8> { json.pretty(json.encode(notebook)).into_bytes() }
@@ -38,12 +33,18 @@ fn decode(contents: [u8]) -> Notebook {
   }
 }
 
-// Applies the change to what the file holds now, so tunes filed from another window are kept.
+// Applies the change to what the file holds now, so tunes filed from another window are kept. If
+// the file has gone, `last_seen` may be the only copy of its tunes, so it's made again from those.
 // Returns the notebook as it was saved, and the entry that was filed or removed.
-pub fn save(path: Path, change: Change) -> (Notebook, Entry) {
+pub fn save(path: Path, change: Change, last_seen: [Entry]) -> (Notebook, Entry) {
   var saved: (Notebook, Entry)? = none
   io.update(path, wait: max_wait, contents => {
-    var current = if contents is some(bytes) { decode(bytes) } else { Notebook {} }
+    var current = if contents is some(bytes) {
+      decode(bytes)
+    } else {
+      Notebook { entries: last_seen }
+    }
+
     entry = current.apply(change)
     encoded = encode(current)
     saved = (current, entry)

@@ -8,8 +8,8 @@ with Fs, Disk, FileInfo, FileControl = FakeDisk.new()
 fn titles() -> List<Text> { load("tunes.json").entries.map(entry => entry.tune.title) }
 
 test "a tune reads back just as it was filed" (typed: Tune) {
-  expect load("tunes.json") == Notebook {}
-  (saved, entry) = save("tunes.json", :add(typed))
+  expect open("tunes.json") == Notebook {}
+  (saved, entry) = save("tunes.json", :add(typed), [])
   expect load("tunes.json") == saved and saved.entries == [entry] and entry.tune == typed
 }
 
@@ -17,15 +17,15 @@ test "a file that isn't a notebook, or is from a later version, is left alone" {
   contents = each("", "shopping list", `{"entries":[],"sets":[]}`)
   Fs.files["tunes.json"] = copy contents.bytes
   expect load("tunes.json") fails Failure { .. }
-  expect save("tunes.json", :add(Tune {})) fails Failure { .. }
+  expect save("tunes.json", :add(Tune {}), []) fails Failure { .. }
   expect Fs.files["tunes.json"] == contents
 }
 
 test "windows that file at the same time keep every tune that they say is filed" {
-  _ = save("tunes.json", :add(Tune { title: "first" }))
+  _ = save("tunes.json", :add(Tune { title: "first" }), [])
   simulate(() => {
     filed = tasks.map(["a", "b", "c"], title => {
-      _ = save("tunes.json", :add(Tune { title })) catch _ { return "first" }
+      _ = save("tunes.json", :add(Tune { title }), []) catch _ { return "first" }
       Text(title)
     })
 
@@ -37,7 +37,7 @@ test "windows that file at the same time keep every tune that they say is filed"
 test "opening makes an empty notebook, and never replaces one" {
   expect open("tunes.json") == Notebook {} and Fs.files.has("tunes.json")
   expect open("tunes.json") == Notebook {}
-  _ = save("tunes.json", :add(Tune { title: "first" }))
+  _ = save("tunes.json", :add(Tune { title: "first" }), [])
   expect open("tunes.json").entries.size == 1 and titles() == ["first"]
 }
 
@@ -47,21 +47,21 @@ test "a link to a folder that's gone isn't taken for an empty notebook" {
 }
 
 test "a notebook that can't be read isn't taken for an empty one" {
-  _ = save("tunes.json", :add(Tune { title: "first" }))
+  _ = save("tunes.json", :add(Tune { title: "first" }), [])
   Fs.denied = ["tunes.json"]
   expect load("tunes.json") fails Failure { .. }
-  expect save("tunes.json", :add(Tune { title: "second" })) fails Failure { .. }
+  expect save("tunes.json", :add(Tune { title: "second" }), []) fails Failure { .. }
   Fs.denied = []
   expect titles() == ["first"]
 }
 
 test "a power cut at any point in filing loses no tune, even one that has just been filed" {
-  _ = save("tunes.json", :add(Tune { title: "first" }))
+  _ = save("tunes.json", :add(Tune { title: "first" }), [])
   most_changes = 16  // That many let a save finish.
   cut_after = each(0..=most_changes)
   Fs.power_loss_after = cut_after
   var is_filed = true
-  _ = save("tunes.json", :add(Tune { title: "second" })) catch _ { is_filed = false }
+  _ = save("tunes.json", :add(Tune { title: "second" }), []) catch _ { is_filed = false }
   Disk.restart(each(0..4))
   expect is_filed or cut_after < most_changes
   expect titles() == ["first", "second"] or (not is_filed and titles() == ["first"])

@@ -28,8 +28,8 @@ const clear_field = "\x15"
 type Desk { app: App, session: ui.Session }
 
 fn Desk.new(tunes: [Tune] = []) -> Desk {
-  for saved in tunes { _ = storage.save("tunes.json", :add(saved)) }
-  Desk { app: App.new("tunes.json", storage.load("tunes.json")), session: ui.Session.new((80, 24)) }
+  for saved in tunes { _ = storage.save("tunes.json", :add(saved), []) }
+  Desk { app: App.new("tunes.json", storage.open("tunes.json")), session: ui.Session.new((80, 24)) }
 }
 
 // Returns the text on the screen after these keys are typed.
