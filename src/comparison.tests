@@ -38,3 +38,11 @@ test "a long bar is shown beside two short ones" {
   notes = "G3 GAB A3 ABd|edd gdd edB dBA|"
   expect with_kesh(Tune { key: "G", meter: "12/8", notes }).summary() == "1,2==== 3,4===="
 }
+
+// Its last three bars move just as the Kesh's do, but a tone higher.
+test "a passage that only has the same shape isn't marked as the same" {
+  notes = "{kesh.notes.lines()[0]} f3 e3|a3 b3|^c'3 a3|"
+  compared = with_kesh(Tune { ..kesh, notes })
+  expect compared.shift == 0
+  expect compared.summary() == "1== 2== 3== 4== 5== 6== 7== 8== 14xx 15xx 16xx"
+}
