@@ -1,4 +1,5 @@
 import ./matching
+import ./notation { Note }
 import ./session_tunes { kesh, kesh_in_a }
 import ./tune { Tune }
 
@@ -45,4 +46,36 @@ test "a passage that only has the same shape isn't marked as the same" {
   compared = with_kesh(Tune { ..kesh, notes })
   expect compared.shift == 0
   expect compared.summary() == "1== 2== 3== 4== 5== 6== 7== 8== 14xx 15xx 16xx"
+}
+
+// Stretches of one saved tune, each moved by its own number of steps on the staff.
+test "two notes are marked the same just when they're the stated distance apart" (
+  steps: [u8; 24],
+  stretches: [(u8, u8); 3],
+) {
+  saved_steps = steps.map(step => Int(step) % 14)
+  typed_steps = stretches.flat_map(
+    ((start, rise)) => saved_steps[start % 16..][..8].map(step => step + rise % 7)
+  )
+  (mine, theirs) = (in_c(typed_steps), in_c(saved_steps))
+  passages = matching.best_match(mine.intervals, theirs.intervals).passages
+  if passages.is_empty() { return }
+
+  compared = compare(mine, theirs, passages)
+  for row in compared.rows {
+    for pair in row.pairs {
+      height = mine.strong_notes[pair.typed].pitch.semitones()
+      other = pair.saved.map(at => theirs.strong_notes[at].pitch.semitones() + compared.shift)
+      expect pair.is_same == (other.map(moved => moved.floor_mod(12)) == height.floor_mod(12))
+    }
+  }
+}
+
+// A waltz with one note in each bar.
+fn in_c(steps: [Int]) -> Reading {
+  Tune {
+    key: "C",
+    meter: "3/4",
+    notes: steps.map(step => "{Note { step }.written()}6|").join(""),
+  }.read()
 }
