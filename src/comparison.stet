@@ -3,8 +3,9 @@ import ./matching { Passage }
 import ./outline { Interval }
 import ./tune { Reading }
 
-// A typed strong note and its counterpart, by their positions. They're the same if they would be in
-// one key. There's no counterpart beyond either end of the saved tune.
+// A typed strong note and its counterpart, by their positions. They're the same if they're the
+// comparison's `shift` apart, in any octave. There's no counterpart beyond either end of the saved
+// tune.
 pub data Pair { typed: Size, saved: Size?, is_same: Bool }
 
 // A typed bar, and the saved bars that its counterparts are in. There can be several if the two
@@ -16,23 +17,23 @@ pub data Comparison { shift: Interval, rows: List<Row> }
 
 pub fn compare(typed: Reading, saved: Reading, passages: [Passage]) -> Comparison {
   longest = passages.max_by(passage => passage.size) else panic("a relative has a passage")
+  shift = usual_shift(typed, saved, longest)
   var rows = List<Row>()
-  for pairs in pair_up(typed, saved, passages)
+  for pairs in pair_up(typed, saved, passages, shift)
       .chunks_by(pair => typed.strong_notes[pair.typed].bar) {
     var saved_bars = pairs.filter_map(pair => pair.saved.map(at => saved.strong_notes[at].bar))
     saved_bars.dedup()
     rows.push(Row { bar: typed.strong_notes[pairs[0].typed].bar, pairs, saved_bars })
   }
 
-  Comparison { shift: usual_shift(typed, saved, longest), rows }
+  Comparison { shift, rows }
 }
 
 // Each passage carries on until the next one starts, and the first also reaches back to the start,
 // so bars that differ are still shown beside the ones that they replace.
-fn pair_up(typed: Reading, saved: Reading, passages: [Passage]) -> List<Pair> {
+fn pair_up(typed: Reading, saved: Reading, passages: [Passage], shift: Interval) -> List<Pair> {
   var pairs = List<Pair>()
   for index, passage in passages {
-    shift = usual_shift(typed, saved, passage)
     end = passages.get(index + 1)?.typed else typed.strong_notes.size
     for at in pairs.size..end {
       other = at - passage.typed + passage.saved
