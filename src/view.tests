@@ -342,6 +342,13 @@ test "moving the draft to another key keeps its relatives" {
   expect desk.press("{transpose}G{up}").contains("D|:G\{A}")
 }
 
+test "a tune that's been moved down is said to be lower" {
+  var desk = Desk([kesh])
+  _ = desk.type_tune(kesh)
+  expect desk.press("{transpose}D{down}").contains("is a fourth lower.")
+  expect desk.press("{transpose}G{down}").contains("is an octave lower.")
+}
+
 test "F1 explains the notation" {
   var desk = Desk()
   expect desk.press("\x1bOP").contains("A triplet.")
