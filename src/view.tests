@@ -349,6 +349,48 @@ test "a tune that's been moved down is said to be lower" {
   expect desk.press("{transpose}G{down}").contains("is an octave lower.")
 }
 
+// A waltz whose first note is that many semitones above middle C.
+fn waltz_from(height: Int) -> Tune {
+  names = ["C", "^C", "D", "^D", "E", "F", "^F", "G", "^G", "A", "^A", "B"]
+  bars = [0, 4, 7, 2, 9, 5, 11, 0].map(rise => {
+    octave = (height + rise) / 12
+    "{names[(height + rise) % 12]}{"'".repeat(octave)}6|"
+  })
+
+  Tune { key: "C", meter: "3/4", notes: bars.join("") }
+}
+
+// Reads words such as "an octave and a fifth lower" as a musician would.
+fn semitones_in(words: Str) -> Int {
+  sizes = [
+    ("a semitone", 1),
+    ("a tone", 2),
+    ("a minor third", 3),
+    ("a major third", 4),
+    ("a fourth", 5),
+    ("a tritone", 6),
+    ("a fifth", 7),
+    ("a minor sixth", 8),
+    ("a major sixth", 9),
+    ("a minor seventh", 10),
+    ("a major seventh", 11),
+    ("an octave", 12),
+    ("2 octaves", 24),
+  ]
+  size = sizes.sum(((name, semitones)) => semitones * words.count(name))
+  size * (words.count("higher") - words.count("lower"))
+}
+
+test "the distance that's stated is the one that's played" {
+  distance = each(-26..=26)
+  var desk = Desk([waltz_from(26)])
+  desk.session.resize((120, 24))
+  desk.type_heading(waltz_from(0))
+  screen = desk.press("\x1b[200~{waltz_from(26 + distance).notes}\x1b[201~")
+  expect screen.contains("Yours, on the left") and semitones_in(screen) == distance
+  expect screen.contains("the same pitch") == (distance == 0)
+}
+
 test "F1 explains the notation" {
   var desk = Desk()
   expect desk.press("\x1bOP").contains("A triplet.")
