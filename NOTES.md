@@ -40,8 +40,9 @@
   as a mistake. It's never rounded.
 - A tune needs a title, some notes and a readable key, meter and unit to be filed. Mistakes in its
   notes only bring a warning, since some tunes are crooked.
-- The comparison has one distance for the whole tune, which is that of its longest shared passage. A
-  part that's been moved by another distance helps to find the relative, but is marked as different.
+- The comparison has one distance for the whole tune, which is that of most notes in its longest
+  shared passage. A note that's only in another octave is marked as the same. A part that's been
+  moved by another distance helps to find the relative, but is marked as different.
 - A tune that has been filed or opened isn't listed as its own relative.
 - A variant of a variant joins the same family. If a family's first tune is removed, the next heads it.
 - Ctrl-N keeps the key, meter and unit. Ctrl-T keeps the mode, and clears the editor's undo history.

@@ -1,6 +1,5 @@
 // Lays a relative beside the typed tune, bar by bar.
 import ./matching { Passage }
-import ./outline { Interval }
 import ./tune { Reading }
 
 // A typed strong note and its counterpart, by their positions. They're the same if they're the
@@ -12,8 +11,8 @@ pub data Pair { typed: Size, saved: Size?, is_same: Bool }
 // tunes are barred differently.
 pub data Row { bar: Size, pairs: List<Pair>, saved_bars: List<Size> }
 
-// `shift` goes from the saved tune up to the typed one. A bar with no strong note has no row.
-pub data Comparison { shift: Interval, rows: List<Row> }
+// `shift` is how many semitones higher the typed tune is. A bar with no strong note has no row.
+pub data Comparison { shift: Int, rows: List<Row> }
 
 pub fn compare(typed: Reading, saved: Reading, passages: [Passage]) -> Comparison {
   longest = passages.max_by(passage => passage.size) else panic("a relative has a passage")
@@ -31,7 +30,7 @@ pub fn compare(typed: Reading, saved: Reading, passages: [Passage]) -> Compariso
 
 // Each passage carries on until the next one starts, and the first also reaches back to the start,
 // so bars that differ are still shown beside the ones that they replace.
-fn pair_up(typed: Reading, saved: Reading, passages: [Passage], shift: Interval) -> List<Pair> {
+fn pair_up(typed: Reading, saved: Reading, passages: [Passage], shift: Int) -> List<Pair> {
   var pairs = List<Pair>()
   for index, passage in passages {
     end = passages.get(index + 1)?.typed else typed.strong_notes.size
@@ -39,7 +38,8 @@ fn pair_up(typed: Reading, saved: Reading, passages: [Passage], shift: Interval)
       other = at - passage.typed + passage.saved
       pairs.push(
         if 0 <= other < saved.strong_notes.size {
-          Pair { typed: at, saved: other, is_same: shift_at(typed, at, saved, other) == shift }
+          is_same = (shift_at(typed, at, saved, other) - shift) % 12 == 0
+          Pair { typed: at, saved: other, is_same }
         } else {
           Pair { typed: at, saved: none, is_same: false }
         }
@@ -50,16 +50,21 @@ fn pair_up(typed: Reading, saved: Reading, passages: [Passage], shift: Interval)
   pairs
 }
 
-fn shift_at(typed: Reading, at: Size, saved: Reading, other: Size) -> Interval {
-  outline.interval_between(saved.strong_notes[other].pitch, typed.strong_notes[at].pitch)
+fn shift_at(typed: Reading, at: Size, saved: Reading, other: Size) -> Int {
+  typed.strong_notes[at].pitch.semitones() - saved.strong_notes[other].pitch.semitones()
 }
 
-// The distance between the tunes at most of the passage's notes.
-fn usual_shift(typed: Reading, saved: Reading, passage: Passage) -> Interval {
-  var votes = [0; 12]
-  for offset in 0..=passage.size {
-    votes[shift_at(typed, passage.typed + offset, saved, passage.saved + offset)] += 1
-  }
+// The distance between the tunes at most of the passage's notes. The octave is settled last, so
+// that a phrase which is dropped by one doesn't split the vote.
+fn usual_shift(typed: Reading, saved: Reading, passage: Passage) -> Int {
+  shifts = List.filled_by(
+    passage.size + 1,
+    offset => shift_at(typed, passage.typed + offset, saved, passage.saved + offset),
+  )
+  in_any_octave = largest_group(shifts, shift => shift.floor_mod(12))
+  largest_group(in_any_octave, shift => shift)[0]
+}
 
-  u8(votes.find_max_by(count => count) else panic("there are twelve"))
+fn largest_group(shifts: [Int], key: fn(Int) -> Int) -> List<Int> {
+  shifts.group_by(key).values().max_by(group => group.size) else panic("a passage has notes")
 }

@@ -79,3 +79,8 @@ fn in_c(steps: [Int]) -> Reading {
     notes: steps.map(step => "{Note { step }.written()}6|").join(""),
   }.read()
 }
+
+test "a few bars in another octave are the same, and don't change the distance" {
+  compared = with_kesh(Tune { ..kesh, notes: "g3 gab|A,3 A,B,D|EDD GDD|EDB, DB,A,|" })
+  expect compared.shift == -12 and compared.summary() == "1== 2== 3== 4=="
+}

@@ -113,7 +113,7 @@ pub fn strong_notes(beats: [Beat], heard: [Pitch?]) -> List<StrongNote> {
 // of all in a new key, and it's still the same tune.
 pub type Interval = u8 where it < 12
 
-pub fn interval_between(from: Pitch, to: Pitch) -> Interval {
+fn interval_between(from: Pitch, to: Pitch) -> Interval {
   claim result == (height(to) - height(from)).floor_mod(12)
 
   u8((to.semitones() - from.semitones()).floor_mod(12))

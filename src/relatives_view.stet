@@ -5,7 +5,6 @@ import ./app { App, Shown }
 import ./comparison { Row }
 import ./matching
 import ./notation { Span }
-import ./outline { Interval }
 import ./styles
 import ./tune { Bar, Reading }
 
@@ -46,7 +45,7 @@ fn why_none(app: App) -> Text {
 fn bar_by_bar(notes: Str, typed: Reading, shown: Shown) {
   rows = shown.comparison.rows
   ui.label("{shown.entry.tune.title}, in {shown.reading.key.name()}", style: styles.strong)
-  ui.label("Yours, on the left, is {shift_name(shown.comparison.shift)}.", style: styles.muted)
+  ui.text("Yours, on the left, is {shift_name(shown.comparison.shift)}.", style: styles.muted)
   ui.scroll_list("comparison", rows.size, at => comparison_row(notes, typed, shown, rows[at]))
 }
 
@@ -63,19 +62,22 @@ fn follow_cursor(app: App) {
   if ui.has_changed("current row", "{current}") { ui.scroll_to("comparison", current) }
 }
 
-table shift_name(shift: Interval) -> Str {
-  0    => "at the same pitch"
-  1    => "a semitone higher"
-  2    => "a tone higher"
-  3    => "a minor third higher"
-  4    => "a major third higher"
-  5    => "a fourth higher"
-  6    => "a tritone away"
-  7    => "a fifth higher"
-  8    => "a major third lower"
-  9    => "a minor third lower"
-  10   => "a tone lower"
-  else => "a semitone lower"
+const interval_names: List<Text> = [
+  "a semitone", "a tone", "a minor third", "a major third", "a fourth", "a tritone", "a fifth",
+  "a minor sixth", "a major sixth", "a minor seventh", "a major seventh",
+]
+
+// Such as "a fourth lower", or "an octave and a tone higher".
+fn shift_name(shift: Int) -> Text {
+  if shift == 0 { return "at the same pitch" }
+  (octaves, semitones) = (shift.abs() / 12, shift.abs() % 12)
+  var parts = List<Text>()
+  if octaves > 0 {
+    parts.push(if octaves == 1 { "an octave" } else { "{octaves} octaves" })
+  }
+
+  if semitones > 0 { parts.push(interval_names[semitones - 1]) }
+  "{parts.join(" and ")} {if shift > 0 { "higher" } else { "lower" }}"
 }
 
 fn comparison_row(notes: Str, typed: Reading, shown: Shown, row: Row) {

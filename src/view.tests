@@ -120,10 +120,10 @@ test "a saved tune is shown when it's typed in another key, with grace notes" {
     ("F", "a minor third higher"),
     ("F#", "a major third higher"),
     ("G", "a fourth higher"),
-    ("Ab", "a tritone away"),
+    ("Ab", "a tritone higher"),
     ("A", "a fifth higher"),
-    ("Bb", "a major third lower"),
-    ("B", "a minor third lower"),
+    ("Bb", "a minor sixth higher"),
+    ("B", "a major sixth higher"),
     ("C", "a tone lower"),
     ("C#", "a semitone lower"),
   )

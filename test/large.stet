@@ -28,7 +28,7 @@ fn find_the_last(tune_count: Int, bar_count: Int) {
   program.press("d", until: "Bar {bar_count + 1} has 1 of")
   program.press("d", until: "Bar {bar_count + 1} has 2 of")
   program.press("\x13Again\x13v", until: "Filed as a variant of Reel {tune_count}.")
-  program.press("\x14A\r", until: "a fifth higher")
+  program.press("\x14A\r", until: "a fourth lower")
   program.press("\x13s\x0fagain", until: "Again, a variant of Reel {tune_count}")
   program.press("\r", until: "Bar by bar")
   program.quit()
