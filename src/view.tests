@@ -60,6 +60,11 @@ test "notes appear as they're typed, and Enter starts a line" {
   expect lines[2].contains("GABc|") and lines[3].contains("dedB|")
 }
 
+test "Ctrl-R, which is beside Ctrl-T, doesn't hide the notes or swallow the next ones" {
+  var desk = Desk()
+  expect desk.press("GABc\x12dedB|").contains("GABcdedB|")
+}
+
 test "a bar is counted as it's typed" {
   var desk = Desk()
   expect desk.press("A|d2(3AB").contains("Bar 1 has 3 1/3 of 8 eighths so far.")
