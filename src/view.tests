@@ -65,6 +65,21 @@ test "Ctrl-R, which is beside Ctrl-T, doesn't hide the notes or swallow the next
   expect desk.press("GABc\x12dedB|").contains("GABcdedB|")
 }
 
+test "after any Ctrl or Alt key that leaves her in the notes, the next ones go into the tune" {
+  var desk = Desk()
+  _ = desk.press("GABc")
+  letter = each("abcdefghijklmnopqrstuvwxyz".char_list())
+  desk.session.send_event(:key(:char(letter), each(tui.Mods.ctrl, :alt, :ctrl_alt, :ctrl_shift)))
+  _ = desk.press("")
+  if desk.app.dialog is not none
+      or desk.session.has_quit()
+      or desk.session.focused_name() != "notes" {
+    return
+  }
+
+  expect desk.press("dedB").contains("dedB") and desk.app.draft.tune.notes.contains("dedB")
+}
+
 test "a bar is counted as it's typed" {
   var desk = Desk()
   expect desk.press("A|d2(3AB").contains("Bar 1 has 3 1/3 of 8 eighths so far.")
