@@ -53,6 +53,8 @@ fn handle_key(edit app: App, event: tui.Event) -> Bool {
   }
 
   :key(:char(letter), :ctrl) = event else return false
+  if letter == 'r' { return true }  // The notes' input would search a history that it doesn't have.
+
   command = Command.all.first_where(each => each.letter == letter) else return false
   match command {
     :file => {

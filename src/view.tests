@@ -69,7 +69,10 @@ test "after any Ctrl or Alt key that leaves her in the notes, the next ones go i
   var desk = Desk()
   _ = desk.press("GABc")
   letter = each("abcdefghijklmnopqrstuvwxyz".char_list())
-  desk.session.send_event(:key(:char(letter), each(tui.Mods.ctrl, :alt, :ctrl_alt, :ctrl_shift)))
+  mods = each(tui.Mods.ctrl, :alt, :ctrl_alt, :ctrl_shift)
+  if letter == 'z' and mods is :ctrl { return }  // That suspends it, and leaves her in the shell.
+
+  desk.session.send_event(:key(:char(letter), mods))
   _ = desk.press("")
   if desk.app.dialog is not none
       or desk.session.has_quit()
