@@ -8,10 +8,20 @@
   notes missing, so it's a lead-in only if another bar completes it. In `G8|G8|ef|:g8|g6:|`, `ef` is
   called short until `g6:|` is typed, and it stays so if that part ends with a whole bar. In
   `D|G8|G7||g8|g|]`, either `G7` is a lead-in or `g` is a mistake, so the editor asks about `G7`.
+  In `G8|G7||g8|g|]` it takes them as a pair, and says nothing.
+- **Should a bar be allowed to split at a single bar line, or at a numbered ending?** Today it
+  isn't, since that looks just like two short bars. So `G7|D` in `D|G8|G7|D|G8|G7|]` is called two
+  mistakes, even across a new line, and `|:g8|g6|1 ef:|2 ga||a8` has three. Both are
+  exceptions to rule 2. She can write `||`, or start each ending with its whole bar.
 - **Which letter notation?** The spec names none, so it's the everyday part of ABC, which
-  collectors already know. A tune has one key and one meter.
+  collectors already know. A tune has one key and one meter. `|:|` could be either repeat sign,
+  and is read as a plain bar line.
 - **How alike is a "likely relative"?** The spec gives no measure, so the one in README.md is ours.
-  It never finds a tune of fewer than six strong notes, which is an exception to rule 6.
+  It never finds a tune of fewer than six strong notes, which is an exception to rule 6. So a
+  two-bar scrap of a reel isn't shown when she later types the whole tune.
+- **Should she be told when a filed tune isn't being searched?** Rule 6 has two more exceptions.
+  A tune that another window has filed isn't found until this one files or removes a tune.
+  A recovered draft whose key, meter or unit can't be read isn't found until that's mended.
 
 ## Rules that must always hold
 1. My note lengths are added exactly. Three notes of a triplet fill two, with nothing left over.
@@ -45,6 +55,7 @@
   moved by another distance helps to find the relative, but is marked as different.
 - A tune that has been filed or opened isn't listed as its own relative.
 - A variant of a variant joins the same family. If a family's first tune is removed, the next heads it.
+- No key of the notation answers a question in a way that discards, removes or overwrites a tune.
 - Ctrl-N keeps the key, meter and unit. Ctrl-T keeps the mode, and clears the editor's undo history.
 - After Ctrl-C or a signal, a draft that isn't filed is saved as a new tune with "(recovered)" after
   its title. If it can't be saved, it's printed. A second Ctrl-C or signal doesn't cut that short.

@@ -57,7 +57,7 @@ in a reel or a jig.
 
 ## What's proved
 The proofs start from the tune's symbols, key and meter. Reading those from the text, and working
-out a meter's bar length, are only tested.
+out a meter's bar length and a key's sharps and flats, are only tested.
 
 - **Counting.** Each note is counted once, in its own bar, at exactly the length that its number,
   its tuplet and any `>` or `<` give it, or else it's reported as uncountable. A bar's count is the
@@ -70,20 +70,20 @@ out a meter's bar length, are only tested.
   that its repeat or the end of the tune goes back to.
 - **Mistakes.** A bar that's too long is always a mistake. So is a finished short one, unless it's
   such a lead-in, or ends a part and exactly completes another bar that is one. Each wrong bar gets
-  a remark on its text, and the only other mistakes are slips in the notation. The remarks' wording,
-  and the questions about long lead-ins, are only tested.
+  a remark, and the only other mistakes are slips in the notation. The remarks' wording and their
+  place in the text, and the questions about long lead-ins, are only tested.
 - **Keys.** A tune that's written note for note in another key has the same verdicts and intervals,
   in every meter, and the search sees only the intervals. That includes double stops, and
-  accidentals that carry through a bar or a tie. Ctrl-T moves each note in just that way. Writing
-  its new text, spelling a note differently (`^F` for `_G`), and which beats are the strong ones are
-  only tested, the last two on invented tunes in random keys and meters.
+  accidentals that carry through a bar or a tie. Ctrl-T moves each note in just that way, or
+  refuses. Its direction and its new text are only tested. So are spelling a note differently (`^F`
+  for `_G`) and which beats are the strong ones, on invented tunes in random keys and meters.
 - **Grace notes.** Adding them between any two symbols changes no count, verdict or strong note.
 - **Recognizing.** If what's typed has the same intervals as a saved tune's first six or more strong
-  notes, the search of the notebook finds that tune. Finding variants, leaving out strangers, and
-  keeping the list on the screen up to date are only tested.
+  notes, the search of the notebook finds that tune. Finding variants, leaving out strangers,
+  keeping the list on the screen up to date, and the comparison bar by bar are only tested.
 - **Filing.** A change to the notebook adds, replaces or removes just the one tune. Reading and
-  writing the file are only tested, including with failing disks, power cuts and several windows at
-  once.
+  writing the file are only tested, including with failing disks, power cuts, a deleted file and
+  several windows at once. So is saving a draft after Ctrl-C or a signal.
 
 The screen and its keys are only tested. With 10,000 tunes of 32 bars, a search takes about a tenth
 of a second, and starting or filing about half a second.
