@@ -1,25 +1,9 @@
 # Notes
 
 ## Open questions about the spec
-- **How long may a lead-in be?** A first bar with a note missing looks just like a long lead-in.
-  Any short bar at the start of a part is taken as a lead-in, and is never a mistake. If it's over
-  half a bar and no bar completes it, the editor asks about it.
-- **Is a short bar just before `|:` or `||` a lead-in?** It looks just like a part's last bar with
-  notes missing, so it's a lead-in only if another bar completes it. In `G8|G8|ef|:g8|g6:|`, `ef` is
-  called short until `g6:|` is typed, and it stays so if that part ends with a whole bar. In
-  `D|G8|G7||g8|g|]`, either `G7` is a lead-in or `g` is a mistake, so the editor asks about `G7`.
-  In `G8|G7||g8|g|]` it takes them as a pair, and says nothing.
-- **Should a bar be allowed to split at a single bar line, or at a numbered ending?** Today it
-  isn't, since that looks just like two short bars. So `G7|D` in `D|G8|G7|D|G8|G7|]` is called two
-  mistakes, even across a new line, and `|:g8|g6|1 ef:|2 ga||a8` has three. Both are
-  exceptions to rule 2. She can write `||`, or start each ending with its whole bar.
-- **Which letter notation?** The spec names none, so it's the everyday part of ABC, which
-  collectors already know. A tune has one key and one meter. `|:|` could be either repeat sign,
-  and is read as a plain bar line.
-- **How alike is a "likely relative"?** The spec gives no measure, so the one in README.md is ours.
-  It never finds a tune of fewer than six strong notes, which is an exception to rule 6. So a
-  two-bar scrap of a reel isn't shown when she later types the whole tune.
-- **Should she be told when a filed tune isn't being searched?** Rule 6 has two more exceptions.
+- **Should a bar be allowed to split at a numbered ending?** Today it isn't, so
+  `|:g8|g6|1 ef:|2 ga||a8` has three mistakes.
+- **Should she be told when a filed tune isn't being searched?** Rule 6 has two exceptions.
   A tune that another window has filed isn't found until this one files or removes a tune.
   A recovered draft whose key, meter or unit can't be read isn't found until that's mended.
 
@@ -29,14 +13,21 @@
 3. A bar that's too long, or one that's short in the middle of a part, is always pointed out.
 4. Moving a tune to another key never changes which relatives it finds.
 5. Adding grace notes never changes which relatives it finds, or how a bar is counted.
-6. If I type a tune that I already have, in any key, I'm shown it.
+6. If I type a tune that I already have, in any key, I'm shown it. It needs six strong notes.
 7. Filing a tune never loses or changes another one.
 
 ## Other rules that a user would notice
-- A new line doesn't start a part. It takes a double bar or a repeat sign.
+- The notation is everyday ABC, and a tune has one key and one meter. `|:|` is a plain bar line.
+- Any short bar that opens a part is a lead-in, and needs no bar to complete it. If it's over half a
+  bar and none does, the editor asks about it.
+- A short bar just before `|:` or `||` is a lead-in only if another bar completes it. So in
+  `G8|G8|ef|:g8|g6:|`, `ef` is called short until `g6:|` is typed. `G8|G7||g8|g|]` is a pair, and
+  brings no remark. In `D|G8|G7||g8|g|]`, `G7` could also complete `D`, so the editor asks about it.
+- Two short bars at a single bar line are both pointed out, even across a new line, as `G7|D` is in
+  `D|G8|G7|D|G8|G7|]`. It takes a double bar or a repeat sign to start a part.
 - A lead-in can't directly follow another, and a second ending doesn't begin with one.
 - A bar that ends with `:|` or `|]` is never a lead-in.
-- A lead-in at the start of a part needs no bar to complete it. No lead-in has a bar number of its own.
+- No lead-in has a bar number of its own.
 - A `||` with nothing after it yet opens no part.
 - If a part begins with a lead-in, its last bar doesn't make another of the bar before its sign.
 - In `G8|G6||g8|g6|ef|:a8`, `ef` belongs with `g6`, so it doesn't also make a lead-in of `G6`.
@@ -50,6 +41,7 @@
   as a mistake. It's never rounded.
 - A tune needs a title, some notes and a readable key, meter and unit to be filed. Mistakes in its
   notes only bring a warning, since some tunes are crooked.
+- The measure of a likely relative is the one in README.md.
 - The comparison has one distance for the whole tune, which is that of most notes in its longest
   shared passage. A note that's only in another octave is marked as the same. A part that's been
   moved by another distance helps to find the relative, but is marked as different.

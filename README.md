@@ -48,6 +48,9 @@ of that part or repeat, completes it. A part's last bar may be short if it makes
 that part's lead-in, the next part's, or the one that a repeat or the end of the tune goes back to.
 The bar that you're typing isn't a mistake until it's too long.
 
+Write `||` where a part starts, unless it has a repeat sign. A new line doesn't start one, so two
+short bars with a single bar line between them are both pointed out.
+
 ## How relatives are found
 The strong beats are each half of the bar in a reel or a polka, each group of three in a jig, and
 the first beat in a waltz. The editor takes the intervals between the notes on them, ignoring
