@@ -28,6 +28,31 @@ test "a grace note takes no time, even in a triplet, a dotted pair or a bar of i
   expect messages("\{g}A|(3\{g}A\{ag}Bc d\{e}>\{g}d B-\{c}B d2|\{g}|d7\{e}|]").is_empty()
 }
 
+fn counts(notes: Str) -> Text {
+  Tune { notes }.read().bars.map(bar => bar.length.counted()).join(" ")
+}
+
+test "endings may start inside a bar" {
+  notes = each("|:g8|g6|1 ef:|2 ga||a8|]", "|:g8|g6[1 ef:|[2 ga||a8|]")
+  expect counts(notes) == "8 8 8 8" and messages(notes).is_empty()
+}
+
+expect messages(each("|:g8|g6|1", "|:g8|g6|1 e")).is_empty()
+
+test "endings that start inside a bar may complete a lead-in" {
+  notes = "|:D2|g8|g4|1 ef:|2 ga||a8|]"
+  expect counts(notes) == "2 8 6 6 8" and messages(notes).is_empty()
+}
+
+test "each ending is judged with the start that they share" {
+  expect messages("|:g8|g6|1 e:|2 ga||a8|]") == ["Bar 2 is too short: it has 7 of 8 eighths."]
+  expect messages("|:g8|g6|1 ef:|2 gab||a8|]") == ["Bar 3 is too long: it has 9 of 8 eighths."]
+}
+
+test "a short bar isn't a shared start if it doesn't fit in a bar with the first ending" {
+  expect messages("|:g8|g7|1 g8:|2 g8||") == ["Bar 2 is too short: it has 7 of 8 eighths."]
+}
+
 test "the bar at a place in the text" {
   reading = Tune { notes: "|:A|d8| e8" }.read()
   expect [0, 2, 3, 4, 7, 8, 10].map(offset => reading.bar_at(offset))

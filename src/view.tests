@@ -127,6 +127,15 @@ test "a tune in another key is recognized while it's typed" {
   expect screen.contains(" 9/11") and screen.contains(" 4 fec BcB              =x  4 edB dBA")
 }
 
+test "a tune whose endings start inside a bar is the same as one with them in full" {
+  notes = "|:AFDF AFDF|A2d2 d2cB|AFDF AFDF|1 G2E2 E2FG:|2 G2E2 E2fg|]"
+  var desk = Desk([Tune { title: "In full", notes }])
+  screen = desk.press("|:dBGB dBGB|d2g2 g2fe|dBGB dBGB|=c2A2 A2|1 Bc:|2 b=c'|]")
+  expect screen.contains("Counts: 8│8│8│8│8│ ") and screen.contains("No mistakes.")
+  expect screen.contains(" 9/9") and screen.contains("a fourth higher")
+  expect screen.count(" == ") == 5
+}
+
 test "correcting the key or the unit searches again" {
   var desk = Desk([kesh])
   (mistyped, fields_back, correction) =
