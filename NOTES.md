@@ -1,8 +1,10 @@
 # Notes
 
 ## Open questions about the spec
-- **Should a bar be allowed to split at a numbered ending?** Today it isn't, so
-  `|:g8|g6|1 ef:|2 ga||a8` has three mistakes.
+- **Can a shared start follow another short bar?** Only the one stretch before the sign is shared,
+  so in `|:g8|g2|g4|1 ef:|2 ga||`, `g2` is pointed out, as rule 3 asks. But if `g4` is written out by
+  hand, `g2` comes just before the sign and is shared in its turn. That's an exception to rule 8. It's
+  the same with a lead-in there, as in `|:D2|g4|1 ef:|2 ga||`.
 - **Should she be told when a filed tune isn't being searched?** Rule 6 has two exceptions.
   A tune that another window has filed isn't found until this one files or removes a tune.
   A recovered draft whose key, meter or unit can't be read isn't found until that's mended.
@@ -15,6 +17,8 @@
 5. Adding grace notes never changes which relatives it finds, or how a bar is counted.
 6. If I type a tune that I already have, in any key, I'm shown it. It needs six strong notes.
 7. Filing a tune never loses or changes another one.
+8. Starting the endings inside a bar gives the same counts and relatives as writing each ending's bar
+   in full.
 
 ## Other rules that a user would notice
 - The notation is everyday ABC, and a tune has one key and one meter. `|:|` is a plain bar line.
@@ -31,7 +35,15 @@
 - A `||` with nothing after it yet opens no part.
 - If a part begins with a lead-in, its last bar doesn't make another of the bar before its sign.
 - In `G8|G6||g8|g6|ef|:a8`, `ef` belongs with `g6`, so it doesn't also make a lead-in of `G6`.
-- A numbered ending starts at a bar line, and never in the middle of a bar.
+- A shared start goes to each ending up to the next first ending, the next repeat, or the double bar
+  after a later ending. An ending may have no notes of its own.
+- A stretch isn't a shared start if a repeat sign follows it, as in `D2|:[1 G6`, or if it has been
+  given one itself.
+- If a shared start opens a part, the part still starts there, so a lead-in may stand before its sign.
+  By hand, `|:[1` starts no part. There rule 2 outranks rule 8.
+- A remark on a bar with a shared start marks that ending's own notes. A slip in the shared start is
+  pointed out once. With the cursor there, the first ending's bar is the current one.
+- The comparison shows each ending's bar with its shared start.
 - An accidental lasts to the end of its bar in its own octave, and through a tie. One on a grace
   note affects nothing else.
 - On a strong beat, a rest counts as the note before it, and a double stop as its top note.

@@ -51,6 +51,11 @@ The bar that you're typing isn't a mistake until it's too long.
 Write `||` where a part starts, unless it has a repeat sign. A new line doesn't start one, so two
 short bars with a single bar line between them are both pointed out.
 
+The endings may start inside a bar, as in `|:g8|g6|1 ef:|2 ga||`. A short stretch just before `|1` or
+`[1` is a shared start if it and the first ending's notes, up to their first bar line, come to no
+more than a bar. The tune then reads as if that were written at the head of each ending, here as
+`|:g8|1 g6ef:|2 g6ga||`. Your text stays as you typed it.
+
 ## How relatives are found
 The strong beats are each half of the bar in a reel or a polka, each group of three in a jig, and
 the first beat in a waltz. The editor takes the intervals between the notes on them, ignoring
@@ -62,6 +67,9 @@ in a reel or a jig.
 The proofs start from the tune's symbols, key and meter. Reading those from the text, and working
 out a meter's bar length and a key's sharps and flats, are only tested.
 
+- **Endings.** Writing out the shared starts loses no note, and leaves a tune with no first ending
+  just as it is. Which stretches are shared, and where they go, are only tested, against invented
+  tunes with their endings in full. The next three points are about the tune once it's written out.
 - **Counting.** Each note is counted once, in its own bar, at exactly the length that its number,
   its tuplet and any `>` or `<` give it, or else it's reported as uncountable. A bar's count is the
   exact sum. That ordinary notes are never reported is only tested.

@@ -65,22 +65,18 @@ fn is_over_half(length: Fraction, full: Fraction) -> Bool {
 // The line after the bar. One that isn't typed yet may turn out to be plain.
 fn line_after(bar: Bar) -> BarLine { bar.closing else BarLine {} }
 
-fn divides_parts(line: BarLine) -> Bool {
-  line.ends_repeat or line.starts_repeat or line.is_double or line.is_final
-}
-
 // A second ending comes after a repeat sign, but belongs to the part before it.
 fn starts_part(bars: [Bar], at: Size) -> Bool {
   if at == 0 { return true }
   line = line_after(bars[at - 1])
-  divides_parts(line) and not line.starts_ending
+  line.divides_parts() and not line.starts_ending
 }
 
 // Whether a :| further on would send the player back to this bar.
 fn starts_repeat(bars: [Bar], at: Size) -> Bool {
   if at == 0 { return true }
   line = line_after(bars[at - 1])
-  (line.starts_repeat or line.ends_repeat) and not line.starts_ending
+  line.is_repeat_sign() and not line.starts_ending
 }
 
 fn make_a_whole(bars: [Bar], full: Fraction, a: Size, b: Size) -> Bool {
@@ -174,7 +170,7 @@ fn is_completed_later(bars: [Bar], full: Fraction, lead_in: Size) -> Bool {
         and make_a_whole(bars, full, lead_in, at)
         and not is_split_off(bars, full, at) {
       ends_part =
-        divides_parts(line) or at + 1 == bars.size or stands_before_part(bars, full, at + 1)
+        line.divides_parts() or at + 1 == bars.size or stands_before_part(bars, full, at + 1)
       if (is_same_part and ends_part) or (is_same_repeat and line.ends_repeat) { return true }
     }
 
@@ -221,7 +217,7 @@ fn lead_ins_completed_by(bars: [Bar], full: Fraction, is_lead_in: [Bool], at: Si
   var lead_ins = List<Size>()
   if not is_last and is_lead_in[at + 1] {
     lead_ins.push(at + 1)
-  } else if not is_last and not divides_parts(line) {
+  } else if not is_last and not line.divides_parts() {
     return []
   }
 

@@ -85,3 +85,28 @@ test "a tune reads the same whether its endings start inside a bar or have it in
   for _ in 0..3 { twins.add_repeat(edit rng) }
   expect_alike(Tune { notes: twins.inside }.read(), Tune { notes: twins.in_full }.read())
 }
+
+table Scrap | text: Str {
+  short     | "A2"
+  long      | "B5"
+  triplet   | "(3"
+  dotting   | ">"
+  plain     | "| "
+  double    | "|| "
+  opening   | "|: "
+  closing   | ":| "
+  first     | "[1 "
+  second    | ":|2 "
+}
+
+test "however the signs are jumbled, every note is in a bar, and the cursor finds it" (
+  scraps: List<Scrap>,
+) {
+  notes = scraps.map(scrap => scrap.text).join("")
+  reading = Tune { notes }.read()
+  for offset, byte in notes.bytes {
+    if not byte.is_letter() { continue }
+    bar = reading.bars[reading.bar_at(offset) else panic("it's in a bar")]
+    expect (bar.shared_start else bar.span).start <= offset < bar.span.end
+  }
+}

@@ -14,12 +14,13 @@ pub data Note { step: Step, accidental: Alteration? = none }
 pub data Sound { notes: List<Note>, length: Fraction }
 
 pub data BarLine {
-  ends_repeat: Bool = false,    // :|
-  starts_repeat: Bool = false,  // |:
-  is_double: Bool = false,      // ||
-  is_final: Bool = false,       // |]
-  starts_ending: Bool = false,  // |1
-}
+  ends_repeat: Bool = false,          // :|
+  starts_repeat: Bool = false,        // |:
+  is_double: Bool = false,            // ||
+  is_final: Bool = false,             // |]
+  starts_ending: Bool = false,        // |1 or |2
+  starts_first_ending: Bool = false,  // |1
+} where starts_ending or not starts_first_ending
 
 pub fn BarLine.merged_with(self, other: BarLine) -> BarLine {
   BarLine {
@@ -28,8 +29,13 @@ pub fn BarLine.merged_with(self, other: BarLine) -> BarLine {
     is_double: @is_double or other.is_double,
     is_final: @is_final or other.is_final,
     starts_ending: @starts_ending or other.starts_ending,
+    starts_first_ending: @starts_first_ending or other.starts_first_ending,
   }
 }
+
+pub fn BarLine.is_repeat_sign(self) -> Bool { @ends_repeat or @starts_repeat }
+
+pub fn BarLine.divides_parts(self) -> Bool { @is_repeat_sign() or @is_double or @is_final }
 
 pub type TupletSize = Int where 2 <= it <= 9
 
@@ -138,7 +144,7 @@ fn Reader.grace_notes(edit self) -> Symbol {
 }
 
 fn Reader.ending_or_double_stop(edit self) -> Symbol {
-  if @eat_ending_number() { return :bar_line(BarLine { starts_ending: true }) }
+  if @ending() is some(sign) { return :bar_line(sign) }
 
   // As in ABC, the first note gives the length, and a number after the bracket multiplies it.
   var notes: List<Note> = [@note() else fail Problem.unclosed_stop]
@@ -156,20 +162,22 @@ fn Reader.ending_or_double_stop(edit self) -> Symbol {
 fn Reader.bar_line(edit self, already_read: Str) -> BarLine {
   marks = "{already_read}{@input.eat_while(ascii_set("|:"))}"
   if marks == ":" { fail Problem.unknown }
-  BarLine {
+  line = BarLine {
     ends_repeat: marks.starts_with(":"),
     starts_repeat: marks.ends_with(":"),
     is_double: marks.contains("||"),
     is_final: @input.eat("]"),
-    starts_ending: @eat_ending_number(),
   }
+
+  if @ending() is some(sign) { line.merged_with(sign) } else { line }
 }
 
-// Skips a number such as 1, or a list such as 1,3.
-fn Reader.eat_ending_number(edit self) -> Bool {
-  if @input.eat_while(digits).is_empty() { return false }
+// Reads an ending's number, such as 1, or a list such as 1,3.
+fn Reader.ending(edit self) -> BarLine? {
+  number = @input.eat_while(digits)
+  if number.is_empty() { return none }
   @input.skip_while(ascii_set("0123456789,-"))
-  true
+  BarLine { starts_ending: true, starts_first_ending: number == "1" }
 }
 
 // Returns none, having read nothing, if no note starts here.

@@ -28,7 +28,9 @@ test "bar lines and repeat signs" {
   expect symbols("|]") == [:bar_line(BarLine { is_final: true })]
   expect symbols("|:") == [:bar_line(BarLine { starts_repeat: true })]
   expect symbols(":|2") == [:bar_line(BarLine { ends_repeat: true, starts_ending: true })]
-  expect symbols(each("|1", "[1", "|1,3")) == [:bar_line(BarLine { starts_ending: true })]
+  expect symbols(each("|2", "[2", "|12")) == [:bar_line(BarLine { starts_ending: true })]
+  expect symbols(each("|1", "[1", "|1,3"))
+    == [:bar_line(BarLine { starts_ending: true, starts_first_ending: true })]
   expect symbols(each("::", ":|:"))
     == [:bar_line(BarLine { ends_repeat: true, starts_repeat: true })]
 }

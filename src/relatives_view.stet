@@ -114,7 +114,8 @@ fn bars_cell(notes: Str, bars: [Bar], ranges: [StyledRange]) {
   var runs = List<Run>()
   for bar in bars {
     if not runs.is_empty() { runs.push(Run { text: "|" }) }
-    runs += tui.styled_runs(notes[bar.span.start..bar.span.end], ranges, bar.span.start)
+    if bar.shared_start is some(shared) { runs += marked(notes, shared, ranges) }
+    runs += marked(notes, bar.span, ranges)
   }
 
   number = match bars.first() {
@@ -124,4 +125,8 @@ fn bars_cell(notes: Str, bars: [Bar], ranges: [StyledRange]) {
 
   ui.label(number, style: styles.muted, align: :right, width: :fixed(max(number.size, 2)))
   ui.styled_text(runs, width: :fill)
+}
+
+fn marked(notes: Str, span: Span, ranges: [StyledRange]) -> List<Run> {
+  tui.styled_runs(notes[span.start..span.end], ranges, span.start)
 }

@@ -41,7 +41,8 @@ test "> and < move half of one note's time to the other" {
 test "bar lines with nothing between them are one" {
   bars = rhythm_of("|: A8 :|\n|: B8 |\n[1 c").bars
   both = BarLine { ends_repeat: true, starts_repeat: true }
-  expect bars.map(bar => bar.closing) == [some(both), some(BarLine { starts_ending: true }), none]
+  first_ending = BarLine { starts_ending: true, starts_first_ending: true }
+  expect bars.map(bar => bar.closing) == [some(both), some(first_ending), none]
 }
 
 test "a plain bar line on either side of another takes nothing from it" {

@@ -12,7 +12,7 @@ spec fn is_between_lines(symbols: [Symbol], first: Int, end: Int) -> Bool {
     and every at in first..end { not is_bar_line(symbols, at) }
 }
 
-type Mark = ends_repeat | starts_repeat | double | final | starts_ending
+type Mark = ends_repeat | starts_repeat | double | final | starts_ending | starts_first_ending
 
 spec fn has_mark(line: BarLine, mark: Mark) -> Bool {
   match mark {
@@ -21,6 +21,7 @@ spec fn has_mark(line: BarLine, mark: Mark) -> Bool {
     :double => line.is_double
     :final => line.is_final
     :starts_ending => line.starts_ending
+    :starts_first_ending => line.starts_first_ending
   }
 }
 

@@ -1,9 +1,10 @@
 // A tune as it's typed, and what the editor has to say about it.
 import ./analysis { Analysis }
 import ./bar_check { Verdict }
+import ./endings { Source }
 import ./fraction { Fraction }
 import ./meter { Meter, NoteValue, Signature }
-import ./notation { Notation, Slip, Span, Token }
+import ./notation { Notation, Slip, Span }
 import ./outline { Interval }
 import ./pitch { Key, Pitch }
 
@@ -21,8 +22,9 @@ pub table BadHeading | message: Str {
   unit               | "The unit should be 1/2, 1/4, 1/8, 1/16 or 1/32."
 }
 
-// Musicians don't number lead-ins, so one has the number of the bar that it leads into.
-pub data Bar { number: Int, verdict: Verdict, length: Fraction, span: Span }
+// Musicians don't number lead-ins, so one has the number of the bar that it leads into. If an
+// ending starts inside the bar, `span` has just that ending's own notes.
+pub data Bar { number: Int, verdict: Verdict, length: Fraction, shared_start: Span?, span: Span }
 
 // One that isn't a mistake is only a question.
 pub data Remark { message: Text, span: Span, is_mistake: Bool = true }
@@ -56,7 +58,7 @@ pub fn Tune.read(self) -> Reading {
       and are_bars_of(result.bars, found)
       and result.mistake_count()
         == notation.read(@notes).slips.size
-          + found.rhythm.slips.size
+          + found.typed_slips().size
           + result.bars.count(bar => is_wrong(bar))
   }
 
@@ -74,12 +76,15 @@ pub fn Tune.read(self) -> Reading {
 
   written = notation.read(@notes)
   found = analysis_of(written, key, meter)
-  counted = written.tokens.filter(token => analysis.is_counted(token.symbol))
-  bars = numbered_bars(found, counted)
-  slips = written.slips + found.rhythm.slips.map(slip => Slip {
-    problem: slip.problem,
-    span: counted[slip.symbol].span,
+  spans = written.tokens.filter_map(token => if analysis.is_counted(token.symbol) {
+    some(token.span)
+  } else {
+    none
   })
+
+  bars = numbered_bars(found, spans)
+  slips = written.slips
+    + found.typed_slips().map(slip => Slip { problem: slip.problem, span: spans[slip.symbol] })
 
   doubtful = bar_check.doubtful_lead_ins(found.rhythm.bars, meter.bar_length())
   Reading {
@@ -90,7 +95,7 @@ pub fn Tune.read(self) -> Reading {
     strong_notes: found.strong_notes.map(note => StrongNote {
       bar: note.bar,
       pitch: note.pitch,
-      span: counted[note.symbol].span,
+      span: spans[found.sources[note.symbol].symbol],
     }),
     intervals: outline.intervals(found.strong_notes),
   }
@@ -112,25 +117,51 @@ spec fn are_bars_of(bars: [Bar], found: Analysis) -> Bool {
   }
 }
 
-// The bar that this place in the text is in, or else the one before it.
+// The bar that this place in the text is in, or else the one before it. A shared start is in the
+// first ending's bar.
 pub fn Reading.bar_at(self, offset: Size) -> Size? {
-  @bars.find_last_where(bar => bar.span.start <= offset)
+  var found: Size? = none, previous_end = 0
+  for at, bar in @bars {
+    start = if bar.shared_start is some(shared) and shared.start >= previous_end {
+      shared.start
+    } else {
+      bar.span.start
+    }
+
+    if start <= offset { found = at }
+    previous_end = bar.span.end
+  }
+
+  found
 }
 
 pub fn Reading.mistake_count(self) -> Int { @remarks.count(remark => remark.is_mistake) }
 
-fn numbered_bars(found: Analysis, counted: [Token]) -> List<Bar> {
+fn numbered_bars(found: Analysis, spans: [Span]) -> List<Bar> {
   claim are_bars_of(result, found)
 
   var bars = List<Bar>(), number = 1
   for at, bar in found.rhythm.bars {
     verdict = found.verdicts[at]
-    span = Span { start: counted[bar.first].span.start, end: counted[bar.end - 1].span.end }
-    bars.push(Bar { number, verdict, length: bar.count.length, span })
+    (shared_start, span) = spans_of(found.sources[bar.first..bar.end], spans)
+    bars.push(Bar { number, verdict, length: bar.count.length, shared_start, span })
     if verdict is not :lead_in { number += 1 }
   }
 
   bars
+}
+
+// Where a bar's shared start is in the text, and its own notes. If it has none of its own, they'd
+// come just after the ending's sign.
+fn spans_of(bar: [Source], spans: [Span]) -> (Span?, Span) {
+  sign = bar[0].ending else return (none, span_of(bar, spans))
+  cut = bar.count(source => source.ending is not none)
+  nothing = Span { start: spans[sign].end, end: spans[sign].end }
+  (span_of(bar[..cut], spans), if cut < bar.size { span_of(bar[cut..], spans) } else { nothing })
+}
+
+fn span_of(sources: [Source], spans: [Span]) -> Span {
+  Span { start: spans[sources[0].symbol].start, end: spans[sources[sources.size - 1].symbol].end }
 }
 
 fn remarks_on(

@@ -53,6 +53,61 @@ test "a short bar isn't a shared start if it doesn't fit in a bar with the first
   expect messages("|:g8|g7|1 g8:|2 g8||") == ["Bar 2 is too short: it has 7 of 8 eighths."]
 }
 
+test "a shared start is counted with the ending, so a triplet or a dotted pair may cross the sign" {
+  notes = each("|:g8|g5(3ab|1 cd:|2 ef||", "|:g8|g6e>|1 f:|2 a||")
+  expect counts(notes) == "8 8 8" and messages(notes).is_empty()
+}
+
+test "a whole bar isn't a shared start, and nor is one before a repeat sign or a second ending" {
+  expect counts("|:g8|g8|1") == "8 8" and counts("|:g8|g8|1 :|2 a8") == "8 8 8"
+  expect counts("D2|:[1 G6:|2 G6||") == "2 6 6"
+  expect counts("|:g8|g6|2 ef||") == "8 6 2"
+}
+
+test "a bar that has a shared start doesn't become another" {
+  expect counts("A2[1 :|2 A2[1 B:|2 c") == "2 4 1 1"
+}
+
+test "a shared start goes to every ending of its own repeat, and to no other" {
+  expect counts("|:g8|g6|1,3 ef|g8:|2 ga|g8:|4 ab|g8||") == "8 8 8 8 8 8 8"
+  expect counts("|:g8|g6|1 ef||g8:|2 ga||") == "8 8 8 8"
+  expect counts("|:g8|g6|1 ef:|2 ga{each("||", "|:", ":|", "|]")}a8:|2 a8") == "8 8 8 8 8"
+  expect counts("|:g8|g6|1 ef:|2 ga|a8|1 a8:|2 a8") == "8 8 8 8 8 8"
+}
+
+test "an ending may have no notes of its own, or have them after a new line" {
+  expect counts("|:g8|g6|1 ef:|2") == "8 8 6" and messages("|:g8|g6|1 ef:|2").is_empty()
+  expect counts("|:D2|g8|g6|1 :|2 ga||") == "2 8 6 8"
+  expect counts("|:g8|g6|1 ef:|2 ||ab|a8") == "8 8 6 2 8"
+  expect counts("|:g8|g6|1\n|ef:|2\n|ga||") == "8 8 8"
+}
+
+test "a shared start may open its part, which keeps a lead-in before its sign" {
+  expect counts("|:g6|1 ef:|2 ga||") == "8 8"
+  notes = "G8|G6|ef{each("|:", "||")}g4|1 ef:|2 ga||"
+  expect counts(notes) == "8 6 2 6 6" and messages(notes).is_empty()
+}
+
+test "the bar before a shared start isn't part of it" {
+  expect counts("|:D2|g4|1 ef:|2 ga||") == "2 6 6"
+  expect messages("|:g8|g2|g4|1 ef:|2 ga||")[0] == "Bar 2 is too short: it has 2 of 8 eighths."
+}
+
+fn marked(notes: Str) -> List<Text> {
+  Tune { notes }.read().remarks.map(remark => Text(notes[remark.span.start..remark.span.end]))
+}
+
+test "a remark marks an ending's own notes, and a slip in a shared start is pointed out once" {
+  expect marked("|:g8|g6|1 e:|2 gab||") == ["e", "gab"]
+  expect marked("|:g8|>g2?g5|1 ef:|2 ga||") == [">", "?"]
+}
+
+test "a shared start is in the first ending's bar" {
+  reading = Tune { notes: "g8|g6|1 ef:|2 ga:|3" }.read()
+  expect [2, 3, 5, 8, 10, 14, 16, 19].map(offset => reading.bar_at(offset))
+    == [some(0), some(1), some(1), some(1), some(1), some(2), some(2), some(3)]
+}
+
 test "the bar at a place in the text" {
   reading = Tune { notes: "|:A|d8| e8" }.read()
   expect [0, 2, 3, 4, 7, 8, 10].map(offset => reading.bar_at(offset))

@@ -131,9 +131,10 @@ test "a tune whose endings start inside a bar is the same as one with them in fu
   notes = "|:AFDF AFDF|A2d2 d2cB|AFDF AFDF|1 G2E2 E2FG:|2 G2E2 E2fg|]"
   var desk = Desk([Tune { title: "In full", notes }])
   screen = desk.press("|:dBGB dBGB|d2g2 g2fe|dBGB dBGB|=c2A2 A2|1 Bc:|2 b=c'|]")
-  expect screen.contains("Counts: 8│8│8│8│8│ ") and screen.contains("No mistakes.")
+  expect screen.contains("Counts: 8│8│8│8│8│\n") and screen.contains("No mistakes.")
   expect screen.contains(" 9/9") and screen.contains("a fourth higher")
   expect screen.count(" == ") == 5
+  expect screen.contains(" 5 =c2A2 A2b=c'         ==  5 G2E2 E2fg")
 }
 
 test "correcting the key or the unit searches again" {
