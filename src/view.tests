@@ -364,6 +364,45 @@ test "she's asked before quitting, once it's known that another window removed t
   expect first.press(quit).contains("isn't filed")
 }
 
+const first_reel = Tune { title: "First", notes: "FG|AFDF AFDF|A2d2 d2cB|AFDF AFDF|G2E2 E2|]" }
+
+// Opens a window on an empty notebook, in which another window then files "First".
+fn desk_left_behind() -> Desk {
+  var first = Desk(), second = Desk()
+  _ = first.type_tune(first_reel)
+  expect first.press("{file}n").contains("Filed as a new tune.")
+  second
+}
+
+test "Ctrl-S offers to file a variant of a tune that another window has filed" {
+  var desk = desk_left_behind()
+  _ = desk.type_tune(Tune { ..first_reel, title: "Second" })
+  expect desk.press(file).contains("File it as a variant of First")
+  _ = desk.press("v")
+  expect filed() == ["1 First", "1 Second"]
+}
+
+test "after Ctrl-N, a tune that another window has filed is shown as she types it" {
+  var desk = desk_left_behind()
+  expect desk.press("{new_tune}{first_reel.notes}").contains("First, in D")
+}
+
+test "Ctrl-O lists a tune that another window has filed" {
+  var desk = desk_left_behind()
+  expect desk.press(open).contains("First")
+}
+
+test "a window keeps its tunes and its draft if the file is missing or isn't a notebook" {
+  var desk = Desk([first_reel])
+  _ = desk.press("GABc")
+  is_missing = each(true, false)
+  _ = Fs.files.swap_remove("tunes.json")
+  if not is_missing { Fs.files["tunes.json"] = copy "not a notebook".bytes }
+  before = copy Fs.files
+  expect desk.press(open).contains("First") and desk.app.draft.tune.notes == "GABc"
+  expect Fs.files == before
+}
+
 test "moving the draft to another key keeps its relatives" {
   var desk = Desk([kesh])
   expect desk.type_tune(kesh_in_a).contains("a tone higher")
