@@ -4,7 +4,7 @@ import system { FakeDisk }
 import ./draft { Draft }
 import ./drawn_tunes { DrawnTune }
 import ./library { Library }
-import ./notebook { Entry }
+import ./notebook { Entry, Notebook }
 import ./pitch { Key }
 import ./session_tunes { kesh, kesh_in_a }
 import ./storage
@@ -511,11 +511,14 @@ test "whatever she does, what's shown is up to date" (actions: List<Action>, siz
     }
 
     expect draft.outcome == Draft.new(draft.tune).outcome
-
-    itself = if desk.app.opened is some(entry) { saved.entries.find(entry) } else { none }
-    fresh = Library.new(saved).relatives(Draft.new(desk.app.draft.tune).intervals())
-    expect desk.app.relatives[..] == fresh.filter(relative => itself != relative.index)
+    expect_fresh_relatives(desk.app, saved)
   }
+}
+
+fn expect_fresh_relatives(app: App, saved: Notebook) {
+  itself = if app.opened is some(entry) { saved.entries.find(entry) } else { none }
+  fresh = Library.new(saved).relatives(Draft.new(app.draft.tune).intervals())
+  expect app.relatives[..] == fresh.filter(relative => itself != relative.index)
 }
 
 // Each ends in the editor, if it's followed by Esc.
@@ -542,6 +545,43 @@ test "in either of two windows, a draft counts as filed only while the collectio
     expect desk.app.has_unfiled_work() or entries.any(entry => entry.tune == desk.app.draft.tune)
     if desk.app.opened is some(entry) { expect entries.has(entry) }
   }
+}
+
+type Damage = deleted | overwritten | denied
+
+fn damage_file(damage: Damage) {
+  match damage {
+    :deleted => _ = Fs.files.swap_remove("tunes.json")
+    :overwritten => Fs.files["tunes.json"] = copy "not a notebook".bytes
+    :denied => Fs.denied = ["tunes.json"]
+  }
+}
+
+test "Ctrl-N, Ctrl-O and Ctrl-S catch up with whatever another window did, and lose nothing" (
+  errands: [Errand; 3],
+  is_edited: Bool,
+  damage: Damage?,
+) {
+  var mine = Desk([kesh, kesh_in_a]), other = Desk()
+  _ = mine.press(if is_edited { "{open}\rA6|" } else { "{open}\r" })
+  _ = other.press("{open}\r")
+  for errand in errands {
+    _ = other.press(errand.keys)
+    _ = other.press(escape)
+  }
+
+  if damage is some(kind) { damage_file(kind) }
+  entries = if damage is none { other.app.library.entries } else { mine.app.library.entries }
+  (draft, files, changes) = (mine.app.draft.tune, copy Fs.files, Fs.changes_tried)
+  key = each(new_tune, open, file)
+  _ = mine.press(key)
+
+  expect mine.app.library.entries == entries
+  expect Fs.files == files and Fs.changes_tried == changes
+  expect_fresh_relatives(mine.app, Notebook { entries })
+  if mine.app.opened is some(entry) { expect entries.has(entry) }
+  expect mine.app.draft.tune == draft
+    or (key == new_tune and entries.any(entry => entry.tune == draft))
 }
 
 data Hazards { is_file_deleted: Bool, is_disk_full: Bool }
