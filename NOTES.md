@@ -5,9 +5,11 @@
   so in `|:g8|g2|g4|1 ef:|2 ga||`, `g2` is pointed out, as rule 3 asks. But if `g4` is written out by
   hand, `g2` comes just before the sign and is shared in its turn. That's an exception to rule 8. It's
   the same with a lead-in there, as in `|:D2|g4|1 ef:|2 ga||`.
-- **Should she be told when a filed tune isn't being searched?** Rule 6 has two exceptions.
-  A tune that another window has filed isn't found until this one files or removes a tune.
-  A recovered draft whose key, meter or unit can't be read isn't found until that's mended.
+- **Is a tune that's gone from the file always one that was removed?** A window can't tell, so it
+  takes any readable notebook as it is. If the file is deleted and another window then makes it
+  afresh, catching up drops the tunes that the new file lacks. That's an exception to rule 9.
+- **Should she be told when a filed tune isn't being searched?** A recovered draft whose key, meter
+  or unit can't be read isn't found until that's mended.
 
 ## Rules that must always hold
 1. My note lengths are added exactly. Three notes of a triplet fill two, with nothing left over.
@@ -15,10 +17,12 @@
 3. A bar that's too long, or one that's short in the middle of a part, is always pointed out.
 4. Moving a tune to another key never changes which relatives it finds.
 5. Adding grace notes never changes which relatives it finds, or how a bar is counted.
-6. If I type a tune that I already have, in any key, I'm shown it. It needs six strong notes.
+6. If I type a tune that I already have, in any key, I'm shown it. It needs six strong notes, and
+   if another window filed it, this one has to have caught up.
 7. Filing a tune never loses or changes another one.
 8. Starting the endings inside a bar gives the same counts and relatives as writing each ending's bar
    in full.
+9. Catching up with the file never loses my draft or a filed tune.
 
 ## Other rules that a user would notice
 - The notation is everyday ABC, and a tune has one key and one meter. `|:|` is a plain bar line.
@@ -63,8 +67,9 @@
 - Ctrl-N keeps the key, meter and unit. Ctrl-T keeps the mode, and clears the editor's undo history.
 - After Ctrl-C or a signal, a draft that isn't filed is saved as a new tune with "(recovered)" after
   its title. If it can't be saved, it's printed. A second Ctrl-C or signal doesn't cut that short.
-- A window sees other windows' tunes when it next files or removes one. It can't overwrite or remove
-  a tune that another window has changed since. If that's the open tune, it then counts as unfiled.
+- A window also catches up when it files or removes a tune. It can't overwrite or remove a tune that
+  another window has changed since. If that's the open tune, it then counts as unfiled.
+- After Ctrl-O or Ctrl-S has caught up, a relative that she had chosen is still the selected one.
 - If the file is deleted or moved while a window is open, its next change writes all its tunes there
   again. If the file is replaced by another notebook, the window takes that one as it is.
 - A file that isn't a notebook, or has fields that this version doesn't know, is refused and left alone.

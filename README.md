@@ -26,6 +26,11 @@ Press Ctrl-N, and type the same tune a fourth higher. It's recognized in the thi
 | F1 | Explains the notation and the marks on the screen |
 | Ctrl-Q | Quits, after asking about a tune that isn't filed |
 
+Several windows can share one file. A window catches up with the others' new tunes, corrections and
+removals at Ctrl-N, Ctrl-O and Ctrl-S. Typing doesn't look at the file, so a tune that another window
+has just filed isn't recognized until you press one of those. If the file is missing or can't be
+read, the window keeps the tunes that it has.
+
 ## The notation
 It's the everyday part of ABC, without header lines or chord names. A key is written as `G`, `Bb`,
 `F#m`, `Ador` or `Dmix`. The unit is the length of a plain letter.
@@ -95,6 +100,8 @@ out a meter's bar length and a key's sharps and flats, are only tested.
 - **Filing.** A change to the notebook adds, replaces or removes just the one tune. Reading and
   writing the file are only tested, including with failing disks, power cuts, a deleted file and
   several windows at once. So is saving a draft after Ctrl-C or a signal.
+- **Catching up.** It never changes the draft, and never writes a file. Which tunes the window then
+  has is only tested.
 
 The screen and its keys are only tested. With 10,000 tunes of 32 bars, a search takes about a tenth
 of a second, and starting or filing about half a second.

@@ -134,13 +134,31 @@ fn App.save(edit self, change: Change) -> Entry? {
   (saved, entry) = storage.save(@path, change, @library.entries) catch failure {
     @warn("Not saved: {failure.message}")
 
-    // Another window may have caused that, so catch up with it. The warning covers a failure here.
-    @adopt(storage.load(@path) catch _ { return none })
+    // Another window may have caused that, so catch up with it.
+    @catch_up()
     return none
   }
 
   @adopt(saved)
   entry
+}
+
+// Takes in what other windows have filed, corrected or removed. If the file is missing or can't be
+// read, this window may have the only copy of the tunes, so it keeps them.
+pub fn App.catch_up(edit self) {
+  claim identical(@draft, old @draft)
+  claim never uses files except [files.read]
+
+  // This takes a small part of the time that a new library does, and unlike the file's size and
+  // date, it can't miss a change.
+  notebook = storage.load(@path) catch _ { return }
+  if notebook.entries == @library.entries { return }
+
+  // The tunes may have moved, so a relative that she has chosen is found again by what it holds.
+  chosen = if @selected > 0 { @shown?.entry } else { none }
+  @adopt(notebook)
+  @search_afresh()
+  @select(@relatives.find_where(relative => chosen == @library.entries[relative.index]) else 0)
 }
 
 // If the open tune has been removed or replaced, it stays in the editor, but isn't filed.

@@ -9,13 +9,13 @@ import ./help_view
 import ./relatives_view
 import ./styles
 
-// Each is Ctrl with its letter.
-table Command | letter: Char | label: Str {
-  file        | 's'          | "file"
-  new         | 'n'          | "new"
-  open        | 'o'          | "open"
-  move        | 't'          | "transpose"
-  quit        | 'q'          | "quit"
+// Each is Ctrl with its letter. One that catches up looks at the file before it does anything else.
+table Command | letter: Char | label: Str  | catches_up: Bool {
+  file        | 's'          | "file"      | true
+  new         | 'n'          | "new"       | true
+  open        | 'o'          | "open"      | true
+  move        | 't'          | "transpose" | false
+  quit        | 'q'          | "quit"      | false
 }
 
 // This runs again after every key, so it changes the state only inside a handler.
@@ -56,6 +56,7 @@ fn handle_key(edit app: App, event: tui.Event) -> Bool {
   if letter == 'r' { return true }  // The notes' input would search a history that it doesn't have.
 
   command = Command.all.first_where(each => each.letter == letter) else return false
+  if command.catches_up { app.catch_up() }
   match command {
     :file => {
       app.start_filing()

@@ -348,9 +348,9 @@ test "removing the open tune leaves it as a draft that isn't filed" {
 test "two windows keep each other's tunes and corrections" {
   var first = Desk([kesh]), second = Desk()
   _ = first.press("{open}\rG6|")
-  _ = second.press("{open}\rA6|")
+  _ = second.press("{open}\rA6|{file}")
   expect first.press("{file}s").contains("Saved.")
-  expect second.press("{file}s").contains("changed in another window")
+  expect second.press("s").contains("changed in another window")
   expect second.press("{file}v").contains("Filed as a variant")
   expect storage.load("tunes.json").entries.map(entry => entry.tune.notes)
     == [kesh.notes + "G6|", kesh.notes + "A6|"]
@@ -358,10 +358,37 @@ test "two windows keep each other's tunes and corrections" {
 
 test "she's asked before quitting, once it's known that another window removed the open tune" {
   var first = Desk([kesh]), second = Desk()
-  _ = first.press("{open}\r")
+  _ = first.press("{open}\r{file}")
   _ = second.press("{open}{remove}y")
-  expect first.press("{file}s").contains("Not saved")
+  expect first.press("s").contains("Not saved")
   expect first.press(quit).contains("isn't filed")
+}
+
+test "an open tune that another window has corrected counts as unfiled, and can't replace it" {
+  var first = Desk([kesh]), second = Desk()
+  _ = first.press("{open}\r")
+  _ = second.press("{open}\rG6|{file}s")
+  if each(true, false) {
+    expect first.press(new_tune).contains("isn't filed")
+  } else {
+    screen = first.press(file)
+    expect screen.contains("as a variant of The Kesh") and not screen.contains("in place of")
+  }
+
+  expect first.app.draft.tune == kesh
+}
+
+test "the relative that she has chosen is the one that's offered, whatever another window did" {
+  var first = Desk([session_tunes.soldiers_joy, kesh, kesh_in_a]), second = Desk()
+  _ = first.type_tune(kesh)
+  expect first.press("\t{down}").contains("Mary's Jig, in A")
+  _ = second.press(each("", "{open}soldier{remove}y", "{open}kesh\r{file}k"))
+  expect first.press(file).contains("File it as a variant of Mary's Jig")
+}
+
+test "typing doesn't read the file" {
+  var desk = desk_left_behind()
+  expect desk.press(first_reel.notes).contains("No other tunes")
 }
 
 const first_reel = Tune { title: "First", notes: "FG|AFDF AFDF|A2d2 d2cB|AFDF AFDF|G2E2 E2|]" }

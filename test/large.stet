@@ -31,6 +31,13 @@ fn find_the_last(tune_count: Int, bar_count: Int) {
   program.press("\x14A\r", until: "a fourth lower")
   program.press("\x13s\x0fagain", until: "Again, a variant of Reel {tune_count}")
   program.press("\r", until: "Bar by bar")
+
+  // Another window replaces the notebook with one that has an extra tune.
+  entries.push(`{"family":0,"tune":{"title":"A newcomer"}}`)
+  io.save("tunes.json", "\{\"entries\":[{entries.join(",")}]}")
+  program.press("\x0f", until: "A newcomer")
+  program.press("\r", until: "isn't filed")
+  program.press("y", until: "Title: A newcomer")
   program.quit()
 }
 
