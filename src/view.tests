@@ -225,6 +225,29 @@ test "a tune that's filed is the next one's relative, but not its own" {
   expect storage.load("tunes.json").entries[1].tune == kesh_in_a
 }
 
+const scrap = Tune { title: "Scrap", notes: "AFDF AFDF|A2d2 d2cB|" }
+
+test "she's told that a scrap is too short to be recognized, until she has added to it" {
+  var desk = Desk()
+  _ = desk.type_tune(scrap)
+  screen = desk.press("{file}n")
+  expect screen.contains("Filed as a new tune.") and screen.contains("too short to be recognized")
+  expect desk.press(open).contains("too short")
+
+  _ = desk.press(escape)
+  corrected = desk.press("AFDF AFDF|{file}s")
+  expect corrected.contains("Saved.") and not corrected.contains("too short")
+  expect not desk.press(open).contains("too short")
+}
+
+test "a tune whose key can't be read is marked in the list, until she has mended it" {
+  var desk = Desk([Tune { ..kesh, key: "H" }])
+  expect desk.press(open).contains("unreadable")
+  _ = desk.press("\r")
+  desk.type_heading(kesh)
+  expect desk.press("{file}s").contains("Saved.") and not desk.press(open).contains("unreadable")
+}
+
 test "a tune with relatives can still be filed as new" {
   var desk = Desk([kesh])
   _ = desk.type_tune(kesh_in_a)
