@@ -248,6 +248,57 @@ test "a tune whose key can't be read is marked in the list, until she has mended
   expect desk.press("{file}s").contains("Saved.") and not desk.press(open).contains("unreadable")
 }
 
+// A title that's too long for any line.
+const long_title =
+  "The Reel That Ed Had From His Uncle, Who Had It From a Piper at the Fair of Spancil Hill"
+
+test "however a tune is filed, she's warned just if typing it again wouldn't find it" {
+  notes = ["z8|", "A4F4|d4B4|G4", "A4F4|d4B4|G4E4|", "A4F4|d4[1 B4:|2 G4|]"]
+  typed = Tune { title: "Mine", notes: each(notes) }
+  (keys, notice) = each(
+    ("n", "Filed as a new tune."),
+    ("s", "Saved."),
+    ("k", "Filed as a variant"),
+    ("o\r", "Filed as a variant"),
+  )
+  var desk = Desk([Tune { title: long_title }])
+  _ = desk.press("{open}\r")
+  desk.type_heading(typed)
+  screen = desk.press("\x1b[200~{typed.notes}\x1b[201~{file}{keys}")
+  expect screen.contains(notice) and screen.contains("Ctrl-N")
+  is_found = desk.press("{new_tune}\x1b[200~{typed.notes}\x1b[201~").contains("Mine, in D")
+  expect screen.contains("too short to be recognized") == not is_found
+}
+
+table Heading | key: Str | meter: Str | unit: Str {
+  readable    | "D"      | "3/4"      | "1/8"
+  bad_key     | "H"      | "3/4"      | "1/8"
+  bad_meter   | "D"      | "3/"       | "1/8"
+  bad_unit    | "D"      | "3/4"      | ""
+}
+
+test "the list marks just the tunes that typing them again wouldn't find, and says why" {
+  (heading, bar_count) = (each(Heading.all), each(0, 5, 6))
+  notes = "D6|F6|A6|G6|B6|E6|".first_bytes(3 * bar_count)
+  saved = Tune {
+    title: long_title,
+    key: heading.key,
+    meter: heading.meter,
+    unit: heading.unit,
+    notes,
+  }
+
+  var desk = Desk([kesh, saved])
+  _ = desk.type_tune(Tune { meter: "3/4", notes })
+  is_found = not desk.app.relatives.is_empty()
+
+  lines = desk.press(open).lines().map(line => Text(line))
+  marks = ["too short", "unreadable"].filter(mark => lines.any(line => line.contains(mark)))
+  expect marks
+    == if is_found { [] } else if heading is :readable { ["too short"] } else { ["unreadable"] }
+  expect lines.all(line => line.contains("The Reel") or not marks.any(mark => line.contains(mark)))
+}
+
 test "a tune with relatives can still be filed as new" {
   var desk = Desk([kesh])
   _ = desk.type_tune(kesh_in_a)
