@@ -8,8 +8,6 @@
 - **Is a tune that's gone from the file always one that was removed?** A window can't tell, so it
   takes any readable notebook as it is. If the file is deleted and another window then makes it
   afresh, catching up drops the tunes that the new file lacks. That's an exception to rule 9.
-- **Should she be told when a filed tune isn't being searched?** A recovered draft whose key, meter
-  or unit can't be read isn't found until that's mended.
 
 ## Rules that must always hold
 1. My note lengths are added exactly. Three notes of a triplet fill two, with nothing left over.
@@ -17,8 +15,8 @@
 3. A bar that's too long, or one that's short in the middle of a part, is always pointed out.
 4. Moving a tune to another key never changes which relatives it finds.
 5. Adding grace notes never changes which relatives it finds, or how a bar is counted.
-6. If I type a tune that I already have, in any key, I'm shown it. It needs six strong notes, and
-   if another window filed it, this one has to have caught up.
+6. If I type a tune that I already have, in any key, I'm shown it. If it's too short or unreadable
+   for that, I'm told so. If another window filed it, this one has to have caught up first.
 7. Filing a tune never loses or changes another one.
 8. Starting the endings inside a bar gives the same counts and relatives as writing each ending's bar
    in full.
@@ -58,6 +56,8 @@
 - A tune needs a title, some notes and a readable key, meter and unit to be filed. Mistakes in its
   notes only bring a warning, since some tunes are crooked.
 - The measure of a likely relative is the one in README.md.
+- A tune that's marked "too short" is still searched, and may be shown if what's typed repeats it.
+  One whose heading can't be read is marked only "unreadable", however short it is.
 - The comparison has one distance for the whole tune, which is that of most notes in its longest
   shared passage. A note that's only in another octave is marked as the same. A part that's been
   moved by another distance helps to find the relative, but is marked as different.

@@ -68,6 +68,10 @@ octaves, and lays passages of yours against each saved tune wherever they fit be
 in a row are enough at first, and a longer tune needs more. One shared part of eight bars is enough
 in a reel or a jig.
 
+So a tune of fewer than six strong notes is too short to be recognized. You're told when you file or
+correct one, and Ctrl-O marks it "too short". A tune whose key, meter or unit can't be read, as may
+happen to a recovered draft, is marked "unreadable", and isn't found until you mend that.
+
 ## What's proved
 The proofs start from the tune's symbols, key and meter. Reading those from the text, and working
 out a meter's bar length and a key's sharps and flats, are only tested.
@@ -95,8 +99,9 @@ out a meter's bar length and a key's sharps and flats, are only tested.
   for `_G`) and which beats are the strong ones, on invented tunes in random keys and meters.
 - **Grace notes.** Adding them between any two symbols changes no count, verdict or strong note.
 - **Recognizing.** If what's typed has the same intervals as a saved tune's first six or more strong
-  notes, the search of the notebook finds that tune. Finding variants, leaving out strangers,
-  keeping the list on the screen up to date, and the comparison bar by bar are only tested.
+  notes, the search of the notebook finds that tune. A saved tune counts as too short or unreadable
+  just when it is. Finding variants, leaving out strangers, showing those warnings, keeping the list
+  on the screen up to date, and the comparison bar by bar are only tested.
 - **Filing.** A change to the notebook adds, replaces or removes just the one tune. Reading and
   writing the file are only tested, including with failing disks, power cuts, a deleted file and
   several windows at once. So is saving a draft after Ctrl-C or a signal.

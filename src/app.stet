@@ -30,7 +30,7 @@ pub type Dialog =
   | moving
   | help
 
-// A line for her to read, which stays until the next key.
+// A line or two for her to read, which stays until the next key.
 pub data Notice { text: Text, is_warning: Bool = false }
 
 // `opened` is the entry that the draft was opened from, or was last filed as.
@@ -103,7 +103,13 @@ pub fn App.file(edit self, change: Change) {
   @dialog = none
   if @save(change) is some(entry) {
     @opened = entry
-    @notice = Notice { text: "{summary(change)} Ctrl-N starts another tune." }
+    var text = "{summary(change)} Ctrl-N starts another tune."
+    index = @library.entries.find(entry) else panic("it has just been filed")
+    if @library.obstacle(index) == :too_short {
+      text += "\nIt's too short to be recognized, which takes six strong notes."
+    }
+
+    @notice = Notice { text }
   }
 
   @search_afresh()

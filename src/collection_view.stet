@@ -36,6 +36,10 @@ fn listed_row(library: Library, listed: Listed) {
   saved = library.entries[listed.index].tune
   ui.row(gap: 1, () => {
     ui.label(saved_title(library, listed), width: :fill)
+    if library.obstacle(listed.index) is some(obstacle) {
+      ui.label(obstacle.mark, style: styles.warning)
+    }
+
     ui.label(saved.key, width: :fixed(7))
     ui.label(saved.meter, width: :fixed(5))
   })

@@ -59,6 +59,26 @@ pub fn Library.relatives(self, typed: [Interval]) -> List<Relative> {
   matching.relatives(typed, @intervals)
 }
 
+// Why the search can't be relied on to find a tune.
+pub table Obstacle | mark: Str {
+  too_short        | "too short"
+  unreadable       | "unreadable"
+}
+
+pub fn Library.obstacle(self, index: Size) -> Obstacle? {
+  require index < @entries.size
+
+  claim if @entries[index].tune.read() returns saved {
+    result == if saved.strong_notes.size < 6 { some(Obstacle.too_short) } else { none }
+  } else {
+    result == :unreadable
+  }
+
+  if @intervals[index].size >= matching.min_intervals { return none }
+  _ = @entries[index].tune.read() catch tune.BadHeading(_) { return :unreadable }
+  :too_short
+}
+
 // The tunes with `query` in their own title, or in that of the tune they're a variant of.
 pub fn Library.titled(self, query: Str) -> List<Listed> {
   wanted = unicode.lower(query.trim())
