@@ -109,4 +109,5 @@ out a meter's bar length and a key's sharps and flats, are only tested.
   has is only tested.
 
 The screen and its keys are only tested. With 10,000 tunes of 32 bars, a search takes about a tenth
-of a second, and starting or filing about half a second.
+of a second, and starting or filing about half a second. So does catching up with a file that has
+changed, but if it hasn't, that takes about a hundredth of a second.

@@ -1,4 +1,4 @@
-// A lifetime's collection, and then one tune that's far longer than any real one.
+// A lifetime's collection, and then tunes that are far longer than any real one.
 import io
 import json
 import random
@@ -41,7 +41,19 @@ fn find_the_last(tune_count: Int, bar_count: Int) {
   program.quit()
 }
 
+fn count_endings_inside_bars(repeat_count: Int) {
+  io.remove("tunes.json")
+  notes = "|:g8|g6|1 ef:|2 ga||\n".repeat(repeat_count)
+  var program = driver.start()
+  program.press("\x1b[200~{notes}\x1b[201~", until: "Bar {3 * repeat_count} has 8 of")
+  program.press("d", until: "Bar {3 * repeat_count + 1} has 1 of")
+  program.press("", until: "No mistakes.")
+  program.press("\x13Endless\x13n", until: "Filed as a new tune.")
+  program.quit()
+}
+
 fn main() {
   find_the_last(tune_count: 10_000, bar_count: 32)
   find_the_last(tune_count: 1, bar_count: 5000)
+  count_endings_inside_bars(repeat_count: 2000)
 }
