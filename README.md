@@ -78,7 +78,7 @@ out a meter's bar length and a key's sharps and flats, are only tested.
 
 - **Endings.** Writing out the shared starts loses no note, and leaves a tune with no first ending
   just as it is. Which stretches are shared, and where they go, are only tested, against invented
-  tunes with their endings in full. The next three points are about the tune once it's written out.
+  tunes with their endings in full. The next four points are about the tune once it's written out.
 - **Counting.** Each note is counted once, in its own bar, at exactly the length that its number,
   its tuplet and any `>` or `<` give it, or else it's reported as uncountable. A bar's count is the
   exact sum. That ordinary notes are never reported is only tested.
