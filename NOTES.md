@@ -1,13 +1,11 @@
 # Notes
 
 ## Open questions about the spec
-- **Can a shared start follow another short bar?** Only the one stretch before the sign is shared,
-  so in `|:g8|g2|g4|1 ef:|2 ga||`, `g2` is pointed out, as rule 3 asks. But if `g4` is written out by
-  hand, `g2` comes just before the sign and is shared in its turn. That's an exception to rule 8. It's
-  the same with a lead-in there, as in `|:D2|g4|1 ef:|2 ga||`.
-- **Is a tune that's gone from the file always one that was removed?** A window can't tell, so it
-  takes any readable notebook as it is. If the file is deleted and another window then makes it
-  afresh, catching up drops the tunes that the new file lacks. That's an exception to rule 9.
+- **Should a title keep the spaces at its ends through a book?** An import trims it, and a book has
+  no way to write a line break or a blank title. So those come back trimmed, with a space for the
+  break, or as "Untitled". That's an exception to rule 10.
+- **Is a tune with an `X:` line in its notes "already filed" when its own export is imported?** The
+  line has become a comment, so the notes differ and it's added again, with one mistake fewer.
 
 ## Rules that must always hold
 1. My note lengths are added exactly. Three notes of a triplet fill two, with nothing left over.
@@ -19,8 +17,15 @@
    for that, I'm told so. If another window filed it, this one has to have caught up first.
 7. Filing a tune never loses or changes another one.
 8. Starting the endings inside a bar gives the same counts and relatives as writing each ending's bar
-   in full.
-9. Catching up with the file never loses my draft or a filed tune.
+   in full. Only the one stretch before the sign is shared, so in `|:g8|g2|g4|1 ef:|2 ga||`, `g2` is
+   still pointed out, and in `|:D2|g4|1 ef:|2 ga||`, `D2` is still a lead-in.
+9. Catching up with the file never loses my draft or a filed tune. A tune that's gone from a readable
+   notebook counts as removed, even if the file was deleted and another window made it afresh.
+10. Exporting any notebook, and importing that into an empty one, gives the same titles, families,
+    counts and relatives.
+11. An import files all of its new tunes or none, and never loses or changes another, even one that a
+    window files meanwhile.
+12. Chord names, ornaments and information lines never change a count or a relative.
 
 ## Other rules that a user would notice
 - The notation is everyday ABC, and a tune has one key and one meter. `|:|` is a plain bar line.
@@ -53,8 +58,8 @@
   each half of the bar if it's even, and otherwise the first. The top number is at most 99.
 - A length, or a bar's running total, whose fraction needs a number above 2,147,483,647 is reported
   as a mistake. It's never rounded.
-- A tune needs a title, some notes and a readable key, meter and unit to be filed. Mistakes in its
-  notes only bring a warning, since some tunes are crooked.
+- A tune needs a title, some notes and a readable key, meter and unit to be filed from the screen.
+  Mistakes in its notes only bring a warning, since some tunes are crooked.
 - The measure of a likely relative is the one in README.md.
 - A tune that's marked "too short" is still searched, and may be shown if what's typed repeats it.
   One whose heading can't be read is marked only "unreadable", however short it is.
@@ -64,6 +69,7 @@
 - A tune that has been filed or opened isn't listed as its own relative.
 - A variant of a variant joins the same family. If a family's first tune is removed, the next heads it.
 - No key of the notation answers a question in a way that discards, removes or overwrites a tune.
+  That leaves out the words in comments, quotes, `!…!` and information lines.
 - Ctrl-N keeps the key, meter and unit. Ctrl-T keeps the mode, and clears the editor's undo history.
 - After Ctrl-C or a signal, a draft that isn't filed is saved as a new tune with "(recovered)" after
   its title. If it can't be saved, it's printed. A second Ctrl-C or signal doesn't cut that short.
@@ -73,3 +79,21 @@
 - If the file is deleted or moved while a window is open, its next change writes all its tunes there
   again. If the file is replaced by another notebook, the window takes that one as it is.
 - A file that isn't a notebook, or has fields that this version doesn't know, is refused and left alone.
+- Quoted text, ornaments and information may stand between symbols, or among the notes in braces or a
+  double stop. Inside a note or a sign, as in `A"D"2`, they split it as a space would. `!!` isn't one.
+- An information line starts in the first column, and one in square brackets closes on its line.
+- `K:`, `M:`, `L:` or `X:` ends open grace notes, as a comment does. Like any slip, it stops Ctrl-T.
+- Ctrl-O's preview also skips comments and blank lines, if an opening information line follows them.
+- A chord name may have `##` or `bb`, and a small letter for its bass note. Ctrl-T refuses one that
+  would need a triple sharp or flat. `"A7b9"` isn't a chord name, so it stays.
+- In a book, a line of spaces is blank, and a line that starts with `X:|` or `X::` is music.
+- An `M:`, `L:` or `K:` with nothing after it is kept blank, so the tune is unreadable.
+- If several earlier tunes have the number that `N:Variant of X:3` names, it means the latest. Only
+  the first such line that names an earlier tune counts, and any other stays in the notes.
+- The variants of a tune that was skipped for having no `K:` line make a family without it.
+- A tune that's already filed stays in its family, whatever the book says. One that's in the book
+  twice is added twice. Spaces at the start of a line of notes make it a different tune.
+- An import makes a missing notebook, even if it adds nothing.
+- An export's header stops before a `K:` line in the notes, and before an `N:Variant of` line that
+  would put the tune in another family. Those go after the tune's own `K:`, to keep rule 10.
+- Giving both `--import` and `--export` fails with 1. Other mistakes in the command line give 2.
