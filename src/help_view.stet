@@ -11,6 +11,8 @@ const lines: List<(Text, Text)> = [
   ("A>B A<B A-A", "Long and short, short and long, and a tie"),
   ("\{ga}B [DA]", "Grace notes, and a double stop"),
   ("( ) ~ . u v %", "Slurs, rolls and bowings. % starts a comment."),
+  (`!trill! T H \`, "Other ornaments, and a line that goes on"),
+  (`"Am" "Fine"`, "Chord names and other text, which aren't counted"),
   ("| || |]", "A bar line, the end of a part, and the end of the tune"),
   ("|: :| |1 :|2", "A repeat, and first and second endings"),
   ("", ""),

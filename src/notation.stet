@@ -74,8 +74,8 @@ pub data Notation {
 
 const digits = ascii_set("0123456789")
 
-// Spaces, slurs, rolls, staccato dots and bowings, none of which changes a note.
-const ignored = ascii_set(" \t\r\n)~.uv")
+// Spaces, and the ends of slurs.
+const ignored = ascii_set(" \t\r\n)")
 
 type Reader { input: Scanner, notation: Notation = Notation {} }
 
@@ -100,7 +100,7 @@ fn Reader.span_from(self, start: Size) -> Span { Span { start, end: @input.offse
 
 // Reads at least one character. Returns none for text that has no effect on the tune.
 fn Reader.symbol(edit self) -> Symbol? {
-  if not @input.eat_while(ignored).is_empty() { return none }
+  if not @input.eat_while(ignored).is_empty() or @aside() { return none }
   if @input.eat("%") {
     _ = @input.eat_until('\n')
     return none
@@ -125,6 +125,30 @@ fn Reader.symbol(edit self) -> Symbol? {
   fail Problem.unknown
 }
 
+// Reads one thing that's kept but not counted, and may even stand among the notes of a double stop.
+// Returns false, having read nothing, if none starts here.
+fn Reader.aside(edit self) -> Bool {
+  match @input.peek_byte() {
+    some('~' | '.' | 'u' | 'v' | 'T' | 'H' | '\\') => @input.next() is not none
+    some('"') => @enclosed(`"`, ascii_set("\"\n")) is not none
+    some('!') =>
+      not @input.rest.starts_with("!!") and @enclosed("!", ascii_set("!| \t\r\n")) is not none
+    else => false
+  }
+}
+
+// Reads an opening mark and all up to `closing`, and returns where the text between them is.
+// Returns none, having read nothing, if another of the `stops` comes first.
+fn Reader.enclosed(edit self, closing: Str, stops: AsciiSet) -> Span? {
+  var ahead = copy @input
+  _ = ahead.next()
+  start = ahead.offset()
+  inside = ahead.eat_until_one_of(stops)
+  if not ahead.eat(closing) { return none }
+  @input = ahead
+  Span { start, end: start + inside.size }
+}
+
 // With no number, the parenthesis only opens a slur.
 fn Reader.tuplet(edit self) -> Symbol? {
   number = @input.eat_while(digits)
@@ -136,7 +160,7 @@ fn Reader.tuplet(edit self) -> Symbol? {
 // Whatever else is in the braces is skipped, so that none of it can be taken for melody.
 fn Reader.grace_notes(edit self) -> Symbol {
   while @input.peek_byte() is not (none | some('}' | '{' | '|' | ':' | '%')) {
-    if @note() is none { _ = @input.next() }
+    if not @aside() and @note() is none { _ = @input.next() }
   }
 
   if not @input.eat("}") { fail Problem.unclosed_grace }
@@ -147,15 +171,20 @@ fn Reader.ending_or_double_stop(edit self) -> Symbol {
   if @ending() is some(sign) { return :bar_line(sign) }
 
   // As in ABC, the first note gives the length, and a number after the bracket multiplies it.
-  var notes: List<Note> = [@note() else fail Problem.unclosed_stop]
+  var notes: List<Note> = [@note_in_stop() else fail Problem.unclosed_stop]
   inner_length = @length()
-  while @note() is some(note) {
+  while @note_in_stop() is some(note) {
     notes.push(note)
     _ = @length()
   }
 
   if not @input.eat("]") { fail Problem.unclosed_stop }
   :sound(Sound { notes, length: inner_length.times(@length()) else fail Problem.bad_length })
+}
+
+fn Reader.note_in_stop(edit self) -> Note? {
+  while @aside() {}
+  @note()
 }
 
 // `already_read` is the start of the bar line, if the caller has taken that.

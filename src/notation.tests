@@ -84,3 +84,21 @@ test "a written length is read exactly" (top: fraction.Bottom, bottom: fraction.
   read_lengths = sounds("A{length} z{length} [DF]{length} [D{length}F]").map(sound => sound.length)
   expect read_lengths.count(found => found.top * bottom == top * found.bottom) == 4
 }
+
+test "quoted text and ornaments are kept but not counted" {
+  text = each(`"Am"`, `""`, `"a|b: 50% é!"`, "!trill!", "!D.C.!", "!<(!", "T", "H", "\\", "~")
+  written = read("{text}A{text}|{text}\n[{text}D2{text}F{text}]\{{text}g}B")
+  expect written.slips.is_empty() and written.notes.size == 5
+  expect written.tokens.map(token => token.symbol) == symbols("A|[D2F]\{g}B")
+}
+
+test "a quote that isn't closed on its line is a slip, and hides no notes" {
+  expect slips("\"AB\nc\"") == [(`"`, :unknown), (`"`, :unknown)]
+  expect symbols("\"AB\nc\"") == symbols("ABc")
+}
+
+test "an ornament has a name, with no space or bar line in it" {
+  inside = each("", "A B", "A\tB", "A\nB", "A|B")
+  expect slips("!{inside}!") == [("!", :unknown), ("!", :unknown)]
+  expect symbols("!{inside}!") == symbols(inside)
+}

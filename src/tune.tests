@@ -149,3 +149,45 @@ test "so does one in a dance meter" (seed: u64, unit: NoteValue, key: Key) {
     )
   }
 }
+
+test "a chord name doesn't hide a short bar" {
+  expect messages(`"Am"A8|"D"A7|G8|]`) == ["Bar 2 is too short: it has 7 of 8 eighths."]
+}
+
+// Each is cut where something may be put into it.
+table Phrase | parts: Str {
+  long       | "F4"
+  sharp      | "^F2"
+  triplet    | "(3*A*B*c"
+  dotted     | "d*>*B"
+  tied       | "F*-*|*F"
+  stop       | "[*D2*f*]"
+  graced     | "\{*g*a*}*e2"
+  rest       | "z2"
+  bar_line   | "| "
+  repeat     | "|: "
+  first      | "|1 "
+  second     | ":|*[2 "
+}
+
+table Aside | text: Str {
+  nothing   | ""
+  chord     | `"F#m7/A"`
+  words     | `"a2|b: 5%}]"`
+  ornament  | "!fermata!"
+  trill     | "T"
+  hold      | "H"
+  roll      | "~"
+  goes_on   | "\\"
+}
+
+test "nothing that's only kept changes a count, a mistake or an interval" (
+  phrases: List<(Phrase, Aside)>,
+) {
+  plain = Tune { notes: phrases.map(((phrase, _)) => phrase.parts.replace("*", "")).join("") }
+  notes = phrases.map(((phrase, aside)) => "*{phrase.parts}*".replace("*", aside.text)).join("")
+  (before, after) = (plain.read(), Tune { notes }.read())
+  expect after.intervals == before.intervals and after.mistake_count() == before.mistake_count()
+  expect after.bars.map(bar => (bar.length, bar.verdict))
+    == before.bars.map(bar => (bar.length, bar.verdict))
+}

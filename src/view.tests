@@ -364,7 +364,7 @@ test "no key of the notation answers a question in a way that loses anything" {
   _ = desk.press("{open}kesh\rG6|")
   (draft, saved) = (desk.app.draft.tune, storage.load("tunes.json").entries)
   _ = desk.press(each(file, new_tune, quit, transpose, "{open}\r", "{open}{remove}"))
-  _ = desk.press("{each(`CDEFGABcdefgabz0123456789/,'^_=|:[](){}<>-~.uv% `.char_list())}")
+  _ = desk.press("{each(`CDEFGABcdefgabz0123456789/,'^_=|:[](){}<>-~.uv% "!TH\`.char_list())}")
   expect desk.app.draft.tune == draft and not desk.session.has_quit()
   expect storage.load("tunes.json").entries.first_items(2) == saved
 }
