@@ -2,6 +2,7 @@
 import extra/term_ui as ui
 import ./app { App, Purpose }
 import ./library { Library, Listed }
+import ./notation
 import ./notebook { Entry }
 import ./styles
 
@@ -24,7 +25,8 @@ pub fn show(edit app: App, purpose: Purpose) {
 
     selected = listing.get(app.browsing.row).map(listed => app.library.entries[listed.index])
     ui.separator()
-    ui.column(height: :fixed(3), () => ui.text(selected?.tune.notes else "No tunes."))
+    notes = selected?.tune.notes else "No tunes."
+    ui.column(height: :fixed(3), () => ui.text(notation.after_opening_information(notes)))
     ui.label(help, style: styles.muted)
 
     if selected is some(entry) { handle_keys(edit app, purpose, entry, is_chosen) }

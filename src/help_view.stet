@@ -13,6 +13,10 @@ const lines: List<(Text, Text)> = [
   ("( ) ~ . u v %", "Slurs, rolls and bowings. % starts a comment."),
   (`!trill! T H \`, "Other ornaments, and a line that goes on"),
   (`"Am" "Fine"`, "Chord names and other text, which aren't counted"),
+  (
+    "R:reel [P:B]",
+    "Information, on its own line or in brackets. A tune has one key and meter, so K:, M:, L: and X: are mistakes.",
+  ),
   ("| || |]", "A bar line, the end of a part, and the end of the tune"),
   ("|: :| |1 :|2", "A repeat, and first and second endings"),
   ("", ""),

@@ -60,6 +60,7 @@ pub table Problem   | message: Str {
   unclosed_stop     | "needs its notes and then a ]"
   unfinished_tuplet | "needs more notes in its bar"
   unpaired_dotting  | "needs a note on each side"
+  second_heading    | "isn't counted, since a tune has one key and meter"
 }
 
 pub data Slip { problem: Problem, span: Span }
@@ -76,6 +77,33 @@ const digits = ascii_set("0123456789")
 
 // Spaces, and the ends of slurs.
 const ignored = ascii_set(" \t\r\n)")
+
+// The letter of the information that this text starts with, as R is of R:reel. A:| is music.
+pub fn field_letter(text: Str) -> u8? {
+  [letter, ':', ..] = text.bytes else return none
+  if letter.is_letter() and text.get(2) is not some('|' | ':') { letter } else { none }
+}
+
+pub fn is_comment(line: Str) -> Bool { line.trim_start().starts_with("%") }
+
+// The notes after the last of the information lines that come before any music.
+pub fn after_opening_information(notes: Str) -> Str {
+  var input = scan.new(notes), start = 0
+  while not input.is_at_end() {
+    line = input.eat_until('\n')
+    _ = input.eat("\n")
+    if field_letter(line) is not none {
+      start = input.offset()
+    } else if not is_comment(line) and not line.is_blank() {
+      break
+    }
+  }
+
+  notes[start..]
+}
+
+// The fields that would change the key, meter or unit, or start another tune.
+const heading_letters = ascii_set("KMLX")
 
 type Reader { input: Scanner, notation: Notation = Notation {} }
 
@@ -106,6 +134,12 @@ fn Reader.symbol(edit self) -> Symbol? {
     return none
   }
 
+  // Any other information has been read as an aside.
+  if @field_ahead() is some((_, end)) {
+    @skip_to(end)
+    fail Problem.second_heading
+  }
+
   if @input.eat("#") { fail Problem.sharp_sign }
   if @input.eat("-") { return :tie }
   if @input.eat(">") { return :long_short }
@@ -128,6 +162,12 @@ fn Reader.symbol(edit self) -> Symbol? {
 // Reads one thing that's kept but not counted, and may even stand among the notes of a double stop.
 // Returns false, having read nothing, if none starts here.
 fn Reader.aside(edit self) -> Bool {
+  if @field_ahead() is some((letter, end)) {
+    if heading_letters.has(letter) { return false }
+    @skip_to(end)
+    return true
+  }
+
   match @input.peek_byte() {
     some('~' | '.' | 'u' | 'v' | 'T' | 'H' | '\\') => @input.next() is not none
     some('"') => @enclosed(`"`, ascii_set("\"\n")) is not none
@@ -135,6 +175,25 @@ fn Reader.aside(edit self) -> Bool {
       not @input.rest.starts_with("!!") and @enclosed("!", ascii_set("!| \t\r\n")) is not none
     else => false
   }
+}
+
+// If an information line starts here, or the same in square brackets, returns its letter and where
+// it ends.
+fn Reader.field_ahead(self) -> (u8, Size)? {
+  (start, rest) = (@input.offset(), @input.rest)
+  if rest.strip_prefix("[") is some(inside) {
+    letter = try field_letter(inside)
+    closing = try rest.find_in(ascii_set("]\n"))
+    return if rest[closing] == ']' { (letter, start + closing + 1) } else { none }
+  }
+
+  if start > 0 and @input.text[start - 1] != '\n' { return none }
+  letter = try field_letter(rest)
+  (letter, start + rest.cut('\n').0.trim_end().size)
+}
+
+fn Reader.skip_to(edit self, end: Size) {
+  while @input.offset() < end { _ = @input.next() }
 }
 
 // Reads an opening mark and all up to `closing`, and returns where the text between them is.
@@ -160,7 +219,9 @@ fn Reader.tuplet(edit self) -> Symbol? {
 // Whatever else is in the braces is skipped, so that none of it can be taken for melody.
 fn Reader.grace_notes(edit self) -> Symbol {
   while @input.peek_byte() is not (none | some('}' | '{' | '|' | ':' | '%')) {
-    if not @aside() and @note() is none { _ = @input.next() }
+    if @aside() { continue }
+    if @field_ahead() is not none { break }
+    if @note() is none { _ = @input.next() }
   }
 
   if not @input.eat("}") { fail Problem.unclosed_grace }

@@ -102,3 +102,26 @@ test "an ornament has a name, with no space or bar line in it" {
   expect slips("!{inside}!") == [("!", :unknown), ("!", :unknown)]
   expect symbols("!{inside}!") == symbols(inside)
 }
+
+test "an information line starts with a letter and a colon" {
+  line = each("R:reel", "A:Donegal", "T:", "H:See bar |2|", "w:a-be ce", "k:G", "N: |é")
+  written = read("{line}\nA\n{line}\r\n[{line}]B\n{line}")
+  expect written.slips.is_empty() and written.notes.size == 2 and written.tokens.size == 2
+}
+
+test "anything else with a colon is music" {
+  expect symbols("A:|\nB::\nT:|") == symbols("A :| B :: :|")
+  expect slips(each(" A:B", "c A:B")) == [(":", :unknown)]
+  expect slips("[A:B\nc]").first() == ("[A", Problem.unclosed_stop)
+}
+
+test "a second heading ends grace notes that are open, as a comment does" {
+  expect symbols("\{g\nX:1\na}B") == symbols("\{g\n%X:1\na}B")
+}
+
+test "the opening information may have comments and blank lines among it" {
+  expect after_opening_information("%%MIDI\nR:reel\n\nP:A\n% slow\nAB\nP:B") == "% slow\nAB\nP:B"
+  expect after_opening_information("R:reel") == ""
+  notes = each("", "\n% slow\nAB", "A:|\nR:reel")
+  expect after_opening_information(notes) == notes
+}

@@ -154,7 +154,20 @@ test "a chord name doesn't hide a short bar" {
   expect messages(`"Am"A8|"D"A7|G8|]`) == ["Bar 2 is too short: it has 7 of 8 eighths."]
 }
 
-// Each is cut where something may be put into it.
+test "information isn't counted, but a note before a repeat sign is" {
+  notes = each("P:A\nG8|G7\nA:|", "G8|G7\nA::", "G8|[P:B]G8|]")
+  expect counts(notes) == "8 8" and messages(notes).is_empty()
+}
+
+test "a second key, meter, unit or tune is one mistake, and isn't counted" {
+  field = each("K:G", "M:6/8", "L:1/16", "X:2")
+  (before, written, after) = each(("", "[{field}]", ""), ("\n", field, "\n"), ("\n", field, "\r\n"))
+  notes = "G8|{before}{written}{after}G8|]"
+  expect counts(notes) == "8 8"
+  expect messages(notes) == [`"` + written + `" isn't counted, since a tune has one key and meter.`]
+}
+
+// Each has a * wherever something may be put into it.
 table Phrase | parts: Str {
   long       | "F4"
   sharp      | "^F2"
@@ -179,14 +192,22 @@ table Aside | text: Str {
   hold      | "H"
   roll      | "~"
   goes_on   | "\\"
+  field     | "[r:a2|b: 5%]"
+  line      | "\nT:a2|b: [c] \"d\n"
 }
 
 test "nothing that's only kept changes a count, a mistake or an interval" (
   phrases: List<(Phrase, Aside)>,
 ) {
-  plain = Tune { notes: phrases.map(((phrase, _)) => phrase.parts.replace("*", "")).join("") }
-  notes = phrases.map(((phrase, aside)) => "*{phrase.parts}*".replace("*", aside.text)).join("")
-  (before, after) = (plain.read(), Tune { notes }.read())
+  var plain = "", notes = ""
+  for (phrase, aside) in phrases {
+    // An information line needs a line break, and that's a slip in a double stop with or without
+    // it.
+    plain += "*{phrase.parts}*".replace("*", if aside is :line { "\n" } else { "" })
+    notes += "*{phrase.parts}*".replace("*", aside.text)
+  }
+
+  (before, after) = (Tune { notes: plain }.read(), Tune { notes }.read())
   expect after.intervals == before.intervals and after.mistake_count() == before.mistake_count()
   expect after.bars.map(bar => (bar.length, bar.verdict))
     == before.bars.map(bar => (bar.length, bar.verdict))

@@ -570,6 +570,20 @@ test "F1 explains the notation" {
   expect not desk.press(escape).contains("A triplet.")
 }
 
+test "all of the help fits on a small screen" {
+  var desk = Desk()
+  screen = desk.press("\x1bOP")
+  expect ["Two octaves", "!trill!", "Chord names", "R:reel", "are mistakes.", "Esc goes back."].all(
+    words => screen.contains(words)
+  )
+}
+
+test "the preview starts after the opening information" {
+  var desk = Desk([Tune { ..first_reel, notes: "R:reel\nS:Ed\nZ:me\n{first_reel.notes}" }])
+  screen = desk.press(open)
+  expect screen.contains(first_reel.notes) and not screen.contains("Z:me")
+}
+
 table Action | keys: Str {
   phrase     | "G3 GAB|A3 ABd|edd gdd|edB dBA|"
   note       | "d"
