@@ -12,7 +12,7 @@ const lines: List<(Text, Text)> = [
   ("\{ga}B [DA]", "Grace notes, and a double stop"),
   ("( ) ~ . u v %", "Slurs, rolls and bowings. % starts a comment."),
   (`!trill! T H \`, "Other ornaments, and a line that goes on"),
-  (`"Am" "Fine"`, "Chord names and other text, which aren't counted"),
+  (`"Am" "Fine"`, "Chord names, which Ctrl-T moves, and other text"),
   (
     "R:reel [P:B]",
     "Information, on its own line or in brackets. A tune has one key and meter, so K:, M:, L: and X: are mistakes.",

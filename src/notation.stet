@@ -66,10 +66,11 @@ pub table Problem   | message: Str {
 pub data Slip { problem: Problem, span: Span }
 
 // `notes` has every note letter with its accidental and octave, even in grace notes and double
-// stops.
+// stops. `quoted` has each text that's in double quotes, without them.
 pub data Notation {
   tokens: List<Token> = [],
   notes: List<(Note, Span)> = [],
+  quoted: List<Span> = [],
   slips: List<Slip> = [],
 }
 
@@ -170,7 +171,11 @@ fn Reader.aside(edit self) -> Bool {
 
   match @input.peek_byte() {
     some('~' | '.' | 'u' | 'v' | 'T' | 'H' | '\\') => @input.next() is not none
-    some('"') => @enclosed(`"`, ascii_set("\"\n")) is not none
+    some('"') => {
+      inside = @enclosed(`"`, ascii_set("\"\n")) else return false
+      @notation.quoted.push(inside)
+      true
+    }
     some('!') =>
       not @input.rest.starts_with("!!") and @enclosed("!", ascii_set("!| \t\r\n")) is not none
     else => false

@@ -1,5 +1,6 @@
-// Rewrites a tune in another key. Only the notes' letters and accidentals change, so her spacing,
-// ornaments and comments are kept.
+// Rewrites a tune in another key. Only the letters and accidentals of its notes and chord names
+// change, so her spacing, ornaments and other text are kept.
+import ./chord { Chord }
 import ./notation { Note }
 import ./outline { KeyChange }
 import ./pitch { Alteration, Key, Pitch }
@@ -22,10 +23,20 @@ pub fn moved(original: Tune, target: Key, direction: Direction) -> Tune {
 
   to = destination(from, target)
   move = move_between(from, to, direction)
+  var edits = written.notes.map(((note, span)) => {
+    (span, (moved_note(note, move) else fail Refusal.too_remote).written())
+  })
+
+  for span in written.quoted {
+    found = Chord.read(original.notes[span.start..span.end]) else continue
+    edits.push((span, (moved_chord(found, move) else fail Refusal.too_remote).name()))
+  }
+
+  edits.sort_by(((span, _)) => span.start)
   var notes = "", copied = 0
-  for (note, span) in written.notes {
+  for (span, text) in edits {
     notes += original.notes[copied..span.start]
-    notes += (moved_note(note, move) else fail Refusal.too_remote).written()
+    notes += text
     copied = span.end
   }
 
@@ -55,6 +66,21 @@ fn moved_note(note: Note, move: Move) -> Note? {
   accidental = note.accidental else return Note { step }
   wanted = Pitch { step: note.step, alteration: accidental }.semitones() + move.semitones
   Note { step, accidental: try Alteration.of(wanted - Pitch { step, alteration: 0 }.semitones()) }
+}
+
+fn moved_chord(original: Chord, move: Move) -> Chord? {
+  bass = if original.bass is some(low) { some(try moved_pitch(low, move)) } else { none }
+  Chord { ..original, root: try moved_pitch(original.root, move), bass }
+}
+
+// No key signature applies to a chord name, so its notes move as those with accidentals do.
+fn moved_pitch(from: Pitch, move: Move) -> Pitch? {
+  claim if result is some(to) {
+    to.step == from.step + move.steps and to.semitones() == from.semitones() + move.semitones
+  }
+
+  note = try moved_note(Note { step: from.step, accidental: from.alteration }, move)
+  Pitch { step: note.step, alteration: note.accidental else panic("a note keeps its accidental") }
 }
 
 // What the key signature, or else the note's own accidental, makes of it.

@@ -82,3 +82,46 @@ test "the session tunes have the same intervals in every key" {
     expect moved(typed, target, :nearest).read().intervals == typed.read().intervals
   }
 }
+
+test "a chord name moves, whatever its quality" {
+  quality = each("", "m", "maj7", "min", "dim7", "aug", "7sus4", "mmaj13")
+  expect moved_text("D", `"F#` + quality + `"A`, "Eb") == `Eb "G` + quality + `"B`
+}
+
+expect moved_text("G", `"Bb/F"G "D/f#"G "Cm/eb"G "G/b"`, "A") == `A "C/G"A "E/g#"A "Dm/f"A "A/c#"`
+expect moved_text("G", `["G"GB]{"D"!fermata!a}`, "A") == `A ["A"Ac]{"E"!fermata!b}`
+expect moved_text("C", `"F#"`, "C#") == `C# "F##"` and moved_text("C#", `"F##"`, "C") == `C "F#"`
+expect moved_text("C", each(`"F##"`, `"D/F##"`), "C#") fails Refusal.too_remote
+expect moved_text("G", "G8|[K:D]A8|", "A") fails Refusal.unreadable
+
+test "other text stays" {
+  quoted = each("", "Fine", "D.C.", "A part", "am", "H7", "^G", " G", "A7b9", "C#b", "G/", "G/Bm")
+  expect moved_text("G", "\"{quoted}\"", "A") == "A \"{quoted}\""
+  text = each(`% "G"`, `N:"G" A`, `[N:"G" A]`, `!"G"!`, "TH")
+  expect moved_text("G", text, "A") == "A {text}"
+}
+
+test "a chord name is spelled as its note is" (
+  letter: Letter,
+  is_raised: Bool?,
+  from: Key,
+  target: Key,
+  direction: Direction,
+) {
+  (accidental, sign) = match is_raised {
+    none => ("=", "")
+    some(true) => ("^", "#")
+    some(false) => ("_", "b")
+  }
+
+  name = "{letter.symbol}{sign}"
+  note = Tune { key: from.name(), notes: "{accidental}{letter.symbol}8" }
+  named = Tune { ..note, notes: "\"{name}m7/{name}\"" }
+  after = moved(note, target, direction) catch Refusal.too_remote {
+    expect moved(named, target, direction) fails Refusal.too_remote
+    return
+  }
+
+  spelled = after.read().strong_notes[0].pitch.name()
+  expect moved(named, target, direction).notes == "\"{spelled}m7/{spelled}\""
+}

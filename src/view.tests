@@ -522,6 +522,14 @@ test "a tune that's been moved down is said to be lower" {
   expect desk.press("{transpose}G{down}").contains("is an octave lower.")
 }
 
+test "Ctrl-T moves chord names, and leaves other text" {
+  var desk = Desk()
+  _ = desk.press("S:Bb whistle tape\r" + `"D"d4 "A7/C#"c4|"G"B4 "Fine"!fermata!A4|]`)
+  _ = desk.press("{transpose}F\r")
+  expect desk.app.draft.tune.notes
+    == "S:Bb whistle tape\n" + `"F"f4 "C7/E"e4|"Bb"d4 "Fine"!fermata!c4|]`
+}
+
 // A waltz whose first note is that many semitones above middle C.
 fn waltz_from(height: Int) -> Tune {
   names = ["C", "^C", "D", "^D", "E", "F", "^F", "G", "^G", "A", "^A", "B"]
