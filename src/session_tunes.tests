@@ -116,3 +116,31 @@ pub const others: List<Tune> = [
 ]
 
 pub fn all() -> List<Tune> { [kesh, soldiers_joy] + others }
+
+// A book with a good tune, a faulty one, one with no key and one with no meter.
+pub const mixed_book = """
+  My tunes
+
+  X:1
+  T:First
+  R:reel
+  M:4/4
+  L:1/8
+  K: Dmaj % as I play it
+  FG|"D"AFDF AFDF|A2d2 !trill!d2cB|\\
+  AFDF AFDF|"Em"G2E2 TE2|]
+
+  X:2
+  M:2/4
+  K:G
+  G8|A7|]
+  X:3
+  T:Words only
+
+  X:4
+  T:Air
+  M:none
+  K:G
+  G2AB c4|
+
+  """

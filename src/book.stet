@@ -1,0 +1,90 @@
+// Reads the tunes of an ABC book.
+import ./meter { Signature }
+import ./notation
+import ./tune { Tune }
+
+// A tune as the book has it. If it's a variant, `original` is the position of an earlier one.
+pub data Item { tune: Tune, has_key: Bool, original: Size? = none }
+
+const variant_prefix = "Variant of X:"
+
+pub fn read(contents: [u8]) -> List<Item> {
+  bytes = contents.strip_prefix("\u{feff}") else contents
+  text = Text(bytes.utf8() else Text.from_latin1(bytes))
+  var items = List<Item>(), positions = Map<Int, Size>()
+  for lines in tunes_in(text.lines()) {
+    items.push(item_of(lines[1..], positions))
+    if value_of(lines[0]).parse_digits(10) is some(number) { positions[number] = items.size - 1 }
+  }
+
+  items
+}
+
+// The lines of each tune, starting with its X: line.
+fn tunes_in(lines: [Str]) -> List<List<Text>> {
+  var tunes = List<List<Text>>(), is_in_tune = false
+  for line in lines {
+    if starts_tune(line) { tunes.push([]) }
+    is_in_tune = starts_tune(line) or (is_in_tune and not line.is_blank())
+    if is_in_tune { tunes[tunes.size - 1].push(line) }
+  }
+
+  tunes
+}
+
+fn starts_tune(line: Str) -> Bool { notation.field_letter(line) == 'X' }
+
+// `earlier` has the position of the latest tune with each number.
+fn item_of(lines: [Text], earlier: Map<Int, Size>) -> Item {
+  var title: Text? = none, meter: Text? = none, unit: Text? = none, key: Text? = none
+  var original: Size? = none, notes = List<Text>()
+  for line in lines {
+    if key is not none {
+      notes.push(line)
+    } else if line.starts_with("K:") {
+      key = value_of(line)
+    } else if title is none and line.starts_with("T:") {
+      title = value_of(line)
+    } else if meter is none and line.starts_with("M:") {
+      meter = value_of(line)
+    } else if unit is none and line.starts_with("L:") {
+      unit = value_of(line)
+    } else if original is none and original_number(line) is some(number) and earlier.has(number) {
+      original = earlier.get(number)
+    } else {
+      notes.push(line)
+    }
+  }
+
+  signature = meter else "4/4"
+  Item {
+    tune: Tune {
+      title: if title is some(given) and not given.is_blank() { given } else { "Untitled" },
+      key: key else "",
+      meter: signature,
+      unit: unit else usual_unit(signature),
+      notes: notes.join("\n"),
+    },
+    has_key: key is not none,
+    original,
+  }
+}
+
+// What follows a header line's letter and colon, up to any comment.
+fn value_of(line: Str) -> Text {
+  var end = 2
+  while end < line.size and (line[end] != '%' or line[end - 1] == '\\') { end += 1 }
+  line[2..end].trim().replace("\\%", "%")
+}
+
+// The 3 of N:Variant of X:3.
+fn original_number(line: Str) -> Int? {
+  if not line.starts_with("N:") { return none }
+  value = value_of(line)
+  (try value.strip_prefix(variant_prefix)).trim().parse_digits(10)
+}
+
+fn usual_unit(meter: Str) -> Text {
+  signature = Signature.read(meter) else return "1/8"
+  if 4 * signature.count < 3 * signature.value.per_whole { "1/16" } else { "1/8" }
+}
