@@ -41,7 +41,7 @@ pub fn Notebook.apply(edit self, change: Change) -> Entry {
   }
 
   match change {
-    :add(typed) => @add(Entry { family: @unused_family(), tune: typed })
+    :add(typed) => @add(Entry { family: @unused_families(1)[0], tune: typed })
     :add_variant(typed, original) =>
       @add(Entry { family: @entries[@position_of(original)].family, tune: typed })
     :revise(seen, typed) => {
@@ -62,9 +62,14 @@ fn Notebook.position_of(self, entry: Entry) -> Size {
   @entries.find(entry) else fail ChangedElsewhere {}
 }
 
-fn Notebook.unused_family(self) -> Int {
+// The lowest numbers that no family has.
+pub fn Notebook.unused_families(self, count: Size) -> List<Int> {
   used = Set.of(@entries.map(entry => entry.family))
-  var family = 1
-  while used.has(family) { family += 1 }
-  family
+  var unused = List<Int>(), family = 1
+  while unused.size < count {
+    if not used.has(family) { unused.push(family) }
+    family += 1
+  }
+
+  unused
 }
