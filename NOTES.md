@@ -93,7 +93,8 @@
 - The variants of a tune that was skipped for having no `K:` line make a family without it.
 - A tune that's already filed stays in its family, whatever the book says. One that's in the book
   twice is added twice. Spaces at the start of a line of notes make it a different tune.
-- An import makes a missing notebook, even if it adds nothing.
+- An import makes a missing notebook, even if it adds nothing. It fails if it has waited five seconds
+  for another save to finish. It prints any control character in a title as `�`.
 - An export's header stops before a `K:` line in the notes, and before an `N:Variant of` line that
   would put the tune in another family. Those go after the tune's own `K:`, to keep rule 10.
 - Giving both `--import` and `--export` fails with 1. Other mistakes in the command line give 2.

@@ -1,4 +1,4 @@
-// fiddle FILE
+// fiddle FILE [--import BOOK]
 //
 // A full-screen editor for fiddle tunes in letter notation.
 import cli
@@ -10,14 +10,18 @@ import terminal
 import unix { SignalKind }
 import extra/term_ui as ui
 import ./app { App }
+import ./book_commands
 import ./storage
 import ./tune { Tune }
 import ./view
 
 // A notebook for fiddle tunes, which are kept in FILE.
-data Options { file: cli.File }
+data Options {
+  file: cli.File,
+  source: cli.File?,  // file the new tunes of an ABC book
+}
 
-Options is cli.Cli { file as "FILE" }
+Options is cli.Cli { file as "FILE", source as "--import BOOK" }
 
 // How long the screen has to close after a signal such as SIGTERM.
 const time_to_stop = 5s
@@ -40,7 +44,11 @@ fn run_on_screen(edit app: App) -> (u8, SignalKind?) {
 }
 
 fn main() -> u8 {
-  options = cli.read<Options>("fiddle") catch e { return cli.report(e) }
+  options = cli.read<Options>("fiddle", reject_repeats: true) catch e { return cli.report(e) }
+  if options.source is some(source) {
+    return book_commands.import_book(options.file.path(), source.path())
+  }
+
   notebook = storage.open(options.file.path()) catch e {
     return io.report(1, "fiddle: can't open the notebook: {system.unquoted_line(e.message)}")
   }

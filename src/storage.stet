@@ -1,6 +1,8 @@
 // The notebook's file, which is JSON that a person can read.
 import io
 import json
+import ./book { Item }
+import ./importing { Outcome }
 import ./notebook { Change, ChangedElsewhere, Entry, Notebook }
 
 // The screen is frozen while we wait for another window to finish saving.
@@ -55,6 +57,23 @@ pub fn save(path: Path, change: Change, last_seen: [Entry]) -> (Notebook, Entry)
       io.Error(problem) => Failure { message: problem.unquoted() }
       ChangedElsewhere(_) => Failure { message: "that tune has been changed in another window" }
     }
+  }
+
+  saved else panic("an update that succeeds has called its closure")
+}
+
+// Files all of a book's new tunes in one change to what the file holds now. Returns the notebook as
+// it was before that, and what became of each tune.
+pub fn save_all(path: Path, items: [Item]) -> (Notebook, List<Outcome>) {
+  var saved: (Notebook, List<Outcome>)? = none
+  io.update(path, wait: max_wait, contents => {
+    before = if contents is some(bytes) { decode(bytes) } else { Notebook {} }
+    plan = importing.plan(before, items)
+    saved = (before, plan.outcomes)
+    if plan.entries.is_empty() and contents is some(bytes) { return copy bytes }
+    encode(Notebook { entries: before.entries + plan.entries })
+  }) catch io.Error(problem) {
+    fail Failure { message: problem.unquoted() }
   }
 
   saved else panic("an update that succeeds has called its closure")

@@ -34,6 +34,26 @@ test "windows that file at the same time keep every tune that they say is filed"
   })
 }
 
+test "an import keeps the tunes that windows file meanwhile, and they keep all or none of its own" {
+  _ = save("tunes.json", :add(Tune { title: "first" }), [])
+  items = book.read("X:1\nT:one\nK:D\nX:2\nT:two\nK:D")
+  simulate(() => {
+    filed = tasks.map(["a", "one", "b"], title => {
+      if title == "one" {
+        _ = save_all("tunes.json", items) catch _ { return "first" }
+      } else {
+        _ = save("tunes.json", :add(Tune { title }), []) catch _ { return "first" }
+      }
+
+      Text(title)
+    })
+
+    kept = titles() catch _ { return }
+    expect filed.all(title => kept.has(title)) and kept[0] == "first"
+    expect kept.has("one") == kept.has("two")
+  })
+}
+
 test "opening makes an empty notebook, and never replaces one" {
   expect open("tunes.json") == Notebook {} and Fs.files.has("tunes.json")
   expect open("tunes.json") == Notebook {}

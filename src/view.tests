@@ -1,6 +1,7 @@
 // A Session runs the view with no terminal.
 import random
 import system { FakeDisk }
+import ./book
 import ./draft { Draft }
 import ./drawn_tunes { DrawnTune }
 import ./library { Library }
@@ -491,6 +492,27 @@ test "after Ctrl-N, a tune that another window has filed is shown as she types i
 test "Ctrl-O lists a tune that another window has filed" {
   var desk = desk_left_behind()
   expect desk.press(open).contains("First")
+}
+
+test "Ctrl-O lists the tunes of an import, and filing keeps them" {
+  var desk = Desk([first_reel])
+  _ = storage.save_all("tunes.json", book.read("X:1\nT:Second\nK:D\n{first_reel.notes}"))
+  screen = desk.press(open)
+  expect screen.contains("Second") and not screen.contains("a variant of")
+
+  _ = desk.press(escape)
+  _ = desk.press("A8|{file}Third{file}")
+  _ = storage.save_all("tunes.json", book.read("X:1\nT:Fourth\nK:D"))
+  _ = desk.press("n")
+  expect filed() == ["1 First", "2 Second", "3 Fourth", "4 Third"]
+}
+
+test "an imported tune opens as it was filed, whatever characters it has" {
+  odd = each("\t", "\r", "\x1b[2J", "\x00", "\u{85}", "\u{feff}")
+  _ = storage.save_all("tunes.json", book.read("X:1\nT:A{odd}B\nK:D\nA4{odd}B4|"))
+  var desk = Desk()
+  expect not desk.press(open).contains(odd) and not desk.press("\r").contains(odd)
+  expect desk.app.opened is not none and not desk.app.has_unfiled_work()
 }
 
 test "a window keeps its tunes and its draft if the file is missing or isn't a notebook" {
