@@ -1,4 +1,5 @@
-// Reads the tunes of an ABC book.
+// Reads and writes the tunes of an ABC book.
+import ./library { Library }
 import ./meter { Signature }
 import ./notation
 import ./tune { Tune }
@@ -87,4 +88,48 @@ fn original_number(line: Str) -> Int? {
 fn usual_unit(meter: Str) -> Text {
   signature = Signature.read(meter) else return "1/8"
   if 4 * signature.count < 3 * signature.value.per_whole { "1/16" } else { "1/8" }
+}
+
+// Writes the tunes in Ctrl-O's order, which has each family's head before its variants.
+pub fn write(library: Library) -> Text {
+  var tunes = List<Text>(), head = 0
+  for at, listed in library.titled("") {
+    number = at + 1
+    if listed.original is none { head = number }
+    tunes.push(written(library.entries[listed.index].tune, number, head))
+  }
+
+  tunes.join("\n")
+}
+
+// `head` is the number of the first tune in its family, which may be its own.
+fn written(filed: Tune, number: Int, head: Int) -> Text {
+  var lines: List<Text> = [
+    "X:{number}",
+    header_line("T", filed.title),
+    header_line("M", filed.meter),
+    header_line("L", filed.unit),
+  ]
+
+  if head < number { lines.push("N:{variant_prefix}{head}") }
+  notes = filed.notes.split('\n')
+    .filter(line => not line.is_blank())
+    .map(line => "{if starts_tune(line) { "%" } else { "" }}{line.trim_suffix("\r")}")
+  opening = notes.find_where(line => not fits_header(line, number, head)) else notes.size
+  lines += notes[..opening] + [header_line("K", filed.key)] + notes[opening..]
+  lines.join("\n") + "\n"
+}
+
+fn header_line(letter: Str, value: Str) -> Text {
+  "{letter}:{value.trim().replace("\n", " ").replace("%", "\\%")}"
+}
+
+// Whether a line of the notes can go before the K: line. There another K: would be read as the key,
+// and an N: line that names an earlier tune would make a variant of a family's head.
+fn fits_header(line: Str, number: Int, head: Int) -> Bool {
+  if head == number and original_number(line) is some(named) and 1 <= named < number {
+    return false
+  }
+
+  notation.is_comment(line) or notation.field_letter(line) is not (none | some('P' | 'K'))
 }

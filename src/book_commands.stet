@@ -28,6 +28,17 @@ pub fn import_book(notebook_path: Path, book_path: Path) -> u8 {
   0
 }
 
+pub fn export_book(notebook_path: Path, book_path: Path) -> u8 {
+  notebook = storage.load(notebook_path) catch e { return refuse("export", e.message) }
+  io.save_new(book_path, book.write(Library.new(notebook))) catch e {
+    return refuse("export", e.unquoted())
+  }
+
+  count = notebook.entries.size
+  Console.print("Wrote {count} {if count == 1 { "tune" } else { "tunes" }}.")
+  0
+}
+
 fn refuse(action: Str, reason: Str) -> u8 {
   io.report(1, "fiddle: can't {action}: {system.unquoted_line(reason)}")
 }

@@ -66,10 +66,63 @@ test "a title can't send commands to the terminal" with scenarios {
   })
 }
 
-table Refused | arguments: Str                    | reason: Str {
-  no_book     | "tunes.json --import missing.abc" | "can't import: missing.abc: no such file"
-  no_tunes    | "tunes.json --import other"       | "can't import: the book has no tunes"
-  into_other  | "other --import book.abc"         | "can't import: the file isn't a tune notebook"
+const two_tunes = `{"entries":[{"family":7,"tune":{"title":"100% Reel",`
+  + `"notes":"S:my own recording\nAFDF AFDF|\n\nA2d2 d2cB|]"}},`
+  + `{"family":7,"tune":{"title":"Another","key":"G","notes":"dBGB dBGB|d2g2 g2fe|]"}}]}`
+
+const two_tunes_written = """
+  X:1
+  T:100\\% Reel
+  M:4/4
+  L:1/8
+  S:my own recording
+  K:D
+  AFDF AFDF|
+  A2d2 d2cB|]
+
+  X:2
+  T:Another
+  M:4/4
+  L:1/8
+  N:Variant of X:1
+  K:G
+  dBGB dBGB|d2g2 g2fe|]
+
+  """
+
+test "an export adds nothing to its own notebook, and makes an empty one the same" with scenarios {
+  with_books(() => {
+    write_file("tunes.json", two_tunes)
+    expect run_command("tunes.json --export out.abc") == printed(["Wrote 2 tunes."])
+    expect read_file("out.abc") == two_tunes_written
+    expect run_command("tunes.json --import out.abc").stdout.ends_with("\n0 added, 2 skipped.\n")
+    expect read_file("tunes.json") == two_tunes
+
+    expect run_command("new.json --import out.abc").stdout.ends_with("\n2 added, 0 skipped.\n")
+    expect run_command("new.json --export again.abc") == printed(["Wrote 2 tunes."])
+    expect read_file("again.abc") == two_tunes_written
+  })
+}
+
+test "a notebook of one tune or none can be exported" with scenarios {
+  with_books(() => {
+    write_file("tunes.json", `{"entries":[]}`)
+    expect run_command("tunes.json --export none.abc") == printed(["Wrote 0 tunes."])
+    expect read_file("none.abc") == ""
+    _ = run_command("tunes.json --import second.abc")
+    expect run_command("tunes.json --export one.abc") == printed(["Wrote 1 tune."])
+  })
+}
+
+table Refused | arguments: Str                                        | reason: Str {
+  no_book     | "tunes.json --import missing.abc"                     | "can't import: missing.abc: no such file"
+  no_tunes    | "tunes.json --import other"                           | "can't import: the book has no tunes"
+  into_other  | "other --import book.abc"                             | "can't import: the file isn't a tune notebook"
+  no_notebook | "tunes.json --export missing.abc"                     | "can't export: tunes.json: no such file"
+  from_other  | "other --export missing.abc"                          | "can't export: the file isn't a tune notebook"
+  over_book   | "filed.json --export book.abc"                        | "exists"
+  over_itself | "filed.json --export filed.json"                      | "exists"
+  both        | "filed.json --import second.abc --export missing.abc" | "one at a time"
 }
 
 test "a command that fails says why, and makes or changes no file" with scenarios {
@@ -102,5 +155,12 @@ test "two imports at once act as if one ran after the other" with scenarios {
     check_concurrent("tunes.json --import book.abc", "tunes.json --import {other}", busy: [
       "it's busy",
     ])
+  })
+}
+
+test "whatever fails, an export writes the whole book or none" with scenarios {
+  with_books(() => {
+    write_file("tunes.json", two_tunes)
+    check_all_or_nothing("tunes.json --export out.abc")
   })
 }

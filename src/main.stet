@@ -1,4 +1,4 @@
-// fiddle FILE [--import BOOK]
+// fiddle FILE [--import BOOK | --export BOOK]
 //
 // A full-screen editor for fiddle tunes in letter notation.
 import cli
@@ -19,9 +19,12 @@ import ./view
 data Options {
   file: cli.File,
   source: cli.File?,  // file the new tunes of an ABC book
+  target: cli.File?,  // write every tune to a new ABC book
 }
 
-Options is cli.Cli { file as "FILE", source as "--import BOOK" }
+Options is cli.Cli {
+  file as "FILE", source as "--import BOOK", target as "--export BOOK"
+}
 
 // How long the screen has to close after a signal such as SIGTERM.
 const time_to_stop = 5s
@@ -45,20 +48,26 @@ fn run_on_screen(edit app: App) -> (u8, SignalKind?) {
 
 fn main() -> u8 {
   options = cli.read<Options>("fiddle", reject_repeats: true) catch e { return cli.report(e) }
-  if options.source is some(source) {
-    return book_commands.import_book(options.file.path(), source.path())
+  path = options.file.path()
+  match (options.source, options.target) {
+    (none, none) => run_editor(path)
+    (some(source), none) => book_commands.import_book(path, source.path())
+    (none, some(target)) => book_commands.export_book(path, target.path())
+    (some(_), some(_)) => io.report(1, "fiddle: use --import and --export one at a time")
   }
+}
 
-  notebook = storage.open(options.file.path()) catch e {
+fn run_editor(path: Path) -> u8 {
+  notebook = storage.open(path) catch e {
     return io.report(1, "fiddle: can't open the notebook: {system.unquoted_line(e.message)}")
   }
 
-  var app = App.new(options.file.path(), notebook)
+  var app = App.new(path, notebook)
 
   // These signals still close the screen, but none can end the program before the draft is safe.
   (exit_code, received) = sockets.ignore_signals([:int, :term, :hup, :quit], () => {
     outcome = run_on_screen(edit app)
-    if app.has_unfiled_work() and not app.has_quit { rescue(options.file.path(), app) }
+    if app.has_unfiled_work() and not app.has_quit { rescue(path, app) }
     outcome
   })
 
