@@ -130,6 +130,7 @@ fn Reader.span_from(self, start: Size) -> Span { Span { start, end: @input.offse
 // Reads at least one character. Returns none for text that has no effect on the tune.
 fn Reader.symbol(edit self) -> Symbol? {
   if not @input.eat_while(ignored).is_empty() or @aside() { return none }
+  if @note() is some(note) { return :sound(Sound { notes: [note], length: @length() }) }
   if @input.eat("%") {
     _ = @input.eat_until('\n')
     return none
@@ -154,7 +155,6 @@ fn Reader.symbol(edit self) -> Symbol? {
 
   if @input.eat("[") { return @ending_or_double_stop() }
   if @input.peek_byte() is some('|' | ':') { return :bar_line(@bar_line("")) }
-  if @note() is some(note) { return :sound(Sound { notes: [note], length: @length() }) }
 
   _ = @input.next()
   fail Problem.unknown
@@ -162,7 +162,7 @@ fn Reader.symbol(edit self) -> Symbol? {
 
 // Reads one thing that's kept but not counted, and may even stand among the notes of a double stop.
 // Returns false, having read nothing, if none starts here.
-fn Reader.aside(edit self) -> Bool {
+inline fn Reader.aside(edit self) -> Bool {
   if @field_ahead() is some((letter, end)) {
     if heading_letters.has(letter) { return false }
     @skip_to(end)
@@ -184,7 +184,7 @@ fn Reader.aside(edit self) -> Bool {
 
 // If an information line starts here, or the same in square brackets, returns its letter and where
 // it ends.
-fn Reader.field_ahead(self) -> (u8, Size)? {
+inline fn Reader.field_ahead(self) -> (u8, Size)? {
   (start, rest) = (@input.offset(), @input.rest)
   if rest.strip_prefix("[") is some(inside) {
     letter = try field_letter(inside)
