@@ -29,6 +29,9 @@ pub fn import_book(notebook_path: Path, book_path: Path) -> u8 {
 }
 
 pub fn export_book(notebook_path: Path, book_path: Path) -> u8 {
+  // No file is replaced or removed.
+  claim never uses files except [files.read, io.save_new]
+
   notebook = storage.load(notebook_path) catch e { return refuse("export", e.message) }
   io.save_new(book_path, book.write(Library.new(notebook))) catch e {
     return refuse("export", e.unquoted())

@@ -7,16 +7,37 @@ import ./tune { Tune }
 
 pub type Outcome = added | no_key | already_filed
 
-// `entries` are the ones to add, and there's an outcome for each of the book's tunes.
-pub data Plan { entries: List<Entry> = [], outcomes: List<Outcome> = [] }
+// `entries` are all that the notebook is to hold, and each of the book's tunes has an outcome.
+pub data Plan { entries: List<Entry>, outcomes: List<Outcome> = [] }
 
 pub fn plan(before: Notebook, items: [Item]) -> Plan {
-  var filed = Map<Tune, Int>()
-  for entry in before.entries { _ = filed.get_or_insert(tidied(entry.tune), entry.family) }
+  // No tune is lost or changed, and every new one is filed just as the book has it.
+  claim before.entries.is_prefix_of(result.entries)
+  claim tunes_of(result.entries) == tunes_of(before.entries) + new_tunes(before, items)
+  claim result.outcomes == items.map(item => outcome_of(before, item))
+
+  // A book with no variants puts nothing into a family that she already has.
+  claim if items.all(item => item.original is none) {
+    every at in before.entries.size..result.entries.size {
+      is_unused(result.entries[at].family, before)
+    }
+  }
+
+  filed = families_by_tune(before.entries)
 
   // Each tune has a new family, until it turns out to be filed or to be a variant.
-  var families = before.unused_families(items.size), planned = Plan {}
+  var families = before.unused_families(items.size), planned = Plan { entries: before.entries }
   for at, item in items {
+    invariant tunes_of(planned.entries) == tunes_of(before.entries) + new_tunes(before, items[..at])
+    invariant planned.outcomes == items[..at].map(done => outcome_of(before, done))
+    invariant families.size == items.size
+    invariant every later in at..items.size { is_unused(families[later], before) }
+    invariant if items.all(each => each.original is none) {
+      every added in before.entries.size..planned.entries.size {
+        is_unused(planned.entries[added].family, before)
+      }
+    }
+
     if item.original is some(original) { families[at] = families[original] }
     if not item.has_key {
       planned.outcomes.push(:no_key)
@@ -30,6 +51,24 @@ pub fn plan(before: Notebook, items: [Item]) -> Plan {
   }
 
   planned
+}
+
+// If she has a tune twice, it's the first that counts.
+fn families_by_tune(entries: [Entry]) -> Map<Tune, Int> {
+  claim every wanted: Tune {
+    result.has(wanted) == any entry in entries { tidied(entry.tune) == wanted }
+  }
+
+  var families = Map<Tune, Int>()
+  for at, entry in entries {
+    invariant every wanted: Tune {
+      families.has(wanted) == any done in entries[..at] { tidied(done.tune) == wanted }
+    }
+
+    _ = families.get_or_insert(tidied(entry.tune), entry.family)
+  }
+
+  families
 }
 
 // Two tunes are the same if this makes them equal.
@@ -74,4 +113,22 @@ fn remarks(before: Library, imported: Tune) -> List<Text> {
 pub fn totals(outcomes: [Outcome]) -> Text {
   added = outcomes.count(outcome => outcome is :added)
   "{added} added, {outcomes.size - added} skipped."
+}
+
+// The terms that the claims use.
+
+spec fn outcome_of(before: Notebook, item: Item) -> Outcome {
+  if not item.has_key { return :no_key }
+  is_filed = any entry in before.entries { tidied(entry.tune) == tidied(item.tune) }
+  if is_filed { :already_filed } else { :added }
+}
+
+spec fn new_tunes(before: Notebook, items: [Item]) -> [Tune] {
+  items.filter(item => outcome_of(before, item) is :added).map(item => item.tune)
+}
+
+spec fn tunes_of(entries: [Entry]) -> [Tune] { entries.map(entry => entry.tune) }
+
+spec fn is_unused(family: Int, before: Notebook) -> Bool {
+  every entry in before.entries { entry.family != family }
 }

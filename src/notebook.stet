@@ -64,6 +64,11 @@ fn Notebook.position_of(self, entry: Entry) -> Size {
 
 // The lowest numbers that no family has.
 pub fn Notebook.unused_families(self, count: Size) -> List<Int> {
+  claim result.size == count
+  claim every number in result {
+    every entry in @entries { entry.family != number }
+  }
+
   used = Set.of(@entries.map(entry => entry.family))
   var unused = List<Int>(), family = 1
   while unused.size < count {

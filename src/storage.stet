@@ -70,8 +70,8 @@ pub fn save_all(path: Path, items: [Item]) -> (Notebook, List<Outcome>) {
     before = if contents is some(bytes) { decode(bytes) } else { Notebook {} }
     plan = importing.plan(before, items)
     saved = (before, plan.outcomes)
-    if plan.entries.is_empty() and contents is some(bytes) { return copy bytes }
-    encode(Notebook { entries: before.entries + plan.entries })
+    if not plan.outcomes.has(:added) and contents is some(bytes) { return copy bytes }
+    encode(Notebook { entries: plan.entries })
   }) catch io.Error(problem) {
     fail Failure { message: problem.unquoted() }
   }
