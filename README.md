@@ -31,9 +31,53 @@ removals at Ctrl-N, Ctrl-O and Ctrl-S. Typing doesn't look at the file, so a tun
 has just filed isn't recognized until you press one of those. If the file is missing or can't be
 read, the window keeps the tunes that it has.
 
+## ABC books
+    tmp/main tunes.json --import book.abc
+    tmp/main tunes.json --export out.abc
+
+Use one at a time. Neither opens the screen. If one fails, it says why, exits with 1 and changes
+nothing.
+
+### Importing
+The book is UTF-8, or else Latin-1, with either kind of line end. A tune runs from an `X:` line to a
+blank line or the next `X:`, and other text is ignored. A book with no tunes is refused.
+
+A tune's header ends with its first `K:`. The first `T:`, `M:`, `L:` and `K:` there give its title,
+meter, unit and key, trimmed and without comments. In those, `\%` is a percent sign. A missing or
+blank title is "Untitled". With no `M:` the meter is 4/4, and with no `L:` the unit is 1/8, or 1/16
+for a meter below 3/4. Other header lines go at the top of the notes, which are kept as written.
+
+Each tune starts a family, unless its header has a line such as `N:Variant of X:3` and a tune 3 came
+earlier in the book. Then it joins that one's family, even if you had already filed that, and the
+line is dropped.
+
+All the new tunes are filed at once, and it's safe to have windows open. You get a line for each
+tune, and then the totals:
+
+    Added: Second (like First)
+    Added: Untitled (1 mistake, too short)
+    Added: Air (unreadable)
+    Skipped: Words only (no K: line)
+    Skipped: First (already filed)
+    3 added, 2 skipped.
+
+A tune is added however faulty it is. "Like" names its closest relative among the tunes that you had
+before. It's already filed if you had one with the same title, key, meter, unit and notes, apart from
+blank lines and spaces at the ends of lines.
+
+### Exporting
+Every tune is written in Ctrl-O's order, numbered from 1, and you're told how many. The notebook has
+to exist, and the book mustn't.
+
+Each has `X:`, `T:`, `M:` and `L:`, and for a variant an `N:` line that names its family's head. Then
+come the information and comment lines that open its notes, up to any `P:`, and then `K:` and its
+other lines that aren't blank. An `X:` line in the notes is written as a comment. Importing the book
+into an empty notebook gives the same titles, families, counts and relatives, though a title loses
+any spaces at its ends.
+
 ## The notation
-It's the everyday part of ABC, without header lines or chord names. A key is written as `G`, `Bb`,
-`F#m`, `Ador` or `Dmix`. The unit is the length of a plain letter.
+It's the everyday part of ABC. A key is written as `G`, `Bb`, `F#m`, `Ador` or `Dmix`. The unit is
+the length of a plain letter.
 
 | Write | For |
 |-|-|
@@ -45,6 +89,17 @@ It's the everyday part of ABC, without header lines or chord names. A key is wri
 | `\|` `\|\|` `\|]` | A bar line, the end of a part, and the end of the tune |
 | `\|:` `:\|` `::` `\|1` `:\|2` | Repeats and endings |
 | `( ) ~ . u v` `% …` | Slurs, ornaments, bowings and comments, which are kept but not counted |
+| `!trill!` `T` `H` `\` | More ornaments, and a line that goes on. No space or `\|` may be inside `!…!`. |
+| `"Am"` `"Fine"` | Chord names and other text, closed on the same line |
+| `R:reel` `[P:B]` | Information, on a line of its own or in brackets among the notes |
+
+Those last three are kept but not counted too. An information line starts with a letter and a colon
+that no `|` or `:` follows, so `A:|` is music. Ctrl-O's preview starts after the opening ones. A tune
+has one key and meter, so `K:`, `M:`, `L:` or `X:` in either form is one mistake.
+
+Ctrl-T moves chord names, spelling each as its note would be, and leaves other text alone. A chord
+name is a capital A to G with any `#` or `b`, then any of `m`, `maj`, `min`, `dim`, `aug`, `sus` and
+digits, and then perhaps `/` and a bass note, as in `"F#m7/A"`.
 
 ## How bars are checked
 A part starts at the beginning, and after a double bar or a repeat sign. A short bar there is a
@@ -74,7 +129,8 @@ happen to a recovered draft, is marked "unreadable", and isn't found until you m
 
 ## What's proved
 The proofs start from the tune's symbols, key and meter. Reading those from the text, and working
-out a meter's bar length and a key's sharps and flats, are only tested.
+out a meter's bar length and a key's sharps and flats, are only tested. So is that chord names,
+ornaments and information lines change no count or relative.
 
 - **Endings.** Writing out the shared starts loses no note, and leaves a tune with no first ending
   just as it is. Which stretches are shared, and where they go, are only tested, against invented
@@ -97,17 +153,30 @@ out a meter's bar length and a key's sharps and flats, are only tested.
   accidentals that carry through a bar or a tie. Ctrl-T moves each note in just that way, or
   refuses. Its direction and its new text are only tested. So are spelling a note differently (`^F`
   for `_G`) and which beats are the strong ones, on invented tunes in random keys and meters.
+- **Chord names.** Ctrl-T moves a chord's root or bass note by the same steps and semitones as the
+  tune. Finding the chord names and writing them back are only tested.
 - **Grace notes.** Adding them between any two symbols changes no count, verdict or strong note.
 - **Recognizing.** If what's typed has the same intervals as a saved tune's first six or more strong
   notes, the search of the notebook finds that tune. A saved tune counts as too short or unreadable
   just when it is. Finding variants, leaving out strangers, showing those warnings, keeping the list
   on the screen up to date, and the comparison bar by bar are only tested.
-- **Filing.** A change to the notebook adds, replaces or removes just the one tune. Reading and
+- **Filing.** A change from the screen adds, replaces or removes just the one tune. Reading and
   writing the file are only tested, including with failing disks, power cuts, a deleted file and
   several windows at once. So is saving a draft after Ctrl-C or a signal.
 - **Catching up.** It never changes the draft, and never writes a file. Which tunes the window then
   has is only tested.
+- **Importing.** Once the book and the notebook are read, the import keeps every tune that you had,
+  and adds just those that have a `K:` line and aren't already filed, in order and unchanged. A book
+  with no variants adds nothing to a family that you had. Reading the book, what counts as the same
+  tune, the variants' families and the printed lines are only tested. So is saving all or none, with
+  failing disks, power cuts and windows that file meanwhile.
+- **Exporting.** It only reads files and saves a new one. What it writes, and that this reads back the
+  same, are only tested.
 
 The screen and its keys are only tested. With 10,000 tunes of 32 bars, a search takes about a tenth
 of a second, and starting or filing about half a second. So does catching up with a file that has
 changed, but if it hasn't, that takes about a hundredth of a second.
+
+Importing that many into an empty notebook takes about a second, and so does exporting them. Each
+added tune is searched for among those that you had, so if you had 10,000, its line takes a tenth of a
+second to print. The tunes are all filed before the first line appears.
