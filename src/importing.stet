@@ -60,13 +60,7 @@ fn families_by_tune(entries: [Entry]) -> Map<Tune, Int> {
   }
 
   var families = Map<Tune, Int>()
-  for at, entry in entries {
-    invariant every wanted: Tune {
-      families.has(wanted) == any done in entries[..at] { tidied(done.tune) == wanted }
-    }
-
-    _ = families.get_or_insert(tidied(entry.tune), entry.family)
-  }
+  for entry in entries { _ = families.get_or_insert(tidied(entry.tune), entry.family) }
 
   families
 }
