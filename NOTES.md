@@ -1,11 +1,10 @@
 # Notes
 
 ## Open questions about the spec
-- **Should a title keep the spaces at its ends through a book?** An import trims it, and a book has
-  no way to write a line break or a blank title. So those come back trimmed, with a space for the
-  break, or as "Untitled". That's an exception to rule 10.
-- **Is a tune with an `X:` line in its notes "already filed" when its own export is imported?** The
-  line has become a comment, so the notes differ and it's added again, with one mistake fewer.
+- **Should two families that you've kept apart stay apart through an export?** If they share a title
+  and are relatives, an import would join them, and rule 10 forbids that. So the export gives the
+  later one the line `N:Starts a family`, and an import into an empty notebook obeys it. Any other
+  notebook joins them as usual, and so does a book that was exported before there was such a line.
 
 ## Rules that must always hold
 1. My note lengths are added exactly. Three notes of a triplet fill two, with nothing left over.
@@ -22,10 +21,13 @@
 9. Catching up with the file never loses my draft or a filed tune. A tune that's gone from a readable
    notebook counts as removed, even if the file was deleted and another window made it afresh.
 10. Exporting any notebook, and importing that into an empty one, gives the same titles, families,
-    counts and relatives.
+    counts and relatives. The one exception is a title that a book can't hold, which comes back
+    trimmed, with a space for a line break, or as "Untitled" if it was blank.
 11. An import files all of its new tunes or none, and never loses or changes another, even one that a
     window files meanwhile.
 12. Chord names, ornaments and information lines never change a count or a relative.
+13. Neither a title alone nor a likeness alone ever puts a tune into a family.
+14. The key that a setting is written in never changes which family it joins.
 
 ## Other rules that a user would notice
 - The notation is everyday ABC, and a tune has one key and one meter. `|:|` is a plain bar line.
@@ -90,11 +92,22 @@
 - An `M:`, `L:` or `K:` with nothing after it is kept blank, so the tune is unreadable.
 - If several earlier tunes have the number that `N:Variant of X:3` names, it means the latest. Only
   the first such line that names an earlier tune counts, and any other stays in the notes.
-- The variants of a tune that was skipped for having no `K:` line make a family without it.
+- The variants of a tune that was skipped for having no `K:` line make a family without it. Like any
+  tune whose `N:` line decides its family, none of them is another setting.
+- Another setting shares its title and its likeness with the same earlier tune, which may be a
+  variant. The closest is the one that the editor would list first.
+- Titles are compared in any alphabet's case, however an accent is encoded. Accents, punctuation and
+  spaces inside a title count. "Untitled" matches nothing in any case, even if it was typed.
 - A tune that's already filed stays in its family, whatever the book says. One that's in the book
-  twice is added twice. Spaces at the start of a line of notes make it a different tune.
+  twice is added twice, the second time as another setting if it qualifies. Spaces at the start of a
+  line of notes make it a different tune.
+- A tune with an `X:` line in its notes isn't "already filed" when its own export is imported, since
+  that line has become a comment. It's added again, with one mistake fewer.
 - An import makes a missing notebook, even if it adds nothing. It fails if it has waited five seconds
   for another save to finish. It prints any control character in a title as `�`.
-- An export's header stops before a `K:` line in the notes, and before an `N:Variant of` line that
-  would put the tune in another family. Those go after the tune's own `K:`, to keep rule 10.
+- An export's header stops before a `K:` or `N:Starts a family` line in the notes, and before an
+  `N:Variant of` line that would put the tune in another family. Those go after the tune's own `K:`,
+  to keep rule 10.
+- A header's first `N:Starts a family` line is dropped, even where it isn't obeyed. An `N:Variant of`
+  line outranks it.
 - Giving both `--import` and `--export` fails with 1. Other mistakes in the command line give 2.
