@@ -3,7 +3,7 @@ import unicode
 import ./matching { Relative }
 import ./notebook { Entry, Notebook }
 import ./outline { Interval }
-import ./tune
+import ./tune { Tune }
 
 // An entry's position. If it's a variant, `original` is that of the first in its family.
 pub data Listed { index: Size, original: Size? }
@@ -15,7 +15,7 @@ pub type Library {
   lower_titles: List<Text>,
   catalog: List<Listed>,
 }
-  claim @intervals == @entries.map(entry => intervals_of(entry))
+  claim @intervals == @entries.map(entry => intervals_of(entry.tune))
 
 pub fn Library.new(notebook: Notebook) -> Library {
   claim result.entries == notebook.entries
@@ -23,7 +23,7 @@ pub fn Library.new(notebook: Notebook) -> Library {
   lower_titles = notebook.entries.map(entry => unicode.lower(entry.tune.title))
   Library {
     entries: notebook.entries,
-    intervals: notebook.entries.map(entry => intervals_of(entry)),
+    intervals: notebook.entries.map(entry => intervals_of(entry.tune)),
     lower_titles,
     catalog: catalog_of(notebook.entries, lower_titles),
   }
@@ -31,8 +31,8 @@ pub fn Library.new(notebook: Notebook) -> Library {
 
 // A tune whose heading can't be read stays in the notebook, but is nobody's relative until it's
 // mended.
-fn intervals_of(entry: Entry) -> List<Interval> {
-  entry.tune.read().intervals catch tune.BadHeading(_) { [] }
+pub fn intervals_of(filed: Tune) -> List<Interval> {
+  filed.read().intervals catch tune.BadHeading(_) { [] }
 }
 
 fn catalog_of(entries: [Entry], lower_titles: [Text]) -> List<Listed> {

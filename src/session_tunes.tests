@@ -117,6 +117,22 @@ pub const others: List<Tune> = [
 
 pub fn all() -> List<Tune> { [kesh, soldiers_joy] + others }
 
+// Four bars of Soldier's Joy in three settings, and four of another tune.
+pub const joy_in_d = Tune { title: "Joy", notes: "FG|AFDF AFDF|A2d2 d2cB|AFDF AFDF|G2E2 E2|]" }
+pub const joy_altered = Tune { title: "Joy", notes: "FG|AFDF AFDF|A2d2 d2cB|AFDF AFDF|F2D2 D2|]" }
+
+pub const joy_in_g = Tune {
+  title: "Joy",
+  key: "G",
+  notes: "Bc|dBGB dBGB|d2g2 g2fe|dBGB dBGB|c2A2 A2|]",
+}
+
+pub const stranger = Tune {
+  title: "Cooley's",
+  key: "Edor",
+  notes: "EBBA B2EB|B2AB dBAG|FDAD BDAD|FDAD dAFD|]",
+}
+
 // A book with a good tune, a faulty one, one with no key and one with no meter.
 pub const mixed_book = """
   My tunes
