@@ -1,13 +1,17 @@
 // Reads and writes the tunes of an ABC book.
 import ./library { Library }
 import ./meter { Signature }
+import ./namesakes { Namesakes }
 import ./notation
+import ./notebook { Entry }
 import ./tune { Tune }
 
-// A tune as the book has it. If it's a variant, `original` is the position of an earlier one.
-pub data Item { tune: Tune, has_key: Bool, original: Size? = none }
+// A tune as the book has it. If it's a variant, `original` is the position of an earlier one. It
+// `is_apart` if an export has said that it starts a family.
+pub data Item { tune: Tune, has_key: Bool, original: Size? = none, is_apart: Bool = false }
 
 const variant_prefix = "Variant of X:"
+const apart_note = "Starts a family"
 
 pub fn read(contents: [u8]) -> List<Item> {
   bytes = contents.strip_prefix("\u{feff}") else contents
@@ -38,7 +42,7 @@ fn starts_tune(line: Str) -> Bool { notation.field_letter(line) == 'X' }
 // `earlier` has the position of the latest tune with each number.
 fn item_of(lines: [Text], earlier: Map<Int, Size>) -> Item {
   var title: Text? = none, meter: Text? = none, unit: Text? = none, key: Text? = none
-  var original: Size? = none, notes = List<Text>()
+  var original: Size? = none, is_apart = false, notes = List<Text>()
   for line in lines {
     if key is not none {
       notes.push(line)
@@ -52,6 +56,8 @@ fn item_of(lines: [Text], earlier: Map<Int, Size>) -> Item {
       unit = value_of(line)
     } else if original is none and original_number(line) is some(number) and earlier.has(number) {
       original = earlier.get(number)
+    } else if not is_apart and is_apart_line(line) {
+      is_apart = true
     } else {
       notes.push(line)
     }
@@ -68,6 +74,7 @@ fn item_of(lines: [Text], earlier: Map<Int, Size>) -> Item {
     },
     has_key: key is not none,
     original,
+    is_apart,
   }
 }
 
@@ -85,6 +92,8 @@ fn original_number(line: Str) -> Int? {
   (try value.strip_prefix(variant_prefix)).trim().parse_digits(10)
 }
 
+fn is_apart_line(line: Str) -> Bool { line.starts_with("N:") and value_of(line) == apart_note }
+
 fn usual_unit(meter: Str) -> Text {
   signature = Signature.read(meter) else return "1/8"
   if 4 * signature.count < 3 * signature.value.per_whole { "1/16" } else { "1/8" }
@@ -92,18 +101,24 @@ fn usual_unit(meter: Str) -> Text {
 
 // Writes the tunes in Ctrl-O's order, which has each family's head before its variants.
 pub fn write(library: Library) -> Text {
-  var tunes = List<Text>(), head = 0
+  var tunes = List<Text>(), head = 0, earlier = Namesakes.new()
   for at, listed in library.titled("") {
     number = at + 1
     if listed.original is none { head = number }
-    tunes.push(written(library.entries[listed.index].tune, number, head))
+
+    // If an import would take a family's head for another setting, the book has to say otherwise.
+    entry = library.entries[listed.index]
+    filed = Tune { ..entry.tune, title: one_line(entry.tune.title) }
+    is_apart = head == number and earlier.family_for(filed) is not none
+    tunes.push(written(filed, number, head, is_apart))
+    earlier.add(Entry { family: entry.family, tune: filed })
   }
 
   tunes.join("\n")
 }
 
 // `head` is the number of the first tune in its family, which may be its own.
-fn written(filed: Tune, number: Int, head: Int) -> Text {
+fn written(filed: Tune, number: Int, head: Int, is_apart: Bool) -> Text {
   var lines: List<Text> = [
     "X:{number}",
     header_line("T", filed.title),
@@ -112,6 +127,7 @@ fn written(filed: Tune, number: Int, head: Int) -> Text {
   ]
 
   if head < number { lines.push("N:{variant_prefix}{head}") }
+  if is_apart { lines.push("N:{apart_note}") }
   notes = filed.notes.split('\n')
     .filter(line => not line.is_blank())
     .map(line => "{if starts_tune(line) { "%" } else { "" }}{line.trim_suffix("\r")}")
@@ -120,13 +136,15 @@ fn written(filed: Tune, number: Int, head: Int) -> Text {
   lines.join("\n") + "\n"
 }
 
-fn header_line(letter: Str, value: Str) -> Text {
-  "{letter}:{value.trim().replace("\n", " ").replace("%", "\\%")}"
-}
+fn header_line(letter: Str, value: Str) -> Text { "{letter}:{one_line(value).replace("%", "\\%")}" }
+
+fn one_line(value: Str) -> Text { value.trim().replace("\n", " ") }
 
 // Whether a line of the notes can go before the K: line. There another K: would be read as the key,
-// and an N: line that names an earlier tune would make a variant of a family's head.
+// an N: line that names an earlier tune would make a variant of a family's head, and one that keeps
+// a tune apart would be dropped.
 fn fits_header(line: Str, number: Int, head: Int) -> Bool {
+  if is_apart_line(line) { return false }
   if head == number and original_number(line) is some(named) and 1 <= named < number {
     return false
   }

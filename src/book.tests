@@ -1,6 +1,6 @@
 import ./importing
 import ./notebook { Entry, Notebook }
-import ./session_tunes { mixed_book }
+import ./session_tunes { joy_in_d, joy_in_g, mixed_book, stranger }
 
 fn tunes(text: Str) -> List<Tune> { read(text).map(item => item.tune) }
 
@@ -74,6 +74,13 @@ test "any other N: line stays in the notes" {
   expect tunes(text)[1].notes == "{line}\nN:Variant of X:1"
 }
 
+test "a header's first line that keeps a tune apart is dropped" {
+  line = each("N:Starts a family", "N: Starts a family % for now")
+  items = read("X:1\n{line}\n{line}\nK:D\nX:2\nN:Starts a family feud\nK:D\n{line}")
+  expect items.map(item => item.is_apart) == [true, false]
+  expect items.map(item => item.tune.notes) == ["{line}", "N:Starts a family feud\n{line}"]
+}
+
 test "any bytes can be read" (before: List<u8>, after: List<u8>) {
   start = each("X:", "X:1\nT:", "X:1\nN:Variant of X:", "X:1\nM:")
   expect not read(concat([before, "\nX:1\n", start, after])).is_empty()
@@ -101,6 +108,27 @@ test "a line of the notes stays out of the header if it would change the key or 
   expect written_notes("N:Variant of X:1") == "K:G\nN:Variant of X:1\n"
   expect written_notes("N:Variant of X:2") == "N:Variant of X:2\nK:G\n"
   expect written_notes("N:Variant of X:1", true) == "N:Variant of X:1\nN:Variant of X:1\nK:G\n"
+  expect written_notes("N:Starts a family") == "K:G\nN:Starts a family\n"
+}
+
+// Which tunes of an export are kept apart. Each is given with its family.
+fn kept_apart(filed: [(Int, Tune)]) -> List<Bool> {
+  library = library_of(filed.map(((family, member)) => Entry { family, tune: member }))
+  read(write(library)).map(item => item.is_apart)
+}
+
+test "an export keeps a head apart only if it would be another setting" {
+  other = Tune { ..stranger, title: "Joy" }
+  expect kept_apart([(1, joy_in_d), (2, joy_in_g)]) == [false, true]
+  expect kept_apart([(1, stranger), (2, joy_in_g), (1, joy_in_d)]) == [false, false, true]
+  expect kept_apart([(1, joy_in_d), (1, joy_in_g)]) == [false, false]
+  expect kept_apart([(1, joy_in_d), (2, other)]) == [false, false]
+  expect kept_apart([(1, joy_in_d), (2, Tune { ..joy_in_g, title: "Payday" })]) == [false, false]
+}
+
+test "it goes by the titles as the book has them" {
+  broken = Tune { ..joy_in_d, title: "Old\nJoy" }
+  expect kept_apart([(1, broken), (2, Tune { ..joy_in_g, title: "Old Joy" })]) == [false, true]
 }
 
 fn through_a_book(library: Library) -> Library {
@@ -149,6 +177,7 @@ table Line       | text: Str {
   second_part    | "P:B"
   first_variant  | "N:Variant of X:1"
   second_variant | "N: Variant of X:02 % Ed's"
+  apart          | "N:Starts a family"
 }
 
 table Heading | title: Str  | key: Str   | meter: Str | unit: Str {
