@@ -1,9 +1,12 @@
 // These tests run the real main on a simulated machine.
+import json
 import server/scenarios {
   CommandResult, check_all_or_nothing, check_concurrent, read_file, run_command, write_file,
 }
 import ./main
-import ./session_tunes { mixed_book }
+import ./notebook { Notebook }
+import ./session_tunes { joy_altered, joy_in_d, joy_in_g, mixed_book, stranger }
+import ./tune { Tune }
 
 const second_book = """
   X:1
@@ -52,9 +55,119 @@ test "a book is imported, then skipped, and its tunes are the next one's relativ
 
 test "a book's tunes aren't said to be like one another" with scenarios {
   with_books(() => {
-    write_file("twice.abc", "{second_book}\n{second_book}")
+    write_file("twice.abc", "{second_book}\n{second_book.replace("Second", "Third")}")
     expect run_command("tunes.json --import twice.abc")
-      == printed(["Added: Second", "Added: Second", "2 added, 0 skipped."])
+      == printed(["Added: Second", "Added: Third", "2 added, 0 skipped."])
+  })
+}
+
+// A tune's lines in a book, after its X: line.
+fn entered(title: Str, melody: Tune, header: Str = "") -> Text {
+  "T:{title}\n{header}K:{melody.key}\n{melody.notes}\n"
+}
+
+fn import_tunes(tunes: [Text]) -> CommandResult {
+  var text = ""
+  for at, lines in tunes { text += "X:{at + 1}\n{lines}\n" }
+  write_file("settings.abc", text)
+  run_command("tunes.json --import settings.abc")
+}
+
+fn file_as_new(tunes: [Tune]) {
+  var made = Notebook {}
+  for filed in tunes { _ = made.apply(:add(filed)) }
+  write_file("tunes.json", json.encode(made))
+}
+
+// For each tune in the order of filing, the position of its family's head.
+fn heads(path: Str = "tunes.json") -> List<Size> {
+  entries = json.decode_saved<Notebook>(read_file(path) else panic("it was made")).entries
+  entries.filter_map(entry => entries.find_where(other => other.family == entry.family))
+}
+
+test "a book's settings of one tune make one family, and are then already filed" with scenarios {
+  with_books(() => {
+    tunes = [
+      entered("Soldier's Joy", joy_in_d),
+      entered("SOLDIER'S JOY", joy_in_g),
+      entered("Soldier's Joy", stranger),
+      entered("Payday", joy_in_g),
+    ]
+    expect import_tunes(tunes) == printed([
+      "Added: Soldier's Joy",
+      "Added: SOLDIER'S JOY (another setting)",
+      "Added: Soldier's Joy",
+      "Added: Payday",
+      "4 added, 0 skipped.",
+    ])
+    expect heads() == [0, 0, 2, 3]
+
+    saved = read_file("tunes.json")
+    expect import_tunes(tunes).stdout.ends_with("\n0 added, 4 skipped.\n")
+    expect read_file("tunes.json") == saved
+  })
+}
+
+test "a setting's variants follow it into the family that she had" with scenarios {
+  with_books(() => {
+    file_as_new([Tune { ..joy_in_d, title: "Soldier's Joy" }])
+    expect import_tunes([
+      entered("Soldier's Joy", Tune { ..joy_in_g, notes: joy_in_g.notes.replace("g2fe", "g2f") }),
+      entered("Payday", stranger, "N:Variant of X:1\n"),
+    ])
+      == printed([
+        "Added: Soldier's Joy (1 mistake, another setting)",
+        "Added: Payday",
+        "2 added, 0 skipped.",
+      ])
+    expect heads() == [0, 0, 0]
+  })
+}
+
+test "an untitled tune is only like another" with scenarios {
+  with_books(() => {
+    file_as_new([Tune { ..joy_in_d, title: "Untitled" }])
+    expect import_tunes(["K:G\n{joy_in_g.notes}\n"])
+      == printed(["Added: Untitled (like Untitled)", "1 added, 0 skipped."])
+    expect heads() == [0, 1]
+  })
+}
+
+test "a line that names an original decides the family by itself" with scenarios {
+  with_books(() => {
+    expect import_tunes([
+      entered("Cooley's", stranger),
+      entered("Joy", joy_in_d),
+      entered("Joy", joy_in_g, "N:Variant of X:1\n"),
+    ]) == printed(["Added: Cooley's", "Added: Joy", "Added: Joy", "3 added, 0 skipped."])
+    expect heads() == [0, 1, 0]
+  })
+}
+
+test "a setting joins the closest of her tunes with its title" with scenarios {
+  has_closer = each(false, true)
+  with_books(() => {
+    file_as_new(if has_closer { [joy_altered, joy_in_d] } else { [joy_altered] })
+    expect import_tunes([entered("Joy", joy_in_g)])
+      == printed(["Added: Joy (another setting)", "1 added, 0 skipped."])
+    expect heads() == if has_closer { [0, 1, 1] } else { [0, 0] }
+  })
+}
+
+test "settings that she has kept apart come back apart, but only in an empty notebook"
+    with scenarios {
+  with_books(() => {
+    file_as_new([joy_altered, joy_in_d])
+    _ = run_command("tunes.json --export out.abc")
+    expect run_command("tunes.json --import out.abc").stdout.ends_with("\n0 added, 2 skipped.\n")
+    expect run_command("new.json --import out.abc")
+      == printed(["Added: Joy", "Added: Joy", "2 added, 0 skipped."])
+    expect heads("new.json") == [0, 1]
+
+    file_as_new([stranger])
+    expect run_command("tunes.json --import out.abc")
+      == printed(["Added: Joy", "Added: Joy (another setting)", "2 added, 0 skipped."])
+    expect heads() == [0, 1, 1]
   })
 }
 

@@ -2,10 +2,16 @@
 import ./book { Item }
 import ./library { Library, Obstacle }
 import ./matching
+import ./namesakes { Namesakes }
 import ./notebook { Entry, Notebook }
 import ./tune { Tune }
 
-pub type Outcome = added | no_key | already_filed
+pub table Outcome | is_added: Bool {
+  added           | true
+  another_setting | true
+  no_key          | false
+  already_filed   | false
+}
 
 // `entries` are all that the notebook is to hold, and each of the book's tunes has an outcome.
 pub data Plan { entries: List<Entry>, outcomes: List<Outcome> = [] }
@@ -14,25 +20,29 @@ pub fn plan(before: Notebook, items: [Item]) -> Plan {
   // No tune is lost or changed, and every new one is filed just as the book has it.
   claim before.entries.is_prefix_of(result.entries)
   claim tunes_of(result.entries) == tunes_of(before.entries) + new_tunes(before, items)
-  claim result.outcomes == items.map(item => outcome_of(before, item))
+  claim result.outcomes.map(outcome => plainly(outcome))
+    == items.map(item => outcome_of(before, item))
 
-  // A book with no variants puts nothing into a family that she already has.
-  claim if items.all(item => item.original is none) {
+  // A book with no variants or settings puts nothing into a family that she already has.
+  claim if items.all(item => item.original is none) and not result.outcomes.has(:another_setting) {
     every at in before.entries.size..result.entries.size {
       is_unused(result.entries[at].family, before)
     }
   }
 
   filed = families_by_tune(before.entries)
+  var earlier = Namesakes.new(before.entries)
 
-  // Each tune has a new family, until it turns out to be filed or to be a variant.
+  // Each tune has a new family, until it turns out to be filed, a variant or another setting.
   var families = before.unused_families(items.size), planned = Plan { entries: before.entries }
   for at, item in items {
     invariant tunes_of(planned.entries) == tunes_of(before.entries) + new_tunes(before, items[..at])
-    invariant planned.outcomes == items[..at].map(done => outcome_of(before, done))
+    invariant planned.outcomes.map(outcome => plainly(outcome))
+      == items[..at].map(done => outcome_of(before, done))
     invariant families.size == items.size
     invariant every later in at..items.size { is_unused(families[later], before) }
-    invariant if items.all(each => each.original is none) {
+    invariant if items.all(each => each.original is none)
+        and not planned.outcomes.has(:another_setting) {
       every added in before.entries.size..planned.entries.size {
         is_unused(planned.entries[added].family, before)
       }
@@ -45,12 +55,21 @@ pub fn plan(before: Notebook, items: [Item]) -> Plan {
       families[at] = family
       planned.outcomes.push(:already_filed)
     } else {
-      planned.entries.push(Entry { family: families[at], tune: item.tune })
-      planned.outcomes.push(:added)
+      joined = if may_join(item, before) { earlier.family_for(item.tune) } else { none }
+      if joined is some(family) { families[at] = family }
+      entry = Entry { family: families[at], tune: item.tune }
+      earlier.add(entry)
+      planned.entries.push(entry)
+      planned.outcomes.push(if joined is none { :added } else { :another_setting })
     }
   }
 
   planned
+}
+
+// Whether it can be another setting. An export has to give an empty notebook the same families.
+fn may_join(item: Item, before: Notebook) -> Bool {
+  item.original is none and not (item.is_apart and before.entries.is_empty())
 }
 
 // If she has a tune twice, it's the first that counts.
@@ -84,20 +103,22 @@ pub fn report_line(before: Library, imported: Tune, outcome: Outcome) -> Text {
   match outcome {
     :no_key => "Skipped: {imported.title} (no K: line)"
     :already_filed => "Skipped: {imported.title} (already filed)"
-    :added => match remarks(before, imported) {
+    :added | :another_setting => match remarks(before, imported, outcome) {
       [] => "Added: {imported.title}"
       found => "Added: {imported.title} ({found.join(", ")})"
     }
   }
 }
 
-fn remarks(before: Library, imported: Tune) -> List<Text> {
+fn remarks(before: Library, imported: Tune, outcome: Outcome) -> List<Text> {
   reading = imported.read() catch tune.BadHeading(_) { return [Obstacle.unreadable.mark] }
   var found = List<Text>()
   mistakes = reading.mistake_count()
   if mistakes > 0 { found.push(mistakes.with_noun("mistake")) }
   if reading.intervals.size < matching.min_intervals { found.push(Obstacle.too_short.mark) }
-  if before.relatives(reading.intervals).first() is some(closest) {
+  if outcome is :another_setting {
+    found.push("another setting")
+  } else if before.relatives(reading.intervals).first() is some(closest) {
     found.push("like {before.entries[closest.index].tune.title}")
   }
 
@@ -105,7 +126,7 @@ fn remarks(before: Library, imported: Tune) -> List<Text> {
 }
 
 pub fn totals(outcomes: [Outcome]) -> Text {
-  added = outcomes.count(outcome => outcome is :added)
+  added = outcomes.count(outcome => outcome.is_added)
   "{added} added, {outcomes.size - added} skipped."
 }
 
@@ -115,6 +136,10 @@ spec fn outcome_of(before: Notebook, item: Item) -> Outcome {
   if not item.has_key { return :no_key }
   is_filed = any entry in before.entries { tidied(entry.tune) == tidied(item.tune) }
   if is_filed { :already_filed } else { :added }
+}
+
+spec fn plainly(outcome: Outcome) -> Outcome {
+  if outcome is :another_setting { :added } else { outcome }
 }
 
 spec fn new_tunes(before: Notebook, items: [Item]) -> [Tune] {

@@ -22,15 +22,16 @@ test "blank lines and spaces at the ends of lines don't make a tune new" {
 }
 
 test "any other difference does" {
-  other = each(
+  same_melody = each(
     Tune { ..kesh, title: "the Kesh" },
     Tune { ..kesh, key: "Gmaj" },
-    Tune { ..kesh, meter: "3/4" },
-    Tune { ..kesh, unit: "1/4" },
     Tune { ..kesh, notes: kesh.notes.replace("\n", "") },
     Tune { ..kesh, notes: " {kesh.notes}" },
   )
-  expect outcomes(kesh, other) == [:added]
+  expect outcomes(kesh, same_melody) == [:another_setting]
+
+  other_beats = each(Tune { ..kesh, meter: "3/4" }, Tune { ..kesh, unit: "1/4" })
+  expect outcomes(kesh, other_beats) == [:added]
 }
 
 // The titles in each family, after a book is imported into a notebook that has "A" and "B".
@@ -43,7 +44,7 @@ fn families_after(tunes: [(Str, Str)]) -> List<Text> {
     .map(family => family.map(entry => entry.tune.title).join(""))
 }
 
-test "each tune starts a family, even if the book has it twice" {
+test "each tune with no notes starts a family, even if the book has it twice" {
   expect families_after([("C", "K:D"), ("D", "K:D"), ("C", "K:D")]) == ["A", "B", "C", "D", "C"]
 }
 
@@ -67,6 +68,11 @@ test "a tune that's already filed stays in its family, and its variants join tha
 test "the variants of a tune with no key stay together" {
   expect families_after([("C", ""), ("D", "N:Variant of X:3\nK:D"), ("E", "N:Variant of X:3\nK:D")])
     == ["A", "B", "DE"]
+}
+
+test "a tune that's in the book twice is added again, as another setting" {
+  item = Item { tune: kesh, has_key: true }
+  expect plan(Notebook {}, [item, item]).outcomes == [:added, :another_setting]
 }
 
 test "an added tune's line has its mistakes, and then its closest relative" {

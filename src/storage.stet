@@ -70,7 +70,10 @@ pub fn save_all(path: Path, items: [Item]) -> (Notebook, List<Outcome>) {
     before = if contents is some(bytes) { decode(bytes) } else { Notebook {} }
     plan = importing.plan(before, items)
     saved = (before, plan.outcomes)
-    if not plan.outcomes.has(:added) and contents is some(bytes) { return copy bytes }
+    if not plan.outcomes.any(outcome => outcome.is_added) and contents is some(bytes) {
+      return copy bytes
+    }
+
     encode(Notebook { entries: plan.entries })
   }) catch io.Error(problem) {
     fail Failure { message: problem.unquoted() }

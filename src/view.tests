@@ -7,7 +7,7 @@ import ./drawn_tunes { DrawnTune }
 import ./library { Library }
 import ./notebook { Entry, Notebook }
 import ./pitch { Key }
-import ./session_tunes { kesh, kesh_in_a }
+import ./session_tunes { joy_in_d, joy_in_g, kesh, kesh_in_a }
 import ./storage
 import ./tune { Tune }
 
@@ -505,6 +505,17 @@ test "Ctrl-O lists the tunes of an import, and filing keeps them" {
   _ = storage.save_all("tunes.json", book.read("X:1\nT:Fourth\nK:D"))
   _ = desk.press("n")
   expect filed() == ["1 First", "2 Second", "3 Fourth", "4 Third"]
+}
+
+test "Ctrl-O lists another setting as a variant, under its own title" {
+  var desk = Desk()
+  _ = storage.save_all(
+    "tunes.json",
+    book.read(
+      "X:1\nT:Soldier's Joy\nK:D\n{joy_in_d.notes}\nX:2\nT:SOLDIER'S JOY\nK:G\n{joy_in_g.notes}"
+    ),
+  )
+  expect desk.press(open).contains("SOLDIER'S JOY, a variant of Soldier's Joy")
 }
 
 test "an imported tune opens as it was filed, whatever characters it has" {
