@@ -1,5 +1,6 @@
 #!/bin/sh
-# Carries a lifetime's collection in and out of a book, and then one far longer tune than any real one.
+# Carries a lifetime's collection in and out of a book, then one far longer tune than any real one,
+# and then a book with several settings of each tune.
 set -eu
 
 # Prints a book of $1 invented tunes of $2 bars, in the form that an export has.
@@ -41,3 +42,28 @@ carry() {
 
 carry 10000 32
 carry 1 5000
+
+# Prints five settings each of 2,000 invented tunes of 32 bars, with a tune's settings far apart. They
+# are in five keys, and each has one bar of its own.
+settings_book() {
+  awk 'BEGIN {
+    for (setting = 0; setting < 5; setting++) for (tune = 1; tune <= 2000; tune++) {
+      srand(tune)
+      printf "X:%d\nT:Reel %05d\nK:%s\n", 2000 * setting + tune, tune, substr("CDEFG", setting + 1, 1)
+      for (bar = 0; bar < 32; bar++) {
+        for (note = 0; note < 8; note++) {
+          printf "%s", substr("CDEFGABcdefgab", int(rand() * 9) + 1 + setting + (bar == setting), 1)
+        }
+        printf "|"
+      }
+      printf "\n\n"
+    }
+  }'
+}
+
+settings_book > settings.abc
+"$PROGRAM" settings.json --import settings.abc > printed
+expect_line "10000 added, 0 skipped."
+[ "$(grep -cF "(another setting)" printed)" = 8000 ]
+"$PROGRAM" settings.json --export families.abc > printed
+[ "$(grep -c "^N:Variant of" families.abc)" = 8000 ]
