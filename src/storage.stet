@@ -2,7 +2,7 @@
 import io
 import json
 import ./book { Item }
-import ./importing { Outcome }
+import ./importing { Outcome, Plan }
 import ./notebook { Change, ChangedElsewhere, Entry, Notebook }
 
 // The screen is frozen while we wait for another window to finish saving.
@@ -64,20 +64,40 @@ pub fn save(path: Path, change: Change, last_seen: [Entry]) -> (Notebook, Entry)
 
 // Files all of a book's new tunes in one change to what the file holds now. Returns the notebook as
 // it was before that, and what became of each tune.
+//
+// Comparing the tunes that share a title can take a while, so it's done when no window has to wait.
+// If one saves meanwhile, it's done again.
 pub fn save_all(path: Path, items: [Item]) -> (Notebook, List<Outcome>) {
-  var saved: (Notebook, List<Outcome>)? = none
-  io.update(path, wait: max_wait, contents => {
-    before = if contents is some(bytes) { decode(bytes) } else { Notebook {} }
-    plan = importing.plan(before, items)
-    saved = (before, plan.outcomes)
-    if not plan.outcomes.any(outcome => outcome.is_added) and contents is some(bytes) {
-      return copy bytes
+  var prepared: Prepared? = none
+  loop {
+    io.update(path, wait: max_wait, contents => {
+      ready = prepared else fail Unprepared { contents }
+      if contents != ready.contents { fail Unprepared { contents } }
+      if not ready.plan.outcomes.any(outcome => outcome.is_added) and contents is some(bytes) {
+        return copy bytes
+      }
+
+      encode(Notebook { entries: ready.plan.entries })
+    }) catch e {
+      match e {
+        Unprepared(found) => prepared = prepare(found.contents, items)
+        io.Error(problem) => fail Failure { message: problem.unquoted() }
+      }
+
+      continue
     }
 
-    encode(Notebook { entries: plan.entries })
-  }) catch io.Error(problem) {
-    fail Failure { message: problem.unquoted() }
+    saved = take prepared else panic("an update that succeeds had a plan")
+    return (saved.before, saved.plan.outcomes)
   }
+}
 
-  saved else panic("an update that succeeds has called its closure")
+// An import's plan, which only holds while the file has these `contents`.
+data Prepared { contents: List<u8>?, before: Notebook, plan: Plan }
+data Unprepared { contents: List<u8>? }
+
+fn prepare(take contents: List<u8>?, items: [Item]) -> Prepared {
+  before = if contents is some(bytes) { decode(bytes) } else { Notebook {} }
+  plan = importing.plan(before, items)
+  Prepared { contents, before, plan }
 }

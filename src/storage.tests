@@ -1,6 +1,7 @@
 import file_details
 import system { FakeDisk }
 import tasks
+import ./session_tunes { joy_in_d, joy_in_g }
 import ./tune { Tune }
 
 with Fs, Disk, FileInfo, FileControl = FakeDisk.new()
@@ -51,6 +52,23 @@ test "an import keeps the tunes that windows file meanwhile, and they keep all o
     kept = titles() catch _ { return }
     expect filed.all(title => kept.has(title)) and kept[0] == "first"
     expect kept.has("one") == kept.has("two")
+  })
+}
+
+test "an import's setting joins a tune that's filed meanwhile, if that one gets there first" {
+  items = [Item { tune: joy_in_g, has_key: true }]
+  simulate(() => {
+    _ = tasks.map([true, false], is_import => {
+      if is_import {
+        _ = save_all("tunes.json", items) catch _ { return }
+      } else {
+        _ = save("tunes.json", :add(joy_in_d), []) catch _ { return }
+      }
+    })
+
+    kept = load("tunes.json") catch _ { return }
+    [first, second] = kept.entries else return
+    expect (first.family == second.family) == (first.tune == joy_in_d)
   })
 }
 
