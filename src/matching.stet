@@ -102,6 +102,10 @@ fn score_needed(typed_size: Size, saved_size: Size) -> Int {
   (2 * min(typed_size, saved_size) / 3 + 2).clamp(min_intervals * points_if_same - passage_cost, 20)
 }
 
+pub fn is_relative(typed: [Interval], saved: [Interval]) -> Bool {
+  best_match(typed, saved).score >= score_needed(typed.size, saved.size)
+}
+
 // `index` is the saved tune's position, and `same` is how many typed intervals agree with it.
 pub data Relative { index: Size, score: Int, same: Int, passages: List<Passage> }
 

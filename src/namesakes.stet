@@ -33,14 +33,28 @@ pub fn Namesakes.add(edit self, entry: Entry) {
 pub fn Namesakes.family_for(edit self, setting: Tune) -> Int? {
   positions = try @positions_by_title.get(try title_key(setting.title))
   var melodies = List<List<Interval>>()
-  for at in positions {
-    if not @intervals.has(at) { @intervals[at] = library.intervals_of(@entries[at].tune) }
-    melodies.push(@intervals[at])
-  }
+  for at in positions { melodies.push(@intervals_at(at)) }
 
   found = matching.relatives(library.intervals_of(setting), melodies)
   closest = try found.first()
   @entries[positions[closest.index]].family
+}
+
+// Whether `family_for` would find one. This can stop at the first.
+pub fn Namesakes.has_family_for(edit self, setting: Tune) -> Bool {
+  title = title_key(setting.title) else return false
+  positions = @positions_by_title.get(title) else return false
+  melody = library.intervals_of(setting)
+  for at in positions {
+    if matching.is_relative(melody, @intervals_at(at)) { return true }
+  }
+
+  false
+}
+
+fn Namesakes.intervals_at(edit self, at: Size) -> List<Interval> {
+  if not @intervals.has(at) { @intervals[at] = library.intervals_of(@entries[at].tune) }
+  @intervals[at]
 }
 
 // Two titles are the same if they have the same key. One with no key matches nothing.

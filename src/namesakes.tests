@@ -4,7 +4,9 @@ import ./session_tunes { joy_altered, joy_in_d, joy_in_g, stranger }
 fn family_among(earlier: [Tune], setting: Tune) -> Int? {
   var namesakes = Namesakes.new()
   for at, filed in earlier { namesakes.add(Entry { family: at + 1, tune: filed }) }
-  namesakes.family_for(setting)
+  family = namesakes.family_for(setting)
+  expect namesakes.has_family_for(setting) == (family is not none)
+  family
 }
 
 fn are_same_title(first: Str, second: Str) -> Bool {
