@@ -23,10 +23,10 @@ pub fn plan(before: Notebook, items: [Item]) -> Plan {
   claim result.outcomes.map(outcome => plainly(outcome))
     == items.map(item => outcome_of(before, item))
 
-  // A book with no variants or settings puts nothing into a family that she already has.
-  claim if items.all(item => item.original is none) and not result.outcomes.has(:another_setting) {
+  // In a book with no variants, neither a title alone nor a likeness alone puts a tune in a family.
+  claim if items.all(item => item.original is none) {
     every at in before.entries.size..result.entries.size {
-      is_unused(result.entries[at].family, before)
+      belongs_after(result.entries[at], result.entries[..at])
     }
   }
 
@@ -35,16 +35,21 @@ pub fn plan(before: Notebook, items: [Item]) -> Plan {
 
   // Each tune has a new family, until it turns out to be filed, a variant or another setting.
   var families = before.unused_families(items.size), planned = Plan { entries: before.entries }
+  spec unused = families
   for at, item in items {
     invariant tunes_of(planned.entries) == tunes_of(before.entries) + new_tunes(before, items[..at])
     invariant planned.outcomes.map(outcome => plainly(outcome))
       == items[..at].map(done => outcome_of(before, done))
     invariant families.size == items.size
-    invariant every later in at..items.size { is_unused(families[later], before) }
-    invariant if items.all(each => each.original is none)
-        and not planned.outcomes.has(:another_setting) {
+    invariant earlier.entries == planned.entries
+    invariant every later in at..items.size { families[later] == unused[later] }
+    invariant if items.all(each => each.original is none) {
+      every later in at..items.size { is_unused(unused[later], planned.entries) }
+    }
+
+    invariant if items.all(each => each.original is none) {
       every added in before.entries.size..planned.entries.size {
-        is_unused(planned.entries[added].family, before)
+        belongs_after(planned.entries[added], planned.entries[..added])
       }
     }
 
@@ -148,6 +153,13 @@ spec fn new_tunes(before: Notebook, items: [Item]) -> [Tune] {
 
 spec fn tunes_of(entries: [Entry]) -> [Tune] { entries.map(entry => entry.tune) }
 
-spec fn is_unused(family: Int, before: Notebook) -> Bool {
-  every entry in before.entries { entry.family != family }
+spec fn is_unused(family: Int, entries: [Entry]) -> Bool {
+  every entry in entries { entry.family != family }
+}
+
+// It starts a family, or it's another setting of a tune in its family.
+spec fn belongs_after(added: Entry, earlier: [Entry]) -> Bool {
+  is_unused(added.family, earlier) or any entry in earlier {
+    entry.family == added.family and namesakes.is_setting_of(added.tune, entry.tune)
+  }
 }

@@ -118,6 +118,14 @@ pub fn relatives(typed: [Interval], collection: [List<Interval>]) -> List<Relati
     }
   }
 
+  claim every relative in result {
+    relative.index < collection.size and is_relative(typed, collection[relative.index])
+  }
+
+  claim every index, saved in collection {
+    if is_relative(typed, saved) { result.any(relative => relative.index == index) }
+  }
+
   var found = List<Relative>()
   for index, saved in collection {
     best = best_match(typed, saved)

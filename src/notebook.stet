@@ -69,6 +69,10 @@ pub fn Notebook.unused_families(self, count: Size) -> List<Int> {
     every entry in @entries { entry.family != number }
   }
 
+  claim every later in 0..count {
+    every at in 0..later { result[at] < result[later] }
+  }
+
   used = Set.of(@entries.map(entry => entry.family))
   var unused = List<Int>(), family = 1
   while unused.size < count {
