@@ -98,9 +98,9 @@
   variant. The closest is the one that the editor would list first.
 - Titles are compared in any alphabet's case, however an accent is encoded. Accents, punctuation and
   spaces inside a title count. "Untitled" matches nothing in any case, even if it was typed.
-- A tune that's already filed stays in its family, whatever the book says. One that's in the book
-  twice is added twice, the second time as another setting if it qualifies. Spaces at the start of a
-  line of notes make it a different tune.
+- A tune that's already filed stays in its family, whatever the book says, and even if it would
+  join another one in a different key. One that's in the book twice is added twice, the second time
+  as another setting if it qualifies. Spaces at the start of a line of notes make it a different tune.
 - A tune with an `X:` line in its notes isn't "already filed" when its own export is imported, since
   that line has become a comment. It's added again, with one mistake fewer.
 - An import makes a missing notebook, even if it adds nothing. It fails if it has waited five seconds

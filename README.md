@@ -47,23 +47,32 @@ meter, unit and key, trimmed and without comments. In those, `\%` is a percent s
 blank title is "Untitled". With no `M:` the meter is 4/4, and with no `L:` the unit is 1/8, or 1/16
 for a meter below 3/4. Other header lines go at the top of the notes, which are kept as written.
 
-Each tune starts a family, unless its header has a line such as `N:Variant of X:3` and a tune 3 came
-earlier in the book. Then it joins that one's family, even if you had already filed that, and the
-line is dropped.
+If a tune's header has a line such as `N:Variant of X:3`, and a tune 3 came earlier in the book, it
+joins that one's family, even if you had already filed that, and the line is dropped.
+
+Any other tune starts a family, unless it's **another setting** of an earlier tune. That takes both
+the same title and a melody that the editor would list as a relative, in whatever key. It then joins
+that tune's family as a variant, and its own variants follow it.
+
+- The earlier tunes are those that you had, and those added from earlier in the book.
+- Titles are compared without regard to case, or to spaces at their ends, and each tune keeps its
+  own. "Untitled" matches nothing.
+- If several qualify, it joins the closest, or in a tie the one that was filed first.
 
 All the new tunes are filed at once, and it's safe to have windows open. You get a line for each
 tune, and then the totals:
 
     Added: Second (like First)
+    Added: FIRST (1 mistake, another setting)
     Added: Untitled (1 mistake, too short)
     Added: Air (unreadable)
     Skipped: Words only (no K: line)
     Skipped: First (already filed)
-    3 added, 2 skipped.
+    4 added, 2 skipped.
 
 A tune is added however faulty it is. "Like" names its closest relative among the tunes that you had
-before. It's already filed if you had one with the same title, key, meter, unit and notes, apart from
-blank lines and spaces at the ends of lines.
+before, unless it's another setting. It's already filed, and stays in its family, if you had one with
+the same title, key, meter, unit and notes, apart from blank lines and spaces at the ends of lines.
 
 ### Exporting
 Every tune is written in Ctrl-O's order, numbered from 1, and you're told how many. The notebook has
@@ -74,6 +83,9 @@ come the information and comment lines that open its notes, up to any `P:`, and 
 other lines that aren't blank. An `X:` line in the notes is written as a comment. Importing the book
 into an empty notebook gives the same titles, families, counts and relatives, though a title loses
 any spaces at its ends.
+
+To keep that true, a family's head that would be taken for another setting gets the line
+`N:Starts a family`. An import drops that line, and obeys it only if the notebook is empty.
 
 ## The notation
 It's the everyday part of ABC. A key is written as `G`, `Bb`, `F#m`, `Ador` or `Dmix`. The unit is
@@ -166,10 +178,13 @@ ornaments and information lines change no count or relative.
 - **Catching up.** It never changes the draft, and never writes a file. Which tunes the window then
   has is only tested.
 - **Importing.** Once the book and the notebook are read, the import keeps every tune that you had,
-  and adds just those that have a `K:` line and aren't already filed, in order and unchanged. A book
-  with no variants adds nothing to a family that you had. Reading the book, what counts as the same
-  tune, the variants' families and the printed lines are only tested. So is saving all or none, with
-  failing disks, power cuts and windows that file meanwhile.
+  and adds just those that have a `K:` line and aren't already filed, in order and unchanged. Reading
+  the book, what counts as the same tune, the variants' families and the printed lines are only
+  tested. So is saving all or none, with failing disks, power cuts and windows that file meanwhile.
+- **Settings.** In a book with no `N:Variant of` lines, a tune joins a family only if one earlier
+  tune in it both has the same title and is its relative. What counts as the same title is only
+  tested. So is that every such setting does join, that it joins the closest, and that its key makes
+  no difference, on generated books and against a slow model.
 - **Exporting.** It only reads files and saves a new one. What it writes, and that this reads back the
   same, are only tested.
 
@@ -180,3 +195,7 @@ changed, but if it hasn't, that takes about a hundredth of a second.
 Importing that many into an empty notebook takes about a second, and so does exporting them. Each
 added tune is searched for among those that you had, so if you had 10,000, its line takes a tenth of a
 second to print. The tunes are all filed before the first line appears.
+
+With five settings under each title, that import takes about two seconds. Each tune is compared with
+all the earlier ones of its title, so 1,000 under a single title take about five seconds, and twice as
+many four times as long. Windows can save meanwhile, and then the import starts its comparisons again.
