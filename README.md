@@ -140,57 +140,62 @@ correct one, and Ctrl-O marks it "too short". A tune whose key, meter or unit ca
 happen to a recovered draft, is marked "unreadable", and isn't found until you mend that.
 
 ## What's proved
-The proofs start from the tune's symbols, key and meter. Reading those from the text, and working
-out a meter's bar length and a key's sharps and flats, are only tested. So is that chord names,
-ornaments and information lines change no count or relative.
+The proofs start once a tune's notes, signs, key and meter have been read. These are only tested:
 
-- **Endings.** Writing out the shared starts loses no note, and leaves a tune with no first ending
-  just as it is. Which stretches are shared, and where they go, are only tested, against invented
-  tunes with their endings in full. The next four points are about the tune once it's written out.
+- Reading those from the text, and working out a meter's bar length and a key's sharps and flats.
+- That chord names, ornaments and information lines change no count or relative.
+- Reading and writing notebooks and books, including with failing disks, power cuts, a deleted file
+  and several windows at once.
+- The screen and its keys, and saving a draft after Ctrl-C or a signal.
+
+Each rule below is proved, apart from what it says is only tested.
+
+- **Endings.** Writing a shared start into each ending loses no note, and a tune with no first ending
+  is left just as it is. Which stretches are shared, and where they go, are only tested. The next
+  four points are about the tune with its endings written out.
 - **Counting.** Each note is counted once, in its own bar, at exactly the length that its number,
   its tuplet and any `>` or `<` give it, or else it's reported as uncountable. A bar's count is the
   exact sum. That ordinary notes are never reported is only tested.
 - **Bar lines.** Bar lines with no notes between them act as one, with all the signs of each.
 - **Lead-ins.** A short bar that opens a part is a lead-in. So is one just before a part's sign, if
-  the bar before it completes it, or if that part has no lead-in of its own and the last bar of the
-  part or its repeat does. NOTES.md lists the exceptions, such as a bar that follows a lead-in. A
-  part's last bar is no mistake if it completes that part's lead-in, the next part's, or the one
-  that its repeat or the end of the tune goes back to.
-- **Mistakes.** A bar that's too long is always a mistake. So is a finished short one, unless it's
-  such a lead-in, or ends a part and exactly completes another bar that is one. Each wrong bar gets
-  a remark, and the only other mistakes are slips in the notation. The remarks' wording and their
-  place in the text, and the questions about long lead-ins, are only tested.
-- **Keys.** A tune that's written note for note in another key has the same verdicts and intervals,
-  in every meter, and the search sees only the intervals. That includes double stops, and
-  accidentals that carry through a bar or a tie. Ctrl-T moves each note in just that way, or
-  refuses. Its direction and its new text are only tested. So are spelling a note differently (`^F`
-  for `_G`) and which beats are the strong ones, on invented tunes in random keys and meters.
-- **Chord names.** Ctrl-T moves a chord's root or bass note by the same steps and semitones as the
-  tune. Finding the chord names and writing them back are only tested.
-- **Grace notes.** Adding them between any two symbols changes no count, verdict or strong note.
+  the bar before it completes it. If that part has no lead-in of its own, the last bar of the part or
+  its repeat may complete it instead. NOTES.md lists the exceptions, such as a bar that follows a
+  lead-in. A part's last bar is no mistake if it completes that part's lead-in, the next part's, or
+  the one that its repeat or the end of the tune goes back to.
+- **Mistakes.** A bar that's too long is always pointed out, and so is a short one in the middle of a
+  part. A short last bar of a part is pointed out too, unless it's a lead-in or completes one, but
+  that's only tested. The only other mistakes are in the notation itself. The messages' wording and
+  their place in the text, and the questions about long lead-ins, are only tested.
+- **Keys.** A tune that's written note for note in another key has the same wrong bars, lead-ins and
+  intervals, in every meter, and the search sees only the intervals. That includes double stops, and
+  accidentals that carry through a bar or a tie. Spelling a note differently (`^F` for `_G`), and
+  which beats are the strong ones, are only tested.
+- **Ctrl-T.** Any note that it moves, in the melody or in a chord name, goes the same distance as the
+  rest. That it moves them all, in the direction that you asked for, and writes them back correctly,
+  is only tested.
+- **Grace notes.** Adding them between any two notes or signs changes no count, wrong bar, lead-in or
+  strong note.
 - **Recognizing.** If what's typed has the same intervals as a saved tune's first six or more strong
-  notes, the search of the notebook finds that tune. A saved tune counts as too short or unreadable
-  just when it is. Finding variants, leaving out strangers, showing those warnings, keeping the list
-  on the screen up to date, and the comparison bar by bar are only tested.
-- **Filing.** A change from the screen adds, replaces or removes just the one tune. Reading and
-  writing the file are only tested, including with failing disks, power cuts, a deleted file and
-  several windows at once. So is saving a draft after Ctrl-C or a signal.
+  notes, the search finds that tune. A saved tune counts as too short or unreadable just when it is.
+  Finding variants, and the comparison bar by bar, are only tested. Leaving out unrelated tunes is
+  only tested on short ones, and it fails on long ones (bug 1 in REVIEWS.md).
+- **Filing.** A change from the screen adds, replaces or removes just one tune. It's the one that you
+  chose, unless its family has an identical copy that was filed earlier (bug 2 in REVIEWS.md).
 - **Catching up.** It never changes the draft, and never writes a file. Which tunes the window then
   has is only tested.
-- **Importing.** Once the book and the notebook are read, the import keeps every tune that you had,
-  and adds just those that have a `K:` line and aren't already filed, in order and unchanged. Reading
-  the book, what counts as the same tune, the variants' families and the printed lines are only
-  tested. So is saving all or none, with failing disks, power cuts and windows that file meanwhile.
-- **Settings.** In a book with no `N:Variant of` lines, a tune joins a family only if one earlier
-  tune in it both has the same title and is its relative. What counts as the same title is only
-  tested. So is that every such setting does join, that it joins the closest, and that its key makes
-  no difference, on generated books and against a slow model.
-- **Exporting.** It only reads files and saves a new one. What it writes, and that this reads back the
-  same, are only tested.
+- **Importing.** An import keeps every tune that you had, and adds just those that have a `K:` line
+  and aren't already filed, in order and unchanged. What counts as already filed, the variants'
+  families, the printed lines and saving all or none are only tested.
+- **Settings.** An imported tune joins a family only if a tune in that family both has the same title
+  and is one that the search finds, rightly or not. That's proved for a book with no `N:Variant of`
+  lines, and only tested for others. What counts as the same title is only tested. So is that every
+  such setting does join, that it joins the closest, and that its key makes no difference.
+- **Exporting.** It never replaces or removes a file. That the book reads back the same is only tested.
 
-The screen and its keys are only tested. With 10,000 tunes of 32 bars, a search takes about a tenth
-of a second, and starting or filing about half a second. So does catching up with a file that has
-changed, but if it hasn't, that takes about a hundredth of a second.
+## Speed
+With 10,000 tunes of 32 bars, a search takes about a tenth of a second, and starting or filing about
+half a second. So does catching up with a file that has changed, but if it hasn't, that takes about a
+hundredth of a second.
 
 Importing that many into an empty notebook takes about a second, and so does exporting them. Each
 added tune is searched for among those that you had, so if you had 10,000, its line takes a tenth of a
