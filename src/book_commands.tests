@@ -3,9 +3,12 @@ import json
 import server/scenarios {
   CommandResult, check_all_or_nothing, check_concurrent, read_file, run_command, write_file,
 }
+import ./library { Library }
 import ./main
 import ./notebook { Notebook }
-import ./session_tunes { joy_altered, joy_in_d, joy_in_g, mixed_book, stranger }
+import ./session_tunes {
+  cooleys, joy_altered, joy_in_d, joy_in_g, kesh, mixed_book, morrisons, stranger, written_out,
+}
 import ./tune { Tune }
 
 const second_book = """
@@ -63,7 +66,7 @@ test "a book's tunes aren't said to be like one another" with scenarios {
 
 // A tune's lines in a book, after its X: line.
 fn entered(title: Str, melody: Tune, header: Str = "") -> Text {
-  "T:{title}\n{header}K:{melody.key}\n{melody.notes}\n"
+  "T:{title}\nM:{melody.meter}\n{header}K:{melody.key}\n{melody.notes}\n"
 }
 
 fn import_tunes(tunes: [Text]) -> CommandResult {
@@ -79,9 +82,13 @@ fn file_as_new(tunes: [Tune]) {
   write_file("tunes.json", json.encode(made))
 }
 
+fn saved_notebook(path: Str = "tunes.json") -> Notebook {
+  json.decode_saved<Notebook>(read_file(path) else panic("it was made"))
+}
+
 // For each tune in the order of filing, the position of its family's head.
 fn heads(path: Str = "tunes.json") -> List<Size> {
-  entries = json.decode_saved<Notebook>(read_file(path) else panic("it was made")).entries
+  entries = saved_notebook(path).entries
   entries.filter_map(entry => entries.find_where(other => other.family == entry.family))
 }
 
@@ -106,6 +113,34 @@ test "a book's settings of one tune make one family, and are then already filed"
     expect import_tunes(tunes).stdout.ends_with("\n0 added, 4 skipped.\n")
     expect read_file("tunes.json") == saved
   })
+}
+
+// Imports the two under one title, and says whether they're filed and listed as relatives.
+fn expect_namesakes(tunes: [Tune], are_relatives: Bool) {
+  with_books(() => {
+    expect import_tunes(tunes.map(melody => entered("Gan Ainm", melody))) == printed([
+      "Added: Gan Ainm",
+      if are_relatives { "Added: Gan Ainm (another setting)" } else { "Added: Gan Ainm" },
+      "2 added, 0 skipped.",
+    ])
+    expect heads() == if are_relatives { [0, 0] } else { [0, 1] }
+
+    filed = Library.new(saved_notebook())
+    for melody in tunes {
+      expect filed.relatives(melody.read().intervals).size == if are_relatives { 2 } else { 1 }
+    }
+  })
+}
+
+test "a jig and a reel with their repeats written out are strangers" with scenarios {
+  (jig, reel) = (written_out(kesh), written_out(cooleys))
+  expect_namesakes(each([jig, reel], [reel, jig]), are_relatives: false)
+}
+
+test "four bars are a relative of their own tune, and not of a stranger" with scenarios {
+  scrap = Tune { ..kesh, notes: "G3 GAB|A3 ABd|edd gdd|edB dBA|" }
+  (whole, are_relatives) = each((morrisons, false), (kesh, true), (written_out(kesh), true))
+  expect_namesakes(each([scrap, whole], [whole, scrap]), are_relatives)
 }
 
 test "a setting's variants follow it into the family that she had" with scenarios {

@@ -117,6 +117,16 @@ pub const others: List<Tune> = [
 
 pub fn all() -> List<Tune> { [kesh, soldiers_joy] + others }
 
+pub const cooleys = others[0]
+pub const morrisons = others[3]
+
+// Each of its lines twice over, in place of repeat signs.
+pub fn written_out(tune: Tune) -> Tune {
+  parts = tune.notes.lines()
+    .map(line => Text(line.trim_prefix("|:").trim_suffix(":|").trim_suffix("|]")))
+  Tune { ..tune, notes: parts.map(once => "{once}||{once}").join("||\n") + "|]" }
+}
+
 // Four bars of Soldier's Joy in three settings, and four of another tune.
 pub const joy_in_d = Tune { title: "Joy", notes: "FG|AFDF AFDF|A2d2 d2cB|AFDF AFDF|G2E2 E2|]" }
 pub const joy_altered = Tune { title: "Joy", notes: "FG|AFDF AFDF|A2d2 d2cB|AFDF AFDF|F2D2 D2|]" }
