@@ -1,5 +1,5 @@
 import random
-import ./session_tunes { kesh, kesh_in_a }
+import ./session_tunes { cooleys, kesh, kesh_in_a, morrisons, written_out }
 import ./tune { Tune }
 
 fn titles_found(typed: Tune) -> List<Text> {
@@ -26,6 +26,38 @@ test "the parts may come in any order, and repeats may be written out" {
   [first, second] = kesh.notes.lines() else panic("it has two parts")
   notes = each("{second}", "{second}{first}", "{first}{first}{second}{second}")
   expect titles_found(Tune { ..kesh, notes }) == ["The Kesh"]
+}
+
+test "The Kesh is found alone from any of these, however its repeats were filed" {
+  [first, second] = kesh.notes.lines() else panic("it has two parts")
+  typed = each(
+    Tune { ..kesh_in_a, notes: "A3 ABc|B3 Bce|fee a" },
+    Tune { ..kesh, notes: second },
+    Tune { ..kesh, notes: "{second}{first}" },
+    written_out(kesh),
+    kesh_in_a,
+  )
+  saved = each([kesh, cooleys, morrisons], [written_out(kesh), written_out(cooleys), morrisons])
+  found = relatives(typed.read().intervals, saved.map(each => each.read().intervals))
+  expect found.map(relative => relative.index) == [0]
+}
+
+test "parts of only eight strong notes may come in any order too" {
+  parts: List<Text> = [
+    "D6|F6|A6|G6|B6|E6|A6|D6||",
+    "d6|c6|A6|f6|e6|B6|c6|e6||",
+    "G6|G6|d6|E6|F6|c6|B6|A6||",
+  ]
+  (typed, saved) = each(
+    ([1, 0][..], [0, 1][..]),
+    ([1, 1, 0, 0][..], [0, 1][..]),
+    ([1, 0][..], [0, 0, 1, 1][..]),
+    ([2, 1, 0][..], [0, 1, 2][..]),
+  )
+  [mine, theirs] = [typed, saved].map(
+    order => Tune { meter: "3/4", notes: order.map(at => parts[at]).join("") }.read().intervals
+  ) else panic("there are two")
+  expect is_relative(mine, theirs)
 }
 
 test "one shared part is enough" {
@@ -116,6 +148,7 @@ fn intervals_of(steps: [Int]) -> List<Interval> {
 }
 
 test "variants with one strong note in six changed are found, and strangers seldom are" {
+  second_part_first = each(false, true)
   var rng = random.new(1), tunes = List<List<Int>>()
   for _ in 0..100 { tunes.push(invented_notes(edit rng)) }
   collection = tunes.map(steps => intervals_of(steps))
@@ -128,10 +161,66 @@ test "variants with one strong note in six changed are found, and strangers seld
       variant[at] = (variant[at] + 1 + rng.below(6)) % 7
     }
 
+    if second_part_first { variant = variant[16..] + variant[..16] }
     found = relatives(intervals_of(variant), collection)
     if found.first()?.index == index { recognized += 1 }
     strangers += found.count(relative => relative.index != index)
   }
 
   expect recognized >= 98 and strangers <= 10
+}
+
+// The intervals of a reel whose notes are drawn at random from DEFGABcdefga.
+fn random_reel(edit rng: random.Rng, bar_count: Int) -> List<Interval> {
+  semitones = [2, 4, 6, 7, 9, 11, 13, 14, 16, 18, 19, 21]
+  var strong = List<Int>()
+  for _ in 0..2 * bar_count { strong.push(semitones[rng.below(12)]) }
+  List.filled_by(strong.size - 1, at => Interval((strong[at + 1] - strong[at]).floor_mod(12)))
+}
+
+const bar_counts = [3, 4, 6, 8, 16, 32, 64, 128]
+
+test "at most one stranger in a hundred is listed, whatever the length of either tune" {
+  set_time_limit(120s)
+  (typed_bars, saved_bars) = (each(bar_counts), each(bar_counts))
+  var rng = random.new(1), strangers = 0
+  for _ in 0..1000 {
+    typed = random_reel(edit rng, typed_bars)
+    strangers += relatives(typed, [random_reel(edit rng, saved_bars)]).size
+  }
+
+  expect strangers <= 10
+}
+
+test "one shared part of eight bars is enough, whatever the length of either tune" {
+  var rng = random.new(1)
+  shared_part = random_reel(edit rng, 8)
+  typed = random_reel(edit rng, each(1, 8, 120, 1000)) + shared_part
+  saved = shared_part + random_reel(edit rng, each(1, 8, 120, 1000))
+  expect is_relative(typed, saved)
+}
+
+type Form = four_bars | as_played | in_full
+
+fn intervals_as(form: Form, played: Tune) -> List<Interval> {
+  match form {
+    :four_bars => copy played.read().intervals[..7]
+    :as_played => played.read().intervals
+    :in_full => written_out(played).read().intervals
+  }
+}
+
+// Real tunes are more alike than random ones. Soldier's Joy and The Swallowtail do share a long
+// passage when they're written out, and that's two of these 132 pairings.
+test "session tunes find themselves in any form, and seldom one another" {
+  (typed_form, saved_form) = (each(Form.all), each(Form.all))
+  saved = session_tunes.all().map(played => intervals_as(saved_form, played))
+  var strangers = 0
+  for index, played in session_tunes.all() {
+    found = relatives(intervals_as(typed_form, played), saved)
+    expect found.any(relative => relative.index == index)
+    strangers += found.size - 1
+  }
+
+  expect strangers <= 2
 }

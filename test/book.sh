@@ -1,6 +1,6 @@
 #!/bin/sh
 # Carries a lifetime's collection in and out of a book, then one far longer tune than any real one,
-# and then a book with several settings of each tune.
+# then pairs of strangers that share a title, and then a book with several settings of each tune.
 set -eu
 
 # Prints a book of $1 invented tunes of $2 bars, in the form that an export has.
@@ -42,6 +42,14 @@ carry() {
 
 carry 10000 32
 carry 1 5000
+
+for bars in 16 32 64 128; do
+  invented_book 1000 "$bars" | awk '/^T:/ { $0 = "T:Pair " int(n / 2); n++ } { print }' > pairs.abc
+  "$PROGRAM" "pairs$bars.json" --import pairs.abc > printed
+  expect_line "1000 added, 0 skipped."
+  joined=$(grep -cF "(another setting)" printed || true)
+  [ "$joined" -le 5 ] || { echo "$joined of 500 pairs of $bars bars were joined"; exit 1; }
+done
 
 # Prints five settings each of 2,000 invented tunes of 32 bars, with a tune's settings far apart. They
 # are in five keys, and each has one bar of its own.
