@@ -28,6 +28,7 @@
 12. Chord names, ornaments and information lines never change a count or a relative.
 13. Neither a title alone nor a likeness alone ever puts a tune into a family.
 14. The key that a setting is written in never changes which family it joins.
+15. Strangers are seldom shown, whatever their length.
 
 ## Other rules that a user would notice
 - The notation is everyday ABC, and a tune has one key and one meter. `|:|` is a plain bar line.
@@ -62,7 +63,10 @@
   as a mistake. It's never rounded.
 - A tune needs a title, some notes and a readable key, meter and unit to be filed from the screen.
   Mistakes in its notes only bring a warning, since some tunes are crooked.
-- The measure of a likely relative is the one in README.md.
+- The measure of a likely relative is the one in README.md, with its fractions rounded down. It's the
+  same whichever of the two is typed. The list's order and the comparison go by the typed tune's
+  passages, at a flat charge of four points each.
+- In a waltz, eight bars are only seven intervals, so one shared part may not be enough in a long one.
 - A tune that's marked "too short" is still searched, and may be shown if what's typed repeats it.
   One whose heading can't be read is marked only "unreadable", however short it is.
 - The comparison has one distance for the whole tune, which is that of most notes in its longest

@@ -131,11 +131,32 @@ more than a bar. The tune then reads as if that were written at the head of each
 ## How relatives are found
 The strong beats are each half of the bar in a reel or a polka, each group of three in a jig, and
 the first beat in a waltz. The editor takes the intervals between the notes on them, ignoring
-octaves, and lays passages of yours against each saved tune wherever they fit best. Five intervals
-in a row are enough at first, and a longer tune needs more. One shared part of eight bars is enough
-in a reel or a jig.
+octaves, and lays passages of the shorter tune against the longer, wherever they fit best. The editor
+and an import then use the same rule, which is that **the passages have to beat luck**:
 
-So a tune of fewer than six strong notes is too short to be recognized. You're told when you file or
+- An interval that agrees earns two points, and one that differs loses one.
+- Each passage is charged for luck. Multiply the two tunes' numbers of intervals, and it's a point
+  for each time that you can halve the result. That's 9 for two reels of 16 bars, and 15 at 128.
+- What's left has to reach two thirds of the shorter tune's intervals, less 3. It never needs over 12.
+
+It always takes at least what five intervals in a row would earn, which is three bars of a reel or a
+jig. Fifteen in a row, or eight bars, are always enough, and so is the whole of the shorter tune.
+
+Likeness is still a guess. Of 100,000 pairs of reels with random notes, this many were relatives:
+
+| The shorter has | The longer has 16 bars | 32 bars | 128 bars |
+|-|-|-|-|
+| 3 bars | 56 | 125 | 626 |
+| 4 bars | 186 | 392 | 394 |
+| 8 bars | 8 | 4 | 1 |
+| 16 bars or more | 0 | 0 | 0 |
+
+So a few bars will list some strangers in a large collection, until you type more. Against a tune of
+1,000 bars, three bars match about one time in 25. Real tunes are more alike than random ones. Among
+the tests' 12 session tunes, no whole tune finds another, but one pair of the 66 does when both have
+their repeats written out. One tune's first four bars find a stranger too.
+
+A tune of fewer than six strong notes is too short to be recognized. You're told when you file or
 correct one, and Ctrl-O marks it "too short". A tune whose key, meter or unit can't be read, as may
 happen to a recovered draft, is marked "unreadable", and isn't found until you mend that.
 
@@ -176,9 +197,9 @@ Each rule below is proved, apart from what it says is only tested.
 - **Grace notes.** Adding them between any two notes or signs changes no count, wrong bar, lead-in or
   strong note.
 - **Recognizing.** If what's typed has the same intervals as a saved tune's first six or more strong
-  notes, the search finds that tune. A saved tune counts as too short or unreadable just when it is.
-  Finding variants, and the comparison bar by bar, are only tested. Leaving out unrelated tunes is
-  only tested on short ones, and it fails on long ones (bug 1 in REVIEWS.md).
+  notes, the search finds that tune. It also does if they share 15 intervals in a row anywhere, or
+  all of the shorter one's, if it has five. A saved tune counts as too short or unreadable just when
+  it is. Leaving out strangers, finding other variants, and the comparison bar by bar are only tested.
 - **Filing.** A change from the screen adds, replaces or removes just one tune. It's the one that you
   chose, unless its family has an identical copy that was filed earlier (bug 2 in REVIEWS.md).
 - **Catching up.** It never changes the draft, and never writes a file. Which tunes the window then

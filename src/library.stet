@@ -56,6 +56,13 @@ pub fn Library.relatives(self, typed: [Interval]) -> List<Relative> {
     }
   }
 
+  // So it is from a shared part of 16 strong notes, wherever that comes in either.
+  claim every index, entry in @entries {
+    if entry.tune.read() returns saved and matching.share_enough(typed, saved.intervals) {
+      result.any(relative => relative.index == index)
+    }
+  }
+
   matching.relatives(typed, @intervals)
 }
 

@@ -5,7 +5,7 @@
 import ./outline { Interval }
 
 // Unrelated tunes share about one interval in eight, and variants about two in three. These points
-// roughly follow those odds. The cost of a passage keeps chance fragments from adding up.
+// roughly follow those odds. The cost of a passage keeps the smallest chance fragments out.
 const points_if_same = 2
 const points_if_different = -1
 const passage_cost = 4
@@ -26,6 +26,8 @@ spec fn is_opening_of(typed: [Interval], saved: [Interval]) -> Bool {
   typed.size <= saved.size and every at in 0..typed.size { typed[at] == saved[at] }
 }
 
+// This ranks the relatives and lines them up. It can't tell them from strangers, since chance
+// scraps of a long tune add up.
 pub fn best_match(typed: [Interval], saved: [Interval]) -> Match {
   claim if is_opening_of(typed, saved) { result.score >= 2 * typed.size - 4 }
 
@@ -96,14 +98,81 @@ fn passages_behind(best_before: [Best]) -> List<Passage> {
 // The shortest passage that counts, which is three bars of a reel or a jig.
 pub const min_intervals = 5
 
-// Longer tunes have more chances to agree by luck, so they need more, up to a score that one shared
-// part of eight bars earns with a note to spare.
-fn score_needed(typed_size: Size, saved_size: Size) -> Int {
-  (2 * min(typed_size, saved_size) / 3 + 2).clamp(min_intervals * points_if_same - passage_cost, 20)
+// This many in a row always count. It's one part of eight bars in a reel or a jig.
+const part_intervals = 15
+
+// The shorter tune is laid against the longer, so that a scrap can't be counted again and again.
+// Which of them was typed makes no difference.
+pub fn is_relative(typed: [Interval], saved: [Interval]) -> Bool {
+  claim if share_enough(typed, saved) { result }
+
+  is_shorter = if typed.size == saved.size { typed <= saved } else { typed.size < saved.size }
+  if is_shorter { is_found_in(typed, saved) } else { is_found_in(saved, typed) }
 }
 
-pub fn is_relative(typed: [Interval], saved: [Interval]) -> Bool {
-  best_match(typed, saved).score >= score_needed(typed.size, saved.size)
+// Scores passages as `best_match` does, except that each costs what luck alone might earn it.
+// That's about a point more each time the number of places to try is doubled.
+fn is_found_in(shorter: [Interval], longer: [Interval]) -> Bool {
+  require shorter.size <= longer.size
+
+  claim if share_enough(shorter, longer) { result }
+
+  if shorter.size < min_intervals { return false }
+  luck = (shorter.size * longer.size).bit_width() - 1
+  needed = points_needed(shorter.size, luck)
+
+  // The first passage's cost is in what's needed, so it starts from nothing.
+  var lanes = List.filled(shorter.size + longer.size, Lane { score: 0, start: 0 }), best = 0
+  for at, interval in shorter {
+    invariant lanes.size == shorter.size + longer.size and best < needed
+
+    // Intervals that agree in a row earn their points, whether they're still going on or not.
+    invariant every start in 0..at {
+      every other in 0..longer.size {
+        if agree(shorter, start, longer, other, at - start) {
+          lanes[shorter.size - start + other].score >= 2 * (at - start)
+        }
+      }
+    }
+
+    invariant every start in 0..=at - min(shorter.size, 15) {
+      every other in 0..longer.size {
+        not agree(shorter, start, longer, other, min(shorter.size, 15))
+      }
+    }
+
+    first = shorter.size - at
+    fresh = Lane { score: max(best - luck, 0), start: at }
+    best = max(best, extend(edit lanes[first..first + longer.size], longer, interval, fresh))
+    if best >= needed { return true }
+  }
+
+  false
+}
+
+// A longer tune has to beat luck by more.
+fn points_needed(shorter_size: Size, luck: Int) -> Int {
+  require shorter_size >= min_intervals
+
+  margin = min(2 * shorter_size / 3 - 3, 12)
+  always_enough = min(shorter_size, part_intervals) * points_if_same
+  (luck + margin).clamp(min_intervals * points_if_same, always_enough)
+}
+
+// Somewhere they have 15 intervals in a row in common, or all of the shorter tune if it has five.
+pub spec fn share_enough(one: [Interval], other: [Interval]) -> Bool {
+  size = min(min(one.size, other.size), 15)
+  size >= 5 and any at in 0..one.size {
+    any other_at in 0..other.size { agree(one, at, other, other_at, size) }
+  }
+}
+
+spec fn agree(one: [Interval], at: Int, other: [Interval], other_at: Int, size: Int) -> Bool {
+  0 <= at
+    and at + size <= one.size
+    and 0 <= other_at
+    and other_at + size <= other.size
+    and every offset in 0..size { one[at + offset] == other[other_at + offset] }
 }
 
 // `index` is the saved tune's position, and `same` is how many typed intervals agree with it.
@@ -118,6 +187,10 @@ pub fn relatives(typed: [Interval], collection: [List<Interval>]) -> List<Relati
     }
   }
 
+  claim every index, saved in collection {
+    if share_enough(typed, saved) { result.any(relative => relative.index == index) }
+  }
+
   claim every relative in result {
     relative.index < collection.size and is_relative(typed, collection[relative.index])
   }
@@ -128,8 +201,8 @@ pub fn relatives(typed: [Interval], collection: [List<Interval>]) -> List<Relati
 
   var found = List<Relative>()
   for index, saved in collection {
+    if not is_relative(typed, saved) { continue }
     best = best_match(typed, saved)
-    if best.score < score_needed(typed.size, saved.size) { continue }
     same = best.passages.sum(passage => same_count(typed, saved, passage))
     found.push(Relative { index, score: best.score, same, passages: best.passages })
   }

@@ -224,3 +224,13 @@ test "session tunes find themselves in any form, and seldom one another" {
 
   expect strangers <= 2
 }
+
+test "two tunes are relatives whichever is typed, and then have a passage to show" (
+  a: List<Few>,
+  b: List<Few>,
+) {
+  one: List<Interval> = a.map(interval => interval)
+  other: List<Interval> = b.map(interval => interval)
+  expect is_relative(one, other) == is_relative(other, one)
+  expect relatives(one, [other]).all(relative => not relative.passages.is_empty())
+}

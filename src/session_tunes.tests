@@ -122,8 +122,8 @@ pub const morrisons = others[3]
 
 // Each of its lines twice over, in place of repeat signs.
 pub fn written_out(tune: Tune) -> Tune {
-  parts = tune.notes.lines()
-    .map(line => Text(line.trim_prefix("|:").trim_suffix(":|").trim_suffix("|]")))
+  parts =
+    tune.notes.lines().map(line => Text(line.trim_prefix("|:").trim_suffix(":|").trim_suffix("|]")))
   Tune { ..tune, notes: parts.map(once => "{once}||{once}").join("||\n") + "|]" }
 }
 
