@@ -420,6 +420,35 @@ test "removing the open tune leaves it as a draft that isn't filed" {
   expect desk.press(quit).contains("isn't filed") and desk.app.draft.tune == kesh
 }
 
+// The titles that Ctrl-O lists, as it words them.
+fn Desk.catalog(edit self) -> List<Text> {
+  screen = @press(open)
+  _ = @press(escape)
+  screen.lines()
+    .filter(line => line.contains(" D       4/4"))
+    .map(line => Text(line.cut_text(" D       4/4").0.split_text("│").last() else "").trim())
+}
+
+test "correcting a copy leaves the original at the head of its family" {
+  var desk = Desk([joy_in_d])
+  _ = desk.press("{open}\r{file}k")
+  desk.type_heading(Tune { ..joy_in_d, title: "Joy (Bob's)" })
+  _ = desk.press("{file}s")
+  expect desk.catalog() == ["Joy", "Joy (Bob's), a variant of Joy"]
+}
+
+test "of two identical tunes, the one that she picks is removed" {
+  joy = "T:Joy\nK:D\n{joy_in_d.notes}\n"
+  payday = "T:Payday\nN:Variant of X:1\nK:D\n{joy_in_d.notes}\n"
+  _ = storage.save_all("tunes.json", book.read("X:1\n{joy}X:2\n{payday}X:3\n{joy}"))
+  (row, head, variant) =
+    each((2, "Joy", "Payday, a variant of Joy"), (0, "Payday", "Joy, a variant of Payday"))
+  var desk = Desk()
+  _ = desk.press("{open}{down.repeat(row)}{remove}y")
+  _ = desk.press(escape)
+  expect desk.catalog() == [head, variant]
+}
+
 test "two windows keep each other's tunes and corrections" {
   var first = Desk([kesh]), second = Desk()
   _ = first.press("{open}\rG6|")
