@@ -449,6 +449,15 @@ test "of two identical tunes, the one that she picks is removed" {
   expect desk.catalog() == [head, variant]
 }
 
+test "a copy that another window has removed isn't mistaken for a later one" {
+  var first = Desk([joy_in_d]), second = Desk()
+  _ = first.press("{open}\r{file}kG6|{file}")
+  _ = second.press("{open}{down}{remove}y")
+  _ = second.press("\r{file}k")
+  expect first.press("s").contains("changed in another window")
+  expect storage.load("tunes.json").entries.map(entry => entry.tune) == [joy_in_d, joy_in_d]
+}
+
 test "two windows keep each other's tunes and corrections" {
   var first = Desk([kesh]), second = Desk()
   _ = first.press("{open}\rG6|")
@@ -794,4 +803,58 @@ test "deleting the file under a window changes nothing that comes of her work" (
   undisturbed =
     errands.map(((errand, hazards)) => (errand, Hazards { ..hazards, is_file_deleted: false }))
   expect collections_after(errands) == collections_after(undisturbed)
+}
+
+type Chore = open_row | keep_copy | retitle | remove_row
+
+// A filed tune, with a number that only this test knows it by.
+data Tagged { tag: Int, title: Text }
+
+// Nearly all of these tunes are identical, and they're one family, so a row is a position.
+test "a correction or a removal touches just the tune that she filed, opened or picked" (
+  chores: [(Bool, Chore, u8); 12],
+) {
+  // The notebook is as the first version wrote it.
+  var model = ["Joy", "Joy", "Bob's", "Joy"].map(title => Tagged { tag: 0, title })
+  for at, edit tagged in model { tagged.tag = -1 - at }
+  written =
+    model.map(tagged => `{"family":1,"tune":{"notes":"d8|","title":"` + tagged.title + `"}}`)
+  Fs.files["tunes.json"] = concat([`{"entries":[`, written.join(","), "]}"])
+
+  var desks = [Desk(), Desk()], opened: [Tagged?; 2] = [none, none]
+  for step, (is_first, chore, pick) in chores {
+    if model.is_empty() { return }
+    (window, row) = (if is_first { 0 } else { 1 }, pick % model.size)
+    edit desk = desks[window]
+    if opened[window] is some(seen) and not model.has(seen) { opened[window] = none }
+    match chore {
+      :open_row => {
+        if desk.press("{open}{down.repeat(row)}\r").contains("isn't filed") { _ = desk.press("y") }
+        opened[window] = model[row]
+      }
+      :keep_copy => {
+        _ = desk.press("{file}k")
+        if opened[window] is some(seen) {
+          model.push(Tagged { tag: step, title: seen.title })
+          opened[window] = model.last()
+        }
+      }
+      :retitle => {
+        title = if desk.app.draft.tune.title == "Joy" { "Bob's" } else { "Joy" }
+        desk.type_heading(Tune { title })
+        _ = desk.press("{file}s")
+        if opened[window] is some(seen) and model.find(seen) is some(at) {
+          model[at].title = title
+          opened[window] = model[at]
+        }
+      }
+      :remove_row => {
+        _ = desk.press("{open}{down.repeat(row)}{remove}y")
+        _ = model.remove(row)
+      }
+    }
+
+    _ = desk.press(escape)
+    expect filed() == model.map(tagged => "1 {tagged.title}")
+  }
 }
