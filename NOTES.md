@@ -29,6 +29,7 @@
 13. Neither a title alone nor a likeness alone ever puts a tune into a family.
 14. The key that a setting is written in never changes which family it joins.
 15. Strangers are seldom shown, whatever their length.
+16. Correcting or removing a tune never changes another, even an identical one.
 
 ## Other rules that a user would notice
 - The notation is everyday ABC, and a tune has one key and one meter. `|:|` is a plain bar line.
@@ -84,6 +85,7 @@
 - After Ctrl-O or Ctrl-S has caught up, a relative that she had chosen is still the selected one.
 - If the file is deleted or moved while a window is open, its next change writes all its tunes there
   again. If the file is replaced by another notebook, the window takes that one as it is.
+- A tune that's added or copied in the file by hand needs no id of its own. It's given one.
 - A file that isn't a notebook, or has fields that this version doesn't know, is refused and left alone.
 - Quoted text, ornaments and information may stand between symbols, or among the notes in braces or a
   double stop. Inside a note or a sign, as in `A"D"2`, they split it as a space would. `!!` isn't one.

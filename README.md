@@ -6,7 +6,9 @@ you when your collection already holds the tune, in any key.
     stet build
     tmp/main tunes.json
 
-The collection is kept in the file that you name, which is made if it isn't there.
+The collection is kept in the file that you name, which is made if it isn't there. Each tune has an
+`id` there, to tell it from any that are identical. A file without them gets them when it's next
+saved, and after that a version of this program from before ids won't open it.
 
 To try it, type this, press Ctrl-S, give it a title, and press Ctrl-S and then `n`:
 
@@ -200,8 +202,10 @@ Each rule below is proved, apart from what it says is only tested.
   notes, the search finds that tune. It also does if they share 15 intervals in a row anywhere, or
   all of the shorter one's, if it has five. A saved tune counts as too short or unreadable just when
   it is. Leaving out strangers, finding other variants, and the comparison bar by bar are only tested.
-- **Filing.** A change from the screen adds, replaces or removes just one tune. It's the one that you
-  chose, unless its family has an identical copy that was filed earlier (bug 2 in REVIEWS.md).
+- **Filing.** A change from the screen adds, replaces or removes just one tune. Each tune that's read
+  from the file has an id of its own, and the change touches the one that it names, however many are
+  identical. That the screen names the tune that you chose, and that a removed tune's id is never
+  given to another, are only tested.
 - **Catching up.** It never changes the draft, and never writes a file. Which tunes the window then
   has is only tested.
 - **Importing.** An import keeps every tune that you had, and adds just those that have a `K:` line

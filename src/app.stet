@@ -137,7 +137,7 @@ fn summary(change: Change) -> Text {
 
 // This changes the library, so the relatives have to be found afresh after it.
 fn App.save(edit self, change: Change) -> Entry? {
-  (saved, entry) = storage.save(@path, change, @library.entries) catch failure {
+  (saved, entry) = storage.save(@path, change, @library.notebook()) catch failure {
     @warn("Not saved: {failure.message}")
 
     // Another window may have caused that, so catch up with it.

@@ -111,7 +111,7 @@ pub fn write(library: Library) -> Text {
     filed = Tune { ..entry.tune, title: one_line(entry.tune.title) }
     is_apart = head == number and earlier.has_family_for(filed)
     tunes.push(written(filed, number, head, is_apart))
-    earlier.add(Entry { family: entry.family, tune: filed })
+    earlier.add(Entry { ..entry, tune: filed })
   }
 
   tunes.join("\n")

@@ -11,6 +11,7 @@ pub data Listed { index: Size, original: Size? }
 // `catalog` has the families in order of title, each with its members in the order they were filed.
 pub type Library {
   pub readonly entries: List<Entry>,
+  retired: List<Int>,
   intervals: List<List<Interval>>,
   lower_titles: List<Text>,
   catalog: List<Listed>,
@@ -23,11 +24,14 @@ pub fn Library.new(notebook: Notebook) -> Library {
   lower_titles = notebook.entries.map(entry => unicode.lower(entry.tune.title))
   Library {
     entries: notebook.entries,
+    retired: notebook.retired,
     intervals: notebook.entries.map(entry => intervals_of(entry.tune)),
     lower_titles,
     catalog: catalog_of(notebook.entries, lower_titles),
   }
 }
+
+pub fn Library.notebook(self) -> Notebook { Notebook { entries: @entries, retired: @retired } }
 
 // A tune whose heading can't be read stays in the notebook, but is nobody's relative until it's
 // mended.

@@ -2,6 +2,7 @@
 import sockets { FakeSignals }
 import system { FakeDisk, FakeEnv, FakeLog, FakeStdin, FakeStdout }
 import unix { FakeTerminal }
+import ./notebook { Notebook }
 
 with Env = FakeEnv { vars: Map(), arguments: ["tunes.json"] },
   Fs, Disk, FileInfo, FileControl = FakeDisk.new(),
@@ -61,7 +62,7 @@ test "a tune that isn't filed is saved after Ctrl-C or a signal" {
 
 test "it's printed if it can't be saved" {
   run_as_written()
-  _ = storage.save("tunes.json", :add(Tune {}), [])
+  _ = storage.save("tunes.json", :add(Tune {}), Notebook {})
   Fs.free_bytes = 0
   Stdin.after(1s, "GABc\x03")
   expect main() == 130 and Stderr.write.calls.any(call => call.args.bytes.contains("K:D\nGABc"))

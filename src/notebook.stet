@@ -2,16 +2,18 @@
 import json { Json }
 import ./tune { Tune }
 
-// Tunes with the same `family` are variants of one another.
-pub data Entry { family: Int, tune: Tune }
+// Tunes with the same `family` are variants of one another. The `id` tells identical tunes apart,
+// and is 0 until the tune has been given one.
+pub data Entry { id: Int = 0, family: Int, tune: Tune }
 
-// The entries are in the order that they were filed.
-pub data Notebook { entries: List<Entry> = [] }
+// The entries are in the order that they were filed. `retired` has the ids of those that have been
+// removed. Another window may still know a tune by one, so they're never given again.
+pub data Notebook { entries: List<Entry> = [], retired: List<Int> = [] }
 
 pub Notebook is Json { is_saved = true }
 
-// A change names an entry by all that it held when it was read. So if another window has edited it
-// since, the change is refused and that edit is kept.
+// A change names an entry by its id and all that it held when it was read. So if another window has
+// edited it since, the change is refused and that edit is kept.
 pub type Change = add(Tune) | add_variant(Tune, of: Entry) | revise(Entry, to: Tune) | remove(Entry)
 
 pub data ChangedElsewhere {}
@@ -31,8 +33,8 @@ pub fn Notebook.apply(edit self, change: Change) -> Entry {
         and result.tune == typed
         and every other in old @entries { other.family != result.family }
       :add_variant(typed, original) => @entries == old @entries + [result]
-        and result == Entry { family: original.family, tune: typed }
-      :revise(seen, typed) => result == Entry { family: seen.family, tune: typed }
+        and result == Entry { ..original, id: result.id, tune: typed }
+      :revise(seen, typed) => result == Entry { ..seen, tune: typed }
         and (old @entries).find(seen) is some(at)
         and @entries == (old @entries)[..at] + [result] + (old @entries)[at + 1..]
       :remove(seen) => (old @entries).find(seen) is some(at)
@@ -40,26 +42,76 @@ pub fn Notebook.apply(edit self, change: Change) -> Entry {
     }
   }
 
+  // Wherever she picked a tune, that's the one that's corrected or removed.
+  claim if succeeds and have_own_ids(old @entries) {
+    every at, picked in old @entries {
+      match change {
+        :add(_) | :add_variant(_, _) => result.id != picked.id
+        :revise(seen, _) => @entries[at] == if picked == seen { result } else { picked }
+        :remove(seen) => @entries.has(picked) == (picked != seen)
+      }
+    }
+  }
+
+  claim if have_own_ids(old @entries) { have_own_ids(@entries) }
+
   match change {
-    :add(typed) => @add(Entry { family: @unused_families(1)[0], tune: typed })
-    :add_variant(typed, original) =>
-      @add(Entry { family: @entries[@position_of(original)].family, tune: typed })
+    :add(typed) => @add(@unused_families(1)[0], typed)
+    :add_variant(typed, original) => @add(@entries[@position_of(original)].family, typed)
     :revise(seen, typed) => {
       at = @position_of(seen)
       @entries[at].tune = typed
       @entries[at]
     }
-    :remove(seen) => @entries.remove(@position_of(seen))
+    :remove(seen) => {
+      removed = @entries.remove(@position_of(seen))
+      @retired.push_unique(removed.id)
+      removed
+    }
   }
 }
 
-fn Notebook.add(edit self, entry: Entry) -> Entry {
+fn Notebook.add(edit self, family: Int, typed: Tune) -> Entry {
+  entry = Entry { id: @unused_ids(1)[0], family, tune: typed }
   @entries.push(entry)
   entry
 }
 
 fn Notebook.position_of(self, entry: Entry) -> Size {
   @entries.find(entry) else fail ChangedElsewhere {}
+}
+
+// Gives an id to each entry that has none, as in an older file, or has an earlier entry's, as after
+// it has been copied by hand. Every window gives the same ones to the same file.
+pub fn Notebook.give_ids(edit self) {
+  claim have_own_ids(@entries)
+  claim @entries.size == (old @entries).size
+    and every at, entry in old @entries { @entries[at] == Entry { ..entry, id: @entries[at].id } }
+
+  unused = @unused_ids(@entries.size)
+  var given = Set.of([0])
+  for at in 0..@entries.size {
+    invariant @entries.size == (old @entries).size
+    invariant every done in 0..at {
+      given.has(@entries[done].id)
+        and @entries[done] == Entry { ..(old @entries)[done], id: @entries[done].id }
+    }
+
+    invariant every later in at..@entries.size {
+      @entries[later] == (old @entries)[later] and not given.has(unused[later])
+    }
+
+    invariant every done in 0..at {
+      every earlier in 0..done { @entries[earlier].id != @entries[done].id }
+    }
+
+    if given.has(@entries[at].id) { @entries[at].id = unused[at] }
+    given.add(@entries[at].id)
+  }
+}
+
+fn Notebook.unused_ids(self, count: Size) -> List<Int> {
+  lowest_unused(@entries.map(entry => entry.id) + @retired, count)
 }
 
 // The lowest numbers that no family has.
@@ -73,12 +125,28 @@ pub fn Notebook.unused_families(self, count: Size) -> List<Int> {
     every at in 0..later { result[at] < result[later] }
   }
 
-  used = Set.of(@entries.map(entry => entry.family))
-  var unused = List<Int>(), family = 1
+  lowest_unused(@entries.map(entry => entry.family), count)
+}
+
+fn lowest_unused(numbers: [Int], count: Size) -> List<Int> {
+  claim result.size == count
+  claim every number in result { number > 0 and not numbers.has(number) }
+  claim every later in 0..count {
+    every at in 0..later { result[at] < result[later] }
+  }
+
+  used = Set.of(numbers)
+  var unused = List<Int>(), number = 1
   while unused.size < count {
-    if not used.has(family) { unused.push(family) }
-    family += 1
+    if not used.has(number) { unused.push(number) }
+    number += 1
   }
 
   unused
+}
+
+pub spec fn have_own_ids(entries: [Entry]) -> Bool {
+  every later in 0..entries.size {
+    every at in 0..later { entries[at].id != entries[later].id }
+  }
 }

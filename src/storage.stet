@@ -30,23 +30,23 @@ fn create_if_missing(path: Path) {
 fn encode(notebook: Notebook) -> List<u8> { json.pretty(json.encode(notebook)).into_bytes() }
 
 fn decode(contents: [u8]) -> Notebook {
-  json.decode_saved<Notebook>(contents) catch e {
+  claim if succeeds { notebook.have_own_ids(result.entries) }
+
+  var decoded = json.decode_saved<Notebook>(contents) catch e {
     fail Failure { message: "the file isn't a tune notebook: {e}" }
   }
+
+  decoded.give_ids()
+  decoded
 }
 
 // Applies the change to what the file holds now, so tunes filed from another window are kept. If
 // the file has gone, `last_seen` may be the only copy of its tunes, so it's made again from those.
 // Returns the notebook as it was saved, and the entry that was filed or removed.
-pub fn save(path: Path, change: Change, last_seen: [Entry]) -> (Notebook, Entry) {
+pub fn save(path: Path, change: Change, last_seen: Notebook) -> (Notebook, Entry) {
   var saved: (Notebook, Entry)? = none
   io.update(path, wait: max_wait, contents => {
-    var current = if contents is some(bytes) {
-      decode(bytes)
-    } else {
-      Notebook { entries: last_seen }
-    }
-
+    var current = if contents is some(bytes) { decode(bytes) } else { copy last_seen }
     entry = current.apply(change)
     encoded = encode(current)
     saved = (current, entry)
@@ -77,7 +77,9 @@ pub fn save_all(path: Path, items: [Item]) -> (Notebook, List<Outcome>) {
         return copy bytes
       }
 
-      encode(Notebook { entries: ready.plan.entries })
+      var planned = Notebook { entries: ready.plan.entries, retired: ready.before.retired }
+      planned.give_ids()
+      encode(planned)
     }) catch e {
       match e {
         Unprepared(found) => prepared = prepare(found.contents, items)

@@ -29,7 +29,7 @@ const clear_field = "\x15"
 type Desk { app: App, session: ui.Session }
 
 fn Desk.new(tunes: [Tune] = []) -> Desk {
-  for saved in tunes { _ = storage.save("tunes.json", :add(saved), []) }
+  for saved in tunes { _ = storage.save("tunes.json", :add(saved), Notebook {}) }
   Desk { app: App.new("tunes.json", storage.open("tunes.json")), session: ui.Session.new((80, 24)) }
 }
 
