@@ -7,7 +7,7 @@ import ./drawn_tunes { DrawnTune }
 import ./library { Library }
 import ./notebook { Entry, Notebook }
 import ./pitch { Key }
-import ./session_tunes { joy_in_d, joy_in_g, kesh, kesh_in_a }
+import ./session_tunes { joy_altered, joy_in_d, joy_in_g, kesh, kesh_in_a }
 import ./storage
 import ./tune { Tune }
 
@@ -25,6 +25,7 @@ const open = "\x0f"
 const remove = "\x04"
 const transpose = "\x14"
 const clear_field = "\x15"
+const rub_out = "\x7f"
 
 type Desk { app: App, session: ui.Session }
 
@@ -497,6 +498,41 @@ test "the relative that she has chosen is the one that's offered, whatever anoth
   expect first.press("\t{down}").contains("Mary's Jig, in A")
   _ = second.press(each("", "{open}soldier{remove}y", "{open}kesh\r{file}k"))
   expect first.press(file).contains("File it as a variant of Mary's Jig")
+}
+
+const altered = Tune { ..joy_altered, title: "Altered" }
+const three_bars = Tune { title: "Mine", notes: "FG|AFDF AFDF|A2d2 d2cB|AFDF AFDF|" }
+
+// She has typed three bars that "Altered" and "Joy" share, and has chosen the second of those.
+fn desk_with_joy_chosen() -> Desk {
+  var desk = Desk([altered, joy_in_d])
+  expect desk.type_tune(three_bars).contains("Altered, in D")
+  expect desk.press("\t{down}{back_tab}").contains("Joy, in D")
+  desk
+}
+
+fn import_as(title: Str, notes: Str) {
+  _ = storage.save_all("tunes.json", book.read("X:1\nT:{title}\nK:D\n{notes}"))
+}
+
+test "her choice outlasts a rise to the top, an import, and another window's correction" {
+  var desk = desk_with_joy_chosen(), other = Desk()
+  match each("typing", "import", "correction") {
+    "typing" => _ = desk.press("G2E2 E2{rub_out.repeat(7)}")
+    "import" => {
+      _ = desk.press("G2E2 E2FG|AFDF AFDF|")
+      import_as("Other", desk.app.draft.tune.notes)
+    }
+    else => expect other.press("{open}joy\r % from Bob{file}s").contains("Saved.")
+  }
+
+  expect desk.press("{file}v").contains("Filed as a variant of Joy.") and filed().last() == "2 Mine"
+}
+
+test "if another window removes the one that she chose, the closest is offered" {
+  var desk = desk_with_joy_chosen(), other = Desk()
+  _ = other.press("{open}joy{remove}y")
+  expect desk.press(file).contains("File it as a variant of Altered")
 }
 
 test "typing doesn't read the file" {
