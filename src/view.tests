@@ -5,7 +5,7 @@ import ./book
 import ./draft { Draft }
 import ./drawn_tunes { DrawnTune }
 import ./library { Library }
-import ./notebook { Entry, Notebook }
+import ./notebook { Change, Entry, Notebook }
 import ./pitch { Key }
 import ./session_tunes { joy_altered, joy_in_d, joy_in_g, kesh, kesh_in_a }
 import ./storage
@@ -535,6 +535,22 @@ test "if another window removes the one that she chose, the closest is offered" 
   expect desk.press(file).contains("File it as a variant of Altered")
 }
 
+test "a tune that's filed after her choice was removed isn't taken for one of its family" {
+  var desk = desk_with_joy_chosen(), other = Desk()
+  _ = other.press("{open}joy{remove}y")
+  import_as("Other", joy_in_d.notes)
+  expect desk.press(file).contains("File it as a variant of Altered")
+}
+
+test "an arrow or a click in the list chooses a relative, even the one that was selected" {
+  var desk = Desk([altered, joy_in_d])
+  _ = desk.type_tune(three_bars)
+  click = "\x1b[<0;4;13M\x1b[<0;4;13m"
+  (keys, selected) = each(("\t", "Joy"), ("\t{up}", "Altered"), (click, "Altered"))
+  _ = desk.press("{keys}{back_tab}")
+  expect desk.press("G2E2 E2").contains("{selected}, in D") and desk.listed()[0] == joy_in_d
+}
+
 test "typing doesn't read the file" {
   var desk = desk_left_behind()
   expect desk.press(first_reel.notes).contains("No other tunes")
@@ -892,5 +908,90 @@ test "a correction or a removal touches just the tune that she filed, opened or 
 
     _ = desk.press(escape)
     expect filed() == model.map(tagged => "1 {tagged.title}")
+  }
+}
+
+// The keys have spaces between them. The last four are done by another window, to a row of the
+// file.
+table Happening  | keys: Str {
+  choose_next    | "\t \x1b[B \x1b[Z"
+  choose_earlier | "\t \x1b[A \x1b[Z"
+  pass_by        | "\t \x1b[Z"
+  end_as_joy     | "G 2 E 2 E 2 F G |"
+  end_as_altered | "F 2 D 2 D 2 F G |"
+  delete_a_bar   | "\x7f \x7f \x7f \x7f \x7f \x7f \x7f \x7f \x7f"
+  catch_up       | "\x0f \x1b"
+  file_it        | "\x13 n"
+  move_it        | "\x14 D \x1b[A"
+  remove_here    | "\x0f \x04 y \x1b"
+  start_again    | ""
+  corrected      | ""
+  removed        | ""
+  added          | ""
+  varied         | ""
+}
+
+// A title here is a name for the family, a space, and a name for the tune.
+fn family_name(filed: Tune) -> Str { filed.title.cut(' ').0 }
+
+fn change_elsewhere(happening: Happening, pick: Int, name: Str) {
+  entries = storage.load("tunes.json").entries
+  if entries.is_empty() { return }
+  entry = entries[pick % entries.size]
+  notes = [joy_in_d.notes, joy_altered.notes, three_bars.notes][pick % 3]
+  changed = Tune { title: "{family_name(entry.tune)} {name}", notes }
+  change: Change = match happening {
+    :corrected => :revise(entry, changed)
+    :removed => :remove(entry)
+    :added => :add(Tune { title: "{name} {name}", notes })
+    :varied => :add_variant(changed, entry)
+    else => return
+  }
+
+  _ = storage.save("tunes.json", change, Notebook {})
+}
+
+fn Desk.listed(self) -> List<Tune> {
+  @app.relatives.map(relative => @app.library.entries[relative.index].tune)
+}
+
+// What's left of her choice, in the ticket's words.
+fn Desk.surviving(self, chosen: Tune) -> Tune? {
+  if @listed().has(chosen) { return chosen }
+  if @app.library.entries.any(entry => entry.tune == chosen) { return none }
+  @listed().filter(other => family_name(other) == family_name(chosen)).first()
+}
+
+test "whatever happens, the selected relative is her choice, or else the closest" (
+  happenings: [(Happening, u8); 12],
+) {
+  var desk = Desk([Tune { ..joy_altered, title: "a a" }, Tune { ..joy_in_d, title: "b b" }])
+  change_elsewhere(:varied, each(1, 3), "c")
+  _ = desk.press("{new_tune}{three_bars.notes}\t{down}{back_tab}")
+  var chosen: Tune? = desk.listed()[1]
+  for step, (happening, pick) in happenings {
+    change_elsewhere(happening, pick, "{step}")
+    if happening is :file_it {
+      _ = desk.press("{back_tab.repeat(4)}{clear_field}{step} mine\r")
+    }
+
+    if happening is :start_again {
+      if desk.press(new_tune).contains("isn't filed") { _ = desk.press("y") }
+      _ = desk.press(three_bars.notes)
+      chosen = none
+    }
+
+    // With nothing listed, these keys might go elsewhere.
+    if desk.listed().is_empty() and happening is not :catch_up { continue }
+    for key in happening.keys.split(' ') {
+      if desk.session.focused_name() == "relatives" and (key == up or key == down) {
+        row = desk.app.selected + if key == up { -1 } else { 1 }
+        chosen = desk.listed()[row.clamp(0, desk.listed().size - 1)]
+      }
+
+      _ = desk.press(key)
+      chosen = if chosen is some(last) { desk.surviving(last) } else { none }
+      expect desk.app.shown?.entry.tune == (chosen else desk.listed().first())
+    }
   }
 }
