@@ -1,10 +1,7 @@
 # Notes
 
 ## Open questions about the spec
-- **Should two families that you've kept apart stay apart through an export?** If they share a title
-  and are relatives, an import would join them, and rule 10 forbids that. So the export gives the
-  later one the line `N:Starts a family`, and an import into an empty notebook obeys it. Any other
-  notebook joins them as usual, and so does a book that was exported before there was such a line.
+None.
 
 ## Rules that must always hold
 1. My note lengths are added exactly. Three notes of a triplet fill two, with nothing left over.
@@ -30,6 +27,7 @@
 14. The key that a setting is written in never changes which family it joins.
 15. Strangers are seldom shown, whatever their length.
 16. Correcting or removing a tune never changes another, even an identical one.
+17. A relative that I chose stays selected while it's listed, until I choose again or leave the tune.
 
 ## Other rules that a user would notice
 - The notation is everyday ABC, and a tune has one key and one meter. `|:|` is a plain bar line.
@@ -82,7 +80,10 @@
   its title. If it can't be saved, it's printed. A second Ctrl-C or signal doesn't cut that short.
 - A window also catches up when it files or removes a tune. It can't overwrite or remove a tune that
   another window has changed since. If that's the open tune, it then counts as unfiled.
-- After Ctrl-O or Ctrl-S has caught up, a relative that she had chosen is still the selected one.
+- An arrow or a click in the list of relatives is a choice, even of the one that was selected. Tab
+  isn't. Filing the draft or moving it with Ctrl-T keeps the choice.
+- The tune that stands in for a changed or removed choice becomes the choice. That's so even if this
+  window removed it. A key, meter or unit that's half typed empties the list, which ends the choice.
 - If the file is deleted or moved while a window is open, its next change writes all its tunes there
   again. If the file is replaced by another notebook, the window takes that one as it is.
 - A tune that's added or copied in the file by hand needs no id of its own. It's given one.

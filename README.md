@@ -28,6 +28,11 @@ Press Ctrl-N, and type the same tune a fourth higher. It's recognized in the thi
 | F1 | Explains the notation and the marks on the screen |
 | Ctrl-Q | Quits, after asking about a tune that isn't filed |
 
+The closest relative is selected, and Ctrl-S offers to file a variant of it. If you choose another in
+the list, it stays selected wherever it moves, until you choose again, or start or open a tune. If
+another window changes or removes it, the closest listed tune of its family takes its place. If
+there's none, or your typing takes it off the list, the choice ends.
+
 Several windows can share one file. A window catches up with the others' new tunes, corrections and
 removals at Ctrl-N, Ctrl-O and Ctrl-S. Typing doesn't look at the file, so a tune that another window
 has just filed isn't recognized until you press one of those. If the file is missing or can't be
@@ -206,6 +211,8 @@ Each rule below is proved, apart from what it says is only tested.
   from the file has an id of its own, and the change touches the one that it names, however many are
   identical. That the screen names the tune that you chose, and that a removed tune's id is never
   given to another, are only tested.
+- **Choosing.** If a search lists the relative that you chose, that's the one selected. What counts
+  as choosing, what ends a choice, and which tune stands in for it are only tested.
 - **Catching up.** It never changes the draft, and never writes a file. Which tunes the window then
   has is only tested.
 - **Importing.** An import keeps every tune that you had, and adds just those that have a `K:` line

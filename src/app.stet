@@ -33,7 +33,8 @@ pub type Dialog =
 // A line or two for her to read, which stays until the next key.
 pub data Notice { text: Text, is_warning: Bool = false }
 
-// `opened` is the entry that the draft was opened from, or was last filed as.
+// `opened` is the entry that the draft was opened from, or was last filed as. `chosen` is the
+// relative that she picked, and while there is one, it's the `selected` row.
 pub type App {
   path: Path,
   pub readonly library: Frozen<Library>,
@@ -45,6 +46,7 @@ pub type App {
   pub notice: Notice? = none,
   pub readonly has_quit: Bool = false,
   pub readonly relatives: Frozen<List<Relative>> = Frozen.of([]),
+  chosen: Entry? = none,
   pub readonly selected: Size = 0,
   pub readonly shown: Frozen<Shown>? = none,
 }
@@ -62,18 +64,42 @@ pub fn App.refresh(edit self) {
   if @draft.intervals() == before { @compare() } else { @search() }
 }
 
-// The closest relative is selected, unless she has chosen another and that's still a relative.
+// Call this whenever the draft's intervals or the library have changed. With no choice, the closest
+// relative is selected.
 fn App.search(edit self) {
-  chosen = if @selected > 0 { some(@relatives[@selected].index) } else { none }
+  // If her choice is listed, it's selected, and it's still her choice.
+  claim if (old self).chosen is some(entry) {
+    if @relatives.any(relative => @library.entries.get(relative.index) == entry) {
+      @chosen == entry
+        and @relatives.get(@selected) is some(relative)
+        and @library.entries.get(relative.index) == entry
+    }
+  }
+
   itself = if @opened is some(entry) { @library.entries.find(entry) } else { none }
   found = @library.relatives(@draft.intervals())
   @relatives = Frozen.of(found.filter(relative => itself != relative.index))
-  @selected = @relatives.find_where(relative => chosen == relative.index) else 0
+  if @chosen is some(entry) and row_for(entry, @relatives, @library.entries) is some(row) {
+    return @choose(row)
+  }
+
+  @chosen = none
+  @selected = 0
   @compare()
 }
 
-pub fn App.select(edit self, row: Size) {
-  if row == @selected { return }
+// Where her choice is listed now. If it's been changed or removed, the closest of its family stands
+// in for it.
+fn row_for(chosen: Entry, relatives: [Relative], entries: [Entry]) -> Size? {
+  if entries.has(chosen) {
+    relatives.find_where(relative => entries[relative.index] == chosen)
+  } else {
+    relatives.find_where(relative => entries[relative.index].family == chosen.family)
+  }
+}
+
+pub fn App.choose(edit self, row: Size) {
+  @chosen = @library.entries[@relatives[row].index]
   @selected = row
   @compare()
 }
@@ -112,7 +138,7 @@ pub fn App.file(edit self, change: Change) {
     @notice = Notice { text }
   }
 
-  @search_afresh()
+  @search()
 }
 
 pub fn App.browse(edit self, purpose: Purpose) {
@@ -123,7 +149,7 @@ pub fn App.browse(edit self, purpose: Purpose) {
 pub fn App.remove(edit self, entry: Entry) {
   @dialog = :collection(:open)
   if @save(:remove(entry)) is not none { @notice = Notice { text: summary(:remove(entry)) } }
-  @search_afresh()
+  @search()
 }
 
 fn summary(change: Change) -> Text {
@@ -159,23 +185,14 @@ pub fn App.catch_up(edit self) {
   // date, it can't miss a change.
   notebook = storage.load(@path) catch _ { return }
   if notebook.entries == @library.entries { return }
-
-  // The tunes may have moved, so a relative that she has chosen is found again by what it holds.
-  chosen = if @selected > 0 { @shown?.entry } else { none }
   @adopt(notebook)
-  @search_afresh()
-  @select(@relatives.find_where(relative => chosen == @library.entries[relative.index]) else 0)
+  @search()
 }
 
 // If the open tune has been removed or replaced, it stays in the editor, but isn't filed.
 fn App.adopt(edit self, notebook: Notebook) {
   @library = Frozen.of(Library.new(notebook))
   if @opened is some(entry) and not notebook.entries.has(entry) { @opened = none }
-}
-
-fn App.search_afresh(edit self) {
-  @selected = 0
-  @search()
 }
 
 pub fn App.start_moving(edit self) {
@@ -217,5 +234,6 @@ pub fn App.leave(edit self, departure: Departure) {
 fn App.start_draft(edit self, typed: Tune, opened: Entry?) {
   @draft = Draft.new(typed)
   @opened = opened
-  @search_afresh()
+  @chosen = none
+  @search()
 }

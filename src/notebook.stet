@@ -6,8 +6,9 @@ import ./tune { Tune }
 // and is 0 until the tune has been given one.
 pub data Entry { id: Int = 0, family: Int, tune: Tune }
 
-// The entries are in the order that they were filed. `retired` has the ids of those that have been
-// removed. Another window may still know a tune by one, so they're never given again.
+// The entries are in the order that they were filed. `retired` has the ids and families of those
+// that have been removed. Another window may still know a tune or a family by one of those numbers,
+// so they're never given again.
 pub data Notebook { entries: List<Entry> = [], retired: List<Int> = [] }
 
 pub Notebook is Json { is_saved = true }
@@ -66,6 +67,7 @@ pub fn Notebook.apply(edit self, change: Change) -> Entry {
     :remove(seen) => {
       removed = @entries.remove(@position_of(seen))
       @retired.push_unique(removed.id)
+      @retired.push_unique(removed.family)
       removed
     }
   }
@@ -114,7 +116,7 @@ fn Notebook.unused_ids(self, count: Size) -> List<Int> {
   lowest_unused(@entries.map(entry => entry.id) + @retired, count)
 }
 
-// The lowest numbers that no family has.
+// The lowest numbers that no family has, or has had.
 pub fn Notebook.unused_families(self, count: Size) -> List<Int> {
   claim result.size == count
   claim every number in result {
@@ -125,7 +127,7 @@ pub fn Notebook.unused_families(self, count: Size) -> List<Int> {
     every at in 0..later { result[at] < result[later] }
   }
 
-  lowest_unused(@entries.map(entry => entry.family), count)
+  lowest_unused(@entries.map(entry => entry.family) + @retired, count)
 }
 
 fn lowest_unused(numbers: [Int], count: Size) -> List<Int> {

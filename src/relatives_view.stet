@@ -24,12 +24,26 @@ pub fn show(edit app: App) {
 fn relative_list(edit app: App) {
   if app.relatives.is_empty() { return ui.text(why_none(app), style: styles.muted) }
 
+  // An arrow or a click that leaves the selection where it was is a choice too.
+  ui.intercept_keys(event => {
+    is_arrow = event is :key(:up | :down | :page_up | :page_down | :home | :end, _)
+    if is_arrow and app.dialog is none and ui.has_focus("relatives") { app.choose(app.selected) }
+    false
+  })
+
   typed_count = app.draft.intervals().size
-  app.select(ui.list("relatives", app.relatives.size, app.selected, row => ui.row(gap: 1, () => {
+  var clicked: Size? = none
+  moved_to = ui.list("relatives", app.relatives.size, app.selected, row => ui.row(gap: 1, () => {
     relative = app.relatives[row]
     ui.label(app.library.entries[relative.index].tune.title, width: :fill)
     ui.label("{relative.same}/{typed_count}")
-  })))
+    ui.on_event(event => {
+      if event is :mouse(mouse) and mouse.act is :press(:left) { clicked = row }
+      false
+    })
+  }))
+
+  if moved_to != app.selected or clicked == moved_to { app.choose(moved_to) }
 }
 
 fn why_none(app: App) -> Text {
