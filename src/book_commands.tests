@@ -206,6 +206,18 @@ test "settings that she has kept apart come back apart, but only in an empty not
   })
 }
 
+test "books that each start with a byte order mark can be joined" with scenarios {
+  first = "\u{feff}X:1\n{entered("One", joy_in_d)}"
+  second = "\u{feff}X:1\n{entered("Two", morrisons)}\nX:2\n{entered("Three", kesh)}"
+  between = each("\n", "")
+  with_books(() => {
+    write_file("joined.abc", "{first}{between}{second}")
+    expect run_command("tunes.json --import joined.abc")
+      == printed(["Added: One", "Added: Two", "Added: Three", "3 added, 0 skipped."])
+    expect saved_notebook().entries.all(entry => not entry.tune.notes.contains("\u{feff}"))
+  })
+}
+
 test "a title can't send commands to the terminal" with scenarios {
   with_books(() => {
     write_file("odd.abc", "X:1\nT:A\x1b[2J")
