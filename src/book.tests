@@ -34,6 +34,22 @@ test "a book is UTF-8 or else Latin-1, and may start with a byte order mark" {
   expect read(contents).map(item => item.tune) == [Tune { title: "Sí Bheag", notes: "de|\nf8|" }]
 }
 
+// An empty book may be just a mark, so joining can put several in a row.
+test "marks at the start of any lines of a UTF-8 book change nothing" (counts: [u8; 32]) {
+  line_end = each("\n", "\r\n")
+  var marked = ""
+  for at, line in mixed_book.lines() {
+    marked += "{"\u{feff}".repeat(counts[at] % 3)}{line}{line_end}"
+  }
+
+  expect read(marked) == read(mixed_book)
+}
+
+test "the mark's bytes are kept inside a line, and are letters in a Latin-1 book" {
+  expect tunes("X:1\nK:D\nA4\u{feff}B4|")[0].notes == "A4\u{feff}B4|"
+  expect read(concat(["X:1\nT:S", [0xed], "\nK:D\n\u{feff}A8|"]))[0].tune.notes == "ï»¿A8|"
+}
+
 test "text outside the tunes is ignored" {
   expect tunes("M:6/8\nX:1\nK:D\nA8|\n \t\nB8|\nT:Stray\nX:\nK:D\nX:|").map(found => found.notes)
     == ["A8|", "X:|"]
@@ -171,6 +187,8 @@ table Line       | text: Str {
   title          | "T:Another"
   key            | "K:Bb"
   hidden_key     | "\u{feff}K:F"
+  hidden_number  | "\u{feff}X:1"
+  hidden_blank   | "\u{feff}"
   meter          | "M:3/4"
   unit           | "L:1/4"
   number         | "X:1"
@@ -220,4 +238,10 @@ test "so does one with any text in it" (first: Tune, notes: Text, is_variant: Bo
   title = if first.title.is_blank() { "Untitled" } else { first.title.trim().replace("\n", " ") }
   expect seen_in(through_a_book(library_of(entries)))
     == seen_in(library_of(entries)).map(seen => Seen { ..seen, title })
+}
+
+test "a tune with a mark at the start of a line is already filed when its export comes back" {
+  entries = [Entry { family: 1, tune: Tune { title: "One", notes: "A8|\n\u{feff}X:1\nT:Two" } }]
+  back = importing.plan(Notebook { entries }, read(write(library_of(entries))))
+  expect back.outcomes == [:already_filed]
 }
