@@ -115,6 +115,8 @@ None.
 - An export's header stops before a `K:` or `N:Starts a family` line in the notes, and before an
   `N:Variant of` line that would put the tune in another family. Those go after the tune's own `K:`,
   to keep rule 10.
+- An export puts a space before a line of notes that starts with a byte order mark, to keep rule 10.
+  That one space doesn't make it a different tune.
 - A header's first `N:Starts a family` line is dropped, even where it isn't obeyed. An `N:Variant of`
   line outranks it.
 - Giving both `--import` and `--export` fails with 1. Other mistakes in the command line give 2.

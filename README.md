@@ -46,8 +46,9 @@ Use one at a time. Neither opens the screen. If one fails, it says why, exits wi
 nothing.
 
 ### Importing
-The book is UTF-8, or else Latin-1, with either kind of line end. A tune runs from an `X:` line to a
-blank line or the next `X:`, and other text is ignored. A book with no tunes is refused.
+The book is UTF-8, or else Latin-1, with either kind of line end. In UTF-8, a byte order mark at the
+start of any line is ignored, so books can be joined. A tune runs from an `X:` line to a blank line or
+the next `X:`, and other text is ignored. A book with no tunes is refused.
 
 A tune's header ends with its first `K:`. The first `T:`, `M:`, `L:` and `K:` there give its title,
 meter, unit and key, trimmed and without comments. In those, `\%` is a percent sign. A missing or

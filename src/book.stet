@@ -12,17 +12,35 @@ pub data Item { tune: Tune, has_key: Bool, original: Size? = none, is_apart: Boo
 
 const variant_prefix = "Variant of X:"
 const apart_note = "Starts a family"
+const byte_order_mark = "\u{feff}"
 
 pub fn read(contents: [u8]) -> List<Item> {
-  bytes = contents.strip_prefix("\u{feff}") else contents
-  text = Text(bytes.utf8() else Text.from_latin1(bytes))
   var items = List<Item>(), positions = Map<Int, Size>()
-  for lines in tunes_in(text.lines()) {
+  for lines in tunes_in(decoded(contents).lines()) {
     items.push(item_of(lines[1..], positions))
     if value_of(lines[0]).parse_digits(10) is some(number) { positions[number] = items.size - 1 }
   }
 
   items
+}
+
+// Books that have been joined may each have started with a byte order mark.
+fn decoded(contents: [u8]) -> Text {
+  bytes = contents.strip_prefix(byte_order_mark) else contents
+  text = bytes.utf8() else return Text.from_latin1(bytes)
+  text.split('\n').map(line => without_marks(line)).join("\n")
+}
+
+fn without_marks(line: Str) -> Str {
+  var rest = line
+  while rest.strip_prefix(byte_order_mark) is some(after) { rest = after }
+  rest
+}
+
+// A line of notes that starts with the mark gets a space first, or it would read back without it,
+// perhaps as an X: or K: line.
+pub fn shielded(line: Str) -> Text {
+  if line.starts_with(byte_order_mark) { " {line}" } else { line }
 }
 
 // The lines of each tune, starting with its X: line.
@@ -130,7 +148,7 @@ fn written(filed: Tune, number: Int, head: Int, is_apart: Bool) -> Text {
   if is_apart { lines.push("N:{apart_note}") }
   notes = filed.notes.split('\n')
     .filter(line => not line.is_blank())
-    .map(line => "{if starts_tune(line) { "%" } else { "" }}{line.trim_suffix("\r")}")
+    .map(line => "{if starts_tune(line) { "%" } else { "" }}{shielded(line.trim_suffix("\r"))}")
   opening = notes.find_where(line => not fits_header(line, number, head)) else notes.size
   lines += notes[..opening] + [header_line("K", filed.key)] + notes[opening..]
   lines.join("\n") + "\n"

@@ -98,7 +98,7 @@ fn tidied(typed: Tune) -> Tune {
     unit: typed.unit.trim(),
     notes: typed.notes.split('\n')
       .filter(line => not line.is_blank())
-      .map(line => line.trim_end())
+      .map(line => book.shielded(line.trim_end()))
       .join("\n"),
   }
 }
