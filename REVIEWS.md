@@ -1,4 +1,5 @@
 # Reviews
+Bugs 1 to 5 have been mended. The owner has settled the questions below: the program stays as it is.
 
 ## 2027-01-08, at 6d58053
 I ran the built program, with its screen in a terminal. I tried the bugs and gaps below, and these,
