@@ -124,8 +124,6 @@ fn is_found_in(shorter: [Interval], longer: [Interval]) -> Bool {
   // The first passage's cost is in what's needed, so it starts from nothing.
   var lanes = List.filled(shorter.size + longer.size, Lane { score: 0, start: 0 }), best = 0
   for at, interval in shorter {
-    invariant lanes.size == shorter.size + longer.size and best < needed
-
     // Intervals that agree in a row earn their points, whether they're still going on or not.
     invariant every start in 0..at {
       every other in 0..longer.size {

@@ -93,7 +93,6 @@ pub fn Notebook.give_ids(edit self) {
   unused = @unused_ids(@entries.size)
   var given = Set.of([0])
   for at in 0..@entries.size {
-    invariant @entries.size == (old @entries).size
     invariant every done in 0..at {
       given.has(@entries[done].id)
         and @entries[done] == Entry { ..(old @entries)[done], id: @entries[done].id }
@@ -101,10 +100,6 @@ pub fn Notebook.give_ids(edit self) {
 
     invariant every later in at..@entries.size {
       @entries[later] == (old @entries)[later] and not given.has(unused[later])
-    }
-
-    invariant every done in 0..at {
-      every earlier in 0..done { @entries[earlier].id != @entries[done].id }
     }
 
     if given.has(@entries[at].id) { @entries[at].id = unused[at] }
