@@ -83,7 +83,7 @@ None.
 - An arrow or a click in the list of relatives is a choice, even of the one that was selected. Tab
   isn't. Filing the draft or moving it with Ctrl-T keeps the choice.
 - The tune that stands in for a changed or removed choice becomes the choice. That's so even if this
-  window removed it. A key, meter or unit that's half typed empties the list, which ends the choice.
+  window removed it. A key, meter or unit that can't be read empties the list, so the choice ends.
 - If the file is deleted or moved while a window is open, its next change writes all its tunes there
   again. If the file is replaced by another notebook, the window takes that one as it is.
 - A tune that's added or copied in the file by hand needs no id of its own. It's given one.
