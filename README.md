@@ -159,7 +159,9 @@ Likeness is still a guess. Of 100,000 pairs of reels with random notes, this man
 | 8 bars | 8 | 4 | 1 |
 | 16 bars or more | 0 | 0 | 0 |
 
-So a few bars will list some strangers in a large collection, until you type more. Against a tune of
+In a waltz, eight bars are only seven intervals, so one shared part may not be enough in a long one.
+
+A few bars will list some strangers in a large collection, until you type more. Against a tune of
 1,000 bars, three bars match about one time in 25. Real tunes are more alike than random ones. Among
 the tests' 12 session tunes, no whole tune finds another, but one pair of the 66 does when both have
 their repeats written out. One tune's first four bars find a stranger too.
