@@ -1,8 +1,6 @@
-import ./meter { Meter, Signature }
 import ./notation
 import ./rhythm
-
-const reel = Meter { signature: Signature { count: 4, value: :quarter }, unit: :eighth }
+import ./session_tunes { reel }
 
 fn bars_of(text: Str) -> List<Bar> {
   rhythm.read(notation.read(text).tokens.map(token => token.symbol), reel).bars

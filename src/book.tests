@@ -233,8 +233,7 @@ test "so does one with any text in it" (first: Tune, notes: Text, is_variant: Bo
     Entry { family: if is_variant { 1 } else { 2 }, tune: Tune { title: first.title, notes } },
   ]
 
-  // A header line can't have a line break, and the ticket says to trim it and fill in a blank
-  // title.
+  // A header line can't have a line break, and an import trims a title and fills in a blank one.
   title = if first.title.is_blank() { "Untitled" } else { first.title.trim().replace("\n", " ") }
   expect seen_in(through_a_book(library_of(entries)))
     == seen_in(library_of(entries)).map(seen => Seen { ..seen, title })

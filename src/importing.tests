@@ -1,4 +1,4 @@
-import ./session_tunes { kesh, kesh_in_a, soldiers_joy }
+import ./session_tunes { cooleys, kesh, kesh_in_a, soldiers_joy }
 
 fn notebook_of(tunes: [Tune]) -> Notebook {
   var made = Notebook {}
@@ -79,7 +79,7 @@ test "an added tune's line has its mistakes, and then its closest relative" {
   before = Library.new(notebook_of([soldiers_joy, kesh_in_a, kesh]))
   expect report_line(before, Tune { ..kesh, title: "Mine", notes: "{kesh.notes}??" }, :added)
     == "Added: Mine (2 mistakes, like The Kesh)"
-  expect report_line(before, session_tunes.others[0], :added) == "Added: Cooley's"
+  expect report_line(before, cooleys, :added) == "Added: Cooley's"
 }
 
 test "it has the mark that Ctrl-O will give the tune" {

@@ -3,13 +3,13 @@ import ./session_tunes { cooleys, kesh, kesh_in_a, morrisons, written_out }
 import ./tune { Tune }
 
 fn titles_found(typed: Tune) -> List<Text> {
-  saved = session_tunes.all()
+  saved = session_tunes.all
   found = relatives(typed.read().intervals, saved.map(each => each.read().intervals))
   found.map(relative => saved[relative.index].title)
 }
 
 test "each session tune has no mistakes, and finds only itself" {
-  for typed in session_tunes.all() {
+  for typed in session_tunes.all {
     expect typed.read().remarks.is_empty()
     expect titles_found(typed) == [typed.title]
   }
@@ -214,9 +214,9 @@ fn intervals_as(form: Form, played: Tune) -> List<Interval> {
 // passage when they're written out, and that's two of these 132 pairings.
 test "session tunes find themselves in any form, and seldom one another" {
   (typed_form, saved_form) = (each(Form.all), each(Form.all))
-  saved = session_tunes.all().map(played => intervals_as(saved_form, played))
+  saved = session_tunes.all.map(played => intervals_as(saved_form, played))
   var strangers = 0
-  for index, played in session_tunes.all() {
+  for index, played in session_tunes.all {
     found = relatives(intervals_as(typed_form, played), saved)
     expect found.any(relative => relative.index == index)
     strangers += found.size - 1

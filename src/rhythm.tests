@@ -1,8 +1,6 @@
 import ./meter { Signature }
 import ./notation
-
-const reel = Meter { signature: Signature { count: 4, value: :quarter }, unit: :eighth }
-const jig = Meter { signature: Signature { count: 6, value: :eighth }, unit: :eighth }
+import ./session_tunes { jig, reel }
 
 fn rhythm_of(text: Str, meter: Meter = reel) -> Rhythm {
   read(notation.read(text).tokens.map(token => token.symbol), meter)

@@ -1,5 +1,9 @@
-// Traditional tunes for the tests, in ordinary session settings.
+// Traditional tunes for the tests, in ordinary session settings, and their two commonest meters.
+import ./meter { Meter, Signature }
 import ./tune { Tune }
+
+pub const reel = Meter { signature: Signature { count: 4, value: :quarter }, unit: :eighth }
+pub const jig = Meter { signature: Signature { count: 6, value: :eighth }, unit: :eighth }
 
 pub const kesh = Tune {
   title: "The Kesh",
@@ -30,15 +34,29 @@ pub const soldiers_joy = Tune {
     """,
 }
 
-pub const others: List<Tune> = [
-  Tune {
-    title: "Cooley's",
-    key: "Edor",
-    notes: """
-      |:D2|EBBA B2EB|B2AB dBAG|FDAD BDAD|FDAD dAFD|EBBA B2EB|B2AB defg|afec dBAF|DEFD E2:|
-      |:gf|eBB2 efge|eBB2 gedB|A2FA DAFA|A2FA defg|eBB2 eBgB|eBB2 defg|afec dBAF|DEFD E2:|
-      """,
-  },
+pub const cooleys = Tune {
+  title: "Cooley's",
+  key: "Edor",
+  notes: """
+    |:D2|EBBA B2EB|B2AB dBAG|FDAD BDAD|FDAD dAFD|EBBA B2EB|B2AB defg|afec dBAF|DEFD E2:|
+    |:gf|eBB2 efge|eBB2 gedB|A2FA DAFA|A2FA defg|eBB2 eBgB|eBB2 defg|afec dBAF|DEFD E2:|
+    """,
+}
+
+pub const morrisons = Tune {
+  title: "Morrison's",
+  key: "Edor",
+  meter: "6/8",
+  notes: """
+    |:E3 B3|EBE AFD|EDE B3|dcB AFD|E3 B3|EBE AFD|G3 FGA|dAG FED:|
+    Bee fee|aee fee|Bee fee|a2g fed|Bee fee|aee fee|gfe d2A|BAG FGA|]
+    """,
+}
+
+pub const all: List<Tune> = [
+  kesh,
+  soldiers_joy,
+  cooleys,
   Tune {
     title: "Drowsy Maggie",
     key: "Edor",
@@ -54,15 +72,7 @@ pub const others: List<Tune> = [
       |:fa(3aaa bafa|gfed Bdde|fa(3aaa bafa|gfed (3BdB Ad|fa(3aaa bafa|gfed Bdef|gage fgfe|dfed B2Ad:|
       """,
   },
-  Tune {
-    title: "Morrison's",
-    key: "Edor",
-    meter: "6/8",
-    notes: """
-      |:E3 B3|EBE AFD|EDE B3|dcB AFD|E3 B3|EBE AFD|G3 FGA|dAG FED:|
-      Bee fee|aee fee|Bee fee|a2g fed|Bee fee|aee fee|gfe d2A|BAG FGA|]
-      """,
-  },
+  morrisons,
   Tune {
     title: "The Swallowtail",
     key: "Edor",
@@ -114,11 +124,6 @@ pub const others: List<Tune> = [
       """,
   },
 ]
-
-pub fn all() -> List<Tune> { [kesh, soldiers_joy] + others }
-
-pub const cooleys = others[0]
-pub const morrisons = others[3]
 
 // Each of its lines twice over, in place of repeat signs.
 pub fn written_out(tune: Tune) -> Tune {

@@ -78,7 +78,7 @@ test "grace notes between any two symbols change no count and no interval" (
 
 test "the session tunes have the same intervals in every key" {
   target = Key { letter: each(Letter.all), alteration: each(-1, 0, 1), mode: :major }
-  for typed in session_tunes.all() {
+  for typed in session_tunes.all {
     expect moved(typed, target, :nearest).read().intervals == typed.read().intervals
   }
 }

@@ -121,7 +121,7 @@ test "changing the meter counts the bars again" {
 }
 
 test "a tune in another key is recognized while it's typed" {
-  var desk = Desk(session_tunes.all())
+  var desk = Desk(session_tunes.all)
   desk.type_heading(kesh_in_a)
   expect desk.press("E|:A3 ABc|B3 Bce|").contains("Relatives appear")
   screen = desk.press("fee aee|fec BcB|A3 ABc|BcB Bce|")
@@ -379,7 +379,7 @@ test "once it's filed, she isn't asked" {
 }
 
 test "a saved tune is found by its title, opened and corrected" {
-  var desk = Desk(session_tunes.all())
+  var desk = Desk(session_tunes.all)
   expect desk.press(open).contains("Cooley's")
   expect not desk.press("KESH").contains("Cooley's")
   screen = desk.press("\r")
@@ -553,40 +553,38 @@ test "an arrow or a click in the list chooses a relative, even the one that was 
 
 test "typing doesn't read the file" {
   var desk = desk_left_behind()
-  expect desk.press(first_reel.notes).contains("No other tunes")
+  expect desk.press(joy_in_d.notes).contains("No other tunes")
 }
 
-const first_reel = Tune { title: "First", notes: "FG|AFDF AFDF|A2d2 d2cB|AFDF AFDF|G2E2 E2|]" }
-
-// Opens a window on an empty notebook, in which another window then files "First".
+// Opens a window on an empty notebook, in which another window then files "Joy".
 fn desk_left_behind() -> Desk {
   var first = Desk(), second = Desk()
-  _ = first.type_tune(first_reel)
+  _ = first.type_tune(joy_in_d)
   expect first.press("{file}n").contains("Filed as a new tune.")
   second
 }
 
 test "Ctrl-S offers to file a variant of a tune that another window has filed" {
   var desk = desk_left_behind()
-  _ = desk.type_tune(Tune { ..first_reel, title: "Second" })
-  expect desk.press(file).contains("File it as a variant of First")
+  _ = desk.type_tune(Tune { ..joy_in_d, title: "Second" })
+  expect desk.press(file).contains("File it as a variant of Joy")
   _ = desk.press("v")
-  expect filed() == ["1 First", "1 Second"]
+  expect filed() == ["1 Joy", "1 Second"]
 }
 
 test "after Ctrl-N, a tune that another window has filed is shown as she types it" {
   var desk = desk_left_behind()
-  expect desk.press("{new_tune}{first_reel.notes}").contains("First, in D")
+  expect desk.press("{new_tune}{joy_in_d.notes}").contains("Joy, in D")
 }
 
 test "Ctrl-O lists a tune that another window has filed" {
   var desk = desk_left_behind()
-  expect desk.press(open).contains("First")
+  expect desk.press(open).contains("Joy")
 }
 
 test "Ctrl-O lists the tunes of an import, and filing keeps them" {
-  var desk = Desk([first_reel])
-  _ = storage.save_all("tunes.json", book.read("X:1\nT:Second\nK:D\n{first_reel.notes}"))
+  var desk = Desk([joy_in_d])
+  _ = storage.save_all("tunes.json", book.read("X:1\nT:Second\nK:D\n{joy_in_d.notes}"))
   screen = desk.press(open)
   expect screen.contains("Second") and not screen.contains("a variant of")
 
@@ -594,7 +592,7 @@ test "Ctrl-O lists the tunes of an import, and filing keeps them" {
   _ = desk.press("A8|{file}Third{file}")
   _ = storage.save_all("tunes.json", book.read("X:1\nT:Fourth\nK:D"))
   _ = desk.press("n")
-  expect filed() == ["1 First", "2 Second", "3 Fourth", "4 Third"]
+  expect filed() == ["1 Joy", "2 Second", "3 Fourth", "4 Third"]
 }
 
 test "Ctrl-O lists another setting as a variant, under its own title" {
@@ -617,13 +615,13 @@ test "an imported tune opens as it was filed, whatever characters it has" {
 }
 
 test "a window keeps its tunes and its draft if the file is missing or isn't a notebook" {
-  var desk = Desk([first_reel])
+  var desk = Desk([joy_in_d])
   _ = desk.press("GABc")
   is_missing = each(true, false)
   _ = Fs.files.swap_remove("tunes.json")
   if not is_missing { Fs.files["tunes.json"] = copy "not a notebook".bytes }
   before = copy Fs.files
-  expect desk.press(open).contains("First") and desk.app.draft.tune.notes == "GABc"
+  expect desk.press(open).contains("Joy") and desk.app.draft.tune.notes == "GABc"
   expect Fs.files == before
 }
 
@@ -710,9 +708,9 @@ test "all of the help fits on a small screen" {
 }
 
 test "the preview starts after the opening information" {
-  var desk = Desk([Tune { ..first_reel, notes: "R:reel\nS:Ed\nZ:me\n{first_reel.notes}" }])
+  var desk = Desk([Tune { ..joy_in_d, notes: "R:reel\nS:Ed\nZ:me\n{joy_in_d.notes}" }])
   screen = desk.press(open)
-  expect screen.contains(first_reel.notes) and not screen.contains("Z:me")
+  expect screen.contains(joy_in_d.notes) and not screen.contains("Z:me")
 }
 
 table Action | keys: Str {
@@ -955,7 +953,8 @@ fn Desk.listed(self) -> List<Tune> {
   @app.relatives.map(relative => @app.library.entries[relative.index].tune)
 }
 
-// What's left of her choice, in the ticket's words.
+// Her choice stays while it's listed. If it's been changed or removed, the closest listed tune of
+// its family takes its place.
 fn Desk.surviving(self, chosen: Tune) -> Tune? {
   if @listed().has(chosen) { return chosen }
   if @app.library.entries.any(entry => entry.tune == chosen) { return none }
