@@ -6,6 +6,7 @@ import server/scenarios {
 import ./library { Library }
 import ./main
 import ./notebook { Notebook }
+import ./samples { book_of, entered, heads, notebook_of }
 import ./session_tunes {
   cooleys, joy_altered, joy_in_d, joy_in_g, kesh, mixed_book, morrisons, stranger, written_out,
 }
@@ -64,32 +65,15 @@ test "a book's tunes aren't said to be like one another" with scenarios {
   })
 }
 
-// A tune's lines in a book, after its X: line.
-fn entered(title: Str, melody: Tune, header: Str = "") -> Text {
-  "T:{title}\nM:{melody.meter}\n{header}K:{melody.key}\n{melody.notes}\n"
-}
-
 fn import_tunes(tunes: [Text]) -> CommandResult {
-  var text = ""
-  for at, lines in tunes { text += "X:{at + 1}\n{lines}\n" }
-  write_file("settings.abc", text)
+  write_file("settings.abc", book_of(tunes))
   run_command("tunes.json --import settings.abc")
 }
 
-fn file_as_new(tunes: [Tune]) {
-  var made = Notebook {}
-  for filed in tunes { _ = made.apply(:add(filed)) }
-  write_file("tunes.json", json.encode(made))
-}
+fn file_as_new(tunes: [Tune]) { write_file("tunes.json", json.encode(notebook_of(tunes))) }
 
 fn saved_notebook(path: Str = "tunes.json") -> Notebook {
   json.decode_saved<Notebook>(read_file(path) else panic("it was made"))
-}
-
-// For each tune in the order of filing, the position of its family's head.
-fn heads(path: Str = "tunes.json") -> List<Size> {
-  entries = saved_notebook(path).entries
-  entries.filter_map(entry => entries.find_where(other => other.family == entry.family))
 }
 
 test "a book's settings of one tune make one family, and are then already filed" with scenarios {
@@ -107,7 +91,7 @@ test "a book's settings of one tune make one family, and are then already filed"
       "Added: Payday",
       "4 added, 0 skipped.",
     ])
-    expect heads() == [0, 0, 2, 3]
+    expect heads(saved_notebook().entries) == [0, 0, 2, 3]
 
     saved = read_file("tunes.json")
     expect import_tunes(tunes).stdout.ends_with("\n0 added, 4 skipped.\n")
@@ -123,7 +107,7 @@ fn expect_namesakes(tunes: [Tune], are_relatives: Bool) {
       if are_relatives { "Added: Gan Ainm (another setting)" } else { "Added: Gan Ainm" },
       "2 added, 0 skipped.",
     ])
-    expect heads() == if are_relatives { [0, 0] } else { [0, 1] }
+    expect heads(saved_notebook().entries) == if are_relatives { [0, 0] } else { [0, 1] }
 
     filed = Library.new(saved_notebook())
     for melody in tunes {
@@ -155,7 +139,7 @@ test "a setting's variants follow it into the family that she had" with scenario
         "Added: Payday",
         "2 added, 0 skipped.",
       ])
-    expect heads() == [0, 0, 0]
+    expect heads(saved_notebook().entries) == [0, 0, 0]
   })
 }
 
@@ -164,7 +148,7 @@ test "an untitled tune is only like another" with scenarios {
     file_as_new([Tune { ..joy_in_d, title: "Untitled" }])
     expect import_tunes(["K:G\n{joy_in_g.notes}\n"])
       == printed(["Added: Untitled (like Untitled)", "1 added, 0 skipped."])
-    expect heads() == [0, 1]
+    expect heads(saved_notebook().entries) == [0, 1]
   })
 }
 
@@ -175,7 +159,7 @@ test "a line that names an original decides the family by itself" with scenarios
       entered("Joy", joy_in_d),
       entered("Joy", joy_in_g, "N:Variant of X:1\n"),
     ]) == printed(["Added: Cooley's", "Added: Joy", "Added: Joy", "3 added, 0 skipped."])
-    expect heads() == [0, 1, 0]
+    expect heads(saved_notebook().entries) == [0, 1, 0]
   })
 }
 
@@ -185,7 +169,7 @@ test "a setting joins the closest of her tunes with its title" with scenarios {
     file_as_new(if has_closer { [joy_altered, joy_in_d] } else { [joy_altered] })
     expect import_tunes([entered("Joy", joy_in_g)])
       == printed(["Added: Joy (another setting)", "1 added, 0 skipped."])
-    expect heads() == if has_closer { [0, 1, 1] } else { [0, 0] }
+    expect heads(saved_notebook().entries) == if has_closer { [0, 1, 1] } else { [0, 0] }
   })
 }
 
@@ -197,12 +181,12 @@ test "settings that she has kept apart come back apart, but only in an empty not
     expect run_command("tunes.json --import out.abc").stdout.ends_with("\n0 added, 2 skipped.\n")
     expect run_command("new.json --import out.abc")
       == printed(["Added: Joy", "Added: Joy", "2 added, 0 skipped."])
-    expect heads("new.json") == [0, 1]
+    expect heads(saved_notebook("new.json").entries) == [0, 1]
 
     file_as_new([stranger])
     expect run_command("tunes.json --import out.abc")
       == printed(["Added: Joy", "Added: Joy (another setting)", "2 added, 0 skipped."])
-    expect heads() == [0, 1, 1]
+    expect heads(saved_notebook().entries) == [0, 1, 1]
   })
 }
 

@@ -1,10 +1,5 @@
+import ./samples { notebook_of }
 import ./session_tunes { cooleys, kesh, kesh_in_a, soldiers_joy }
-
-fn notebook_of(tunes: [Tune]) -> Notebook {
-  var made = Notebook {}
-  for filed in tunes { _ = made.apply(:add(filed)) }
-  made
-}
 
 fn outcomes(had: Tune, imported: Tune) -> List<Outcome> {
   plan(notebook_of([had]), [Item { tune: imported, has_key: true }]).outcomes

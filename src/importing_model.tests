@@ -4,6 +4,7 @@ import ./importing { Outcome }
 import ./library { Library }
 import ./notebook { Entry, Notebook }
 import ./pitch { Key }
+import ./samples { heads }
 import ./session_tunes { joy_altered, joy_in_d, kesh, kesh_in_a, soldiers_joy }
 import ./transposing
 import ./tune { Tune }
@@ -25,24 +26,19 @@ fn Drawn.tune(self) -> Tune {
   Tune { ..melodies[@melody % melodies.size], title: @title.text }
 }
 
-fn notebook_of(drawn: [Drawn]) -> Notebook {
+fn drawn_notebook(drawn: [Drawn]) -> Notebook {
   Notebook {
     entries: drawn.first_items(6)
       .map(filed => Entry { family: filed.link % 4, tune: filed.tune() }),
   }
 }
 
-fn book_of(drawn: [Drawn]) -> List<Item> {
+fn drawn_items(drawn: [Drawn]) -> List<Item> {
   List.filled_by(min(drawn.size, 8), at => Item {
     tune: drawn[at].tune(),
     has_key: drawn[at].has_key != false,
     original: if drawn[at].link % 16 < at { some(Size(drawn[at].link % 16)) } else { none },
   })
-}
-
-// For each tune, the position of its family's head.
-fn heads(entries: [Entry]) -> List<Size> {
-  entries.filter_map(entry => entries.find_where(other => other.family == entry.family))
 }
 
 // Asks the editor for the tune's relatives, and takes the first with its title.
@@ -84,8 +80,8 @@ fn modeled(before: Notebook, items: [Item]) -> importing.Plan {
 }
 
 test "an import makes the families that the model does" (had: List<Drawn>, drawn: List<Drawn>) {
-  planned = importing.plan(notebook_of(had), book_of(drawn))
-  model = modeled(notebook_of(had), book_of(drawn))
+  planned = importing.plan(drawn_notebook(had), drawn_items(drawn))
+  model = modeled(drawn_notebook(had), drawn_items(drawn))
   expect planned.outcomes == model.outcomes and heads(planned.entries) == heads(model.entries)
 }
 
@@ -95,12 +91,12 @@ test "the keys of the settings don't change their families" (
   keys: [Key; 8],
 ) {
   // With a comment, no tune is already filed in one key and new in another.
-  var items = book_of(drawn)
+  var items = drawn_items(drawn)
   for edit item in items { item.tune.notes += " % from a book" }
-  planned = importing.plan(notebook_of(had), items)
+  planned = importing.plan(drawn_notebook(had), items)
 
   for at, edit item in items { item.tune = transposing.moved(item.tune, keys[at], :nearest) }
-  moved = importing.plan(notebook_of(had), items)
+  moved = importing.plan(drawn_notebook(had), items)
   expect moved.outcomes == planned.outcomes and heads(moved.entries) == heads(planned.entries)
 }
 
@@ -109,7 +105,7 @@ fn in_catalog_order(notebook: Notebook) -> List<Entry> {
 }
 
 test "an export's families come back, however their settings were filed" (had: List<Drawn>) {
-  filed = notebook_of(had)
+  filed = drawn_notebook(had)
   back = importing.plan(Notebook {}, book.read(book.write(Library.new(filed))))
   expect heads(back.entries) == heads(in_catalog_order(filed))
 }

@@ -7,6 +7,7 @@ import ./drawn_tunes { DrawnTune }
 import ./library { Library }
 import ./notebook { Change, Entry, Notebook }
 import ./pitch { Key }
+import ./samples { book_of, entered }
 import ./session_tunes { joy_altered, joy_in_d, joy_in_g, kesh, kesh_in_a }
 import ./storage
 import ./tune { Tune }
@@ -439,9 +440,8 @@ test "correcting a copy leaves the original at the head of its family" {
 }
 
 test "of two identical tunes, the one that she picks is removed" {
-  joy = "T:Joy\nK:D\n{joy_in_d.notes}\n"
-  payday = "T:Payday\nN:Variant of X:1\nK:D\n{joy_in_d.notes}\n"
-  _ = storage.save_all("tunes.json", book.read("X:1\n{joy}X:2\n{payday}X:3\n{joy}"))
+  joy = entered("Joy", joy_in_d)
+  import_elsewhere([joy, entered("Payday", joy_in_d, "N:Variant of X:1\n"), joy])
   (row, head, variant) =
     each((2, "Joy", "Payday, a variant of Joy"), (0, "Payday", "Joy, a variant of Payday"))
   var desk = Desk()
@@ -511,8 +511,9 @@ fn desk_with_joy_chosen() -> Desk {
   desk
 }
 
-fn import_as(title: Str, notes: Str) {
-  _ = storage.save_all("tunes.json", book.read("X:1\nT:{title}\nK:D\n{notes}"))
+// Imports a book of these tunes, as the command would beside an open window.
+fn import_elsewhere(tunes: [Text]) {
+  _ = storage.save_all("tunes.json", book.read(book_of(tunes)))
 }
 
 test "her choice outlasts a rise to the top, an import, and another window's correction" {
@@ -521,7 +522,7 @@ test "her choice outlasts a rise to the top, an import, and another window's cor
     "typing" => _ = desk.press("G2E2 E2{rub_out.repeat(7)}")
     "import" => {
       _ = desk.press("G2E2 E2FG|AFDF AFDF|")
-      import_as("Other", desk.app.draft.tune.notes)
+      import_elsewhere([entered("Other", desk.app.draft.tune)])
     }
     else => expect other.press("{open}joy\r % from Bob{file}s").contains("Saved.")
   }
@@ -538,7 +539,7 @@ test "if another window removes the one that she chose, the closest is offered" 
 test "a tune that's filed after her choice was removed isn't taken for one of its family" {
   var desk = desk_with_joy_chosen(), other = Desk()
   _ = other.press("{open}joy{remove}y")
-  import_as("Other", joy_in_d.notes)
+  import_elsewhere([entered("Other", joy_in_d)])
   expect desk.press(file).contains("File it as a variant of Altered")
 }
 
@@ -584,31 +585,26 @@ test "Ctrl-O lists a tune that another window has filed" {
 
 test "Ctrl-O lists the tunes of an import, and filing keeps them" {
   var desk = Desk([joy_in_d])
-  _ = storage.save_all("tunes.json", book.read("X:1\nT:Second\nK:D\n{joy_in_d.notes}"))
+  import_elsewhere([entered("Second", joy_in_d)])
   screen = desk.press(open)
   expect screen.contains("Second") and not screen.contains("a variant of")
 
   _ = desk.press(escape)
   _ = desk.press("A8|{file}Third{file}")
-  _ = storage.save_all("tunes.json", book.read("X:1\nT:Fourth\nK:D"))
+  import_elsewhere([entered("Fourth", Tune {})])
   _ = desk.press("n")
   expect filed() == ["1 Joy", "2 Second", "3 Fourth", "4 Third"]
 }
 
 test "Ctrl-O lists another setting as a variant, under its own title" {
   var desk = Desk()
-  _ = storage.save_all(
-    "tunes.json",
-    book.read(
-      "X:1\nT:Soldier's Joy\nK:D\n{joy_in_d.notes}\nX:2\nT:SOLDIER'S JOY\nK:G\n{joy_in_g.notes}"
-    ),
-  )
+  import_elsewhere([entered("Soldier's Joy", joy_in_d), entered("SOLDIER'S JOY", joy_in_g)])
   expect desk.press(open).contains("SOLDIER'S JOY, a variant of Soldier's Joy")
 }
 
 test "an imported tune opens as it was filed, whatever characters it has" {
   odd = each("\t", "\r", "\x1b[2J", "\x00", "\u{85}", "\u{feff}")
-  _ = storage.save_all("tunes.json", book.read("X:1\nT:A{odd}B\nK:D\nA4{odd}B4|"))
+  import_elsewhere([entered("A{odd}B", Tune { notes: "A4{odd}B4|" })])
   var desk = Desk()
   expect not desk.press(open).contains(odd) and not desk.press("\r").contains(odd)
   expect desk.app.opened is not none and not desk.app.has_unfiled_work()
