@@ -1,61 +1,20 @@
-// A Session runs the view with no terminal.
+// The screen and its keys.
 import random
 import system { FakeDisk }
-import ./book
+import ./desk {
+  Desk, back_tab, clear_field, down, escape, expect_fresh_relatives, file, filed, import_elsewhere,
+  left, new_tune, open, pasted, quit, remove, rub_out, transpose, up,
+}
 import ./draft { Draft }
 import ./drawn_tunes { DrawnTune }
-import ./library { Library }
 import ./notebook { Change, Entry, Notebook }
 import ./pitch { Key }
-import ./samples { book_of, entered }
-import ./session_tunes { joy_altered, joy_in_d, joy_in_g, kesh, kesh_in_a }
+import ./samples { entered }
+import ./session_tunes { joy_altered, joy_in_d, joy_in_g, kesh, kesh_in_a, soldiers_joy }
 import ./storage
 import ./tune { Tune }
 
 with Fs, Disk, FileInfo, FileControl = FakeDisk.new()
-
-const left = "\x1b[D"
-const up = "\x1b[A"
-const down = "\x1b[B"
-const back_tab = "\x1b[Z"
-const escape = "\x1b"
-const file = "\x13"
-const new_tune = "\x0e"
-const quit = "\x11"
-const open = "\x0f"
-const remove = "\x04"
-const transpose = "\x14"
-const clear_field = "\x15"
-const rub_out = "\x7f"
-
-type Desk { app: App, session: ui.Session }
-
-fn Desk.new(tunes: [Tune] = []) -> Desk {
-  for saved in tunes { _ = storage.save("tunes.json", :add(saved), Notebook {}) }
-  Desk { app: App.new("tunes.json", storage.open("tunes.json")), session: ui.Session.new((80, 24)) }
-}
-
-// Returns the text on the screen after these keys are typed.
-fn Desk.press(edit self, keys: Str) -> Text { @frame_after(keys).text() }
-
-fn Desk.frame_after(edit self, keys: Str) -> tui.Frame {
-  @session.send_keys(keys)
-  @session.render((edit provider) => with ui.View = edit provider { show(edit @app) })
-}
-
-// Fills in the heading, from the notes backward, and returns to the notes.
-fn Desk.type_heading(edit self, tune: Tune) {
-  for value in [tune.unit, tune.meter, tune.key, tune.title] {
-    _ = @press("{back_tab}{clear_field}{value}")
-  }
-
-  _ = @press("\r")
-}
-
-fn Desk.type_tune(edit self, tune: Tune) -> Text {
-  @type_heading(tune)
-  @press(tune.notes.replace("\n", "\r"))
-}
 
 test "notes appear as they're typed, and Enter starts a line" {
   var desk = Desk()
@@ -181,7 +140,7 @@ test "a saved tune whose heading can't be read is kept, and doesn't stop the sea
 
 test "a tune that's new has no relatives" {
   var desk = Desk([kesh])
-  expect desk.type_tune(session_tunes.soldiers_joy).contains("None among 1 tune.")
+  expect desk.type_tune(soldiers_joy).contains("None among 1 tune.")
 }
 
 test "the comparison follows the cursor" {
@@ -207,11 +166,6 @@ test "a relative that she has chosen stays selected as she types" {
   expect desk.type_tune(kesh).contains("The Kesh, in G")
   expect desk.press("\t{down}").contains("Mary's Jig, in A")
   expect desk.press("{back_tab}G3 GAB|").contains("Mary's Jig, in A")
-}
-
-// The family and title of each tune in the file.
-fn filed() -> List<Text> {
-  storage.load("tunes.json").entries.map(entry => "{entry.family} {entry.tune.title}")
 }
 
 test "a tune that's filed is the next one's relative, but not its own" {
@@ -267,9 +221,9 @@ test "however a tune is filed, she's warned just if typing it again wouldn't fin
   var desk = Desk([Tune { title: long_title }])
   _ = desk.press("{open}\r")
   desk.type_heading(typed)
-  screen = desk.press("\x1b[200~{typed.notes}\x1b[201~{file}{keys}")
+  screen = desk.press("{pasted(typed.notes)}{file}{keys}")
   expect screen.contains(notice) and screen.contains("Ctrl-N")
-  is_found = desk.press("{new_tune}\x1b[200~{typed.notes}\x1b[201~").contains("Mine, in D")
+  is_found = desk.press("{new_tune}{pasted(typed.notes)}").contains("Mine, in D")
   expect screen.contains("too short to be recognized") == not is_found
 }
 
@@ -341,7 +295,7 @@ test "a tune that can't be saved stays in the editor" {
 
 test "filing after the file has gone keeps the whole collection" {
   var desk = Desk([kesh])
-  _ = desk.type_tune(session_tunes.soldiers_joy)
+  _ = desk.type_tune(soldiers_joy)
   _ = Fs.files.swap_remove("tunes.json")
   _ = desk.press("{file}n")
   expect filed() == ["1 The Kesh", "2 Soldier's Joy"]
@@ -397,7 +351,7 @@ test "opening a tune asks before it discards the draft" {
 }
 
 test "she can name an original that wasn't suggested, and it's listed with its variants" {
-  var desk = Desk([kesh, session_tunes.soldiers_joy])
+  var desk = Desk([kesh, soldiers_joy])
   _ = desk.type_tune(Tune { title: "A fragment", notes: "d8|" })
   expect desk.press("{file}o{down}\r").contains("Filed as a variant of The Kesh.")
   lines = desk.press(open).lines().map(line => Text(line))
@@ -420,15 +374,6 @@ test "removing the open tune leaves it as a draft that isn't filed" {
   _ = desk.press("{open}\r{open}{remove}y")
   _ = desk.press(escape)
   expect desk.press(quit).contains("isn't filed") and desk.app.draft.tune == kesh
-}
-
-// The titles that Ctrl-O lists, as it words them.
-fn Desk.catalog(edit self) -> List<Text> {
-  screen = @press(open)
-  _ = @press(escape)
-  screen.lines()
-    .filter(line => line.contains(" D       4/4"))
-    .map(line => Text(line.cut_text(" D       4/4").0.split_text("│").last() else "").trim())
 }
 
 test "correcting a copy leaves the original at the head of its family" {
@@ -493,7 +438,7 @@ test "an open tune that another window has corrected counts as unfiled, and can'
 }
 
 test "the relative that she has chosen is the one that's offered, whatever another window did" {
-  var first = Desk([session_tunes.soldiers_joy, kesh, kesh_in_a]), second = Desk()
+  var first = Desk([soldiers_joy, kesh, kesh_in_a]), second = Desk()
   _ = first.type_tune(kesh)
   expect first.press("\t{down}").contains("Mary's Jig, in A")
   _ = second.press(each("", "{open}soldier{remove}y", "{open}kesh\r{file}k"))
@@ -509,11 +454,6 @@ fn desk_with_joy_chosen() -> Desk {
   expect desk.type_tune(three_bars).contains("Altered, in D")
   expect desk.press("\t{down}{back_tab}").contains("Joy, in D")
   desk
-}
-
-// Imports a book of these tunes, as the command would beside an open window.
-fn import_elsewhere(tunes: [Text]) {
-  _ = storage.save_all("tunes.json", book.read(book_of(tunes)))
 }
 
 test "her choice outlasts a rise to the top, an import, and another window's correction" {
@@ -684,7 +624,7 @@ test "the distance that's stated is the one that's played" {
   var desk = Desk([waltz_from(26)])
   desk.session.resize((120, 24))
   desk.type_heading(waltz_from(0))
-  screen = desk.press("\x1b[200~{waltz_from(26 + distance).notes}\x1b[201~")
+  screen = desk.press(pasted(waltz_from(26 + distance).notes))
   expect screen.contains("Yours, on the left") and semitones_in(screen) == distance
   expect screen.contains("the same pitch") == (distance == 0)
 }
@@ -753,12 +693,6 @@ test "whatever she does, what's shown is up to date" (actions: List<Action>, siz
     expect draft.outcome == Draft.new(draft.tune).outcome
     expect_fresh_relatives(desk.app, saved)
   }
-}
-
-fn expect_fresh_relatives(app: App, saved: Notebook) {
-  itself = if app.opened is some(entry) { saved.entries.find(entry) } else { none }
-  fresh = Library.new(saved).relatives(Draft.new(app.draft.tune).intervals())
-  expect app.relatives[..] == fresh.filter(relative => itself != relative.index)
 }
 
 // Each ends in the editor, if it's followed by Esc.
@@ -943,10 +877,6 @@ fn change_elsewhere(happening: Happening, pick: Int, name: Str) {
   }
 
   _ = storage.save("tunes.json", change, Notebook {})
-}
-
-fn Desk.listed(self) -> List<Tune> {
-  @app.relatives.map(relative => @app.library.entries[relative.index].tune)
 }
 
 // Her choice stays while it's listed. If it's been changed or removed, the closest listed tune of
