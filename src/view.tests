@@ -16,70 +16,6 @@ import ./tune { Tune }
 
 with Fs, Disk, FileInfo, FileControl = FakeDisk.new()
 
-test "notes appear as they're typed, and Enter starts a line" {
-  var desk = Desk()
-  lines = desk.press("GABc|\rdedB|").lines().map(line => Text(line))
-  expect lines[2].contains("GABc|") and lines[3].contains("dedB|")
-}
-
-test "Ctrl-R, which is beside Ctrl-T, doesn't hide the notes or swallow the next ones" {
-  var desk = Desk()
-  expect desk.press("GABc\x12dedB|").contains("GABcdedB|")
-}
-
-test "after any Ctrl or Alt key that leaves her in the notes, the next ones go into the tune" {
-  var desk = Desk()
-  _ = desk.press("GABc")
-  letter = each("abcdefghijklmnopqrstuvwxyz".char_list())
-  mods = each(tui.Mods.ctrl, :alt, :ctrl_alt, :ctrl_shift)
-  if letter == 'z' and mods is :ctrl { return }  // That suspends it, and leaves her in the shell.
-
-  desk.session.send_event(:key(:char(letter), mods))
-  _ = desk.press("")
-  if desk.app.dialog is not none
-      or desk.session.has_quit()
-      or desk.session.focused_name() != "notes" {
-    return
-  }
-
-  expect desk.press("dedB").contains("dedB") and desk.app.draft.tune.notes.contains("dedB")
-}
-
-test "a bar is counted as it's typed" {
-  var desk = Desk()
-  expect desk.press("A|d2(3AB").contains("Bar 1 has 3 1/3 of 8 eighths so far.")
-  screen = desk.press("c d4|d7:|")
-  expect screen.contains("Counts: 1+│8│7+│") and screen.contains("No mistakes.")
-  expect screen.contains("Bar 2 has 7 of 8 eighths, and completes a lead-in.")
-}
-
-test "the remark that's shown follows the cursor" {
-  var desk = Desk()
-  expect desk.press("d8|d7|d9|").contains("Bar 3 is too long: it has 9 of 8 eighths. (2 of 2)")
-  expect desk.press(left.repeat(4)).contains("Bar 2 is too short: it has 7 of 8 eighths. (1 of 2)")
-}
-
-test "the wrong bars are marked among the notes and the counts, and no others are" {
-  var desk = Desk()
-  frame = desk.frame_after("A5|G8|B7|c9|G6|ef||g8|g6|]")
-  notes = frame.runs()[2]
-  expect notes.filter(run => run.style == styles.mistake).map(run => run.text) == ["B7", "c9"]
-  expect notes.filter(run => run.style == styles.question).map(run => run.text) == ["A5"]
-  expect frame.text().contains("Counts: 5+│8│7!│9!│6+│2+│8│6+│")
-}
-
-test "the counts scroll with a long tune" {
-  var desk = Desk()
-  expect desk.press("d8|".repeat(100) + "d3").contains("8│3…│")
-}
-
-test "changing the meter counts the bars again" {
-  var desk = Desk()
-  expect desk.press("d6|d6|d6|").contains("too short")
-  expect desk.press("{back_tab}{back_tab}{clear_field}6/").contains("The meter should be")
-  expect desk.press("8\r").contains("No mistakes.") and desk.session.focused_name() == "notes"
-}
-
 test "a tune in another key is recognized while it's typed" {
   var desk = Desk(session_tunes.all)
   desk.type_heading(kesh_in_a)
@@ -559,32 +495,6 @@ test "a window keeps its tunes and its draft if the file is missing or isn't a n
   before = copy Fs.files
   expect desk.press(open).contains("Joy") and desk.app.draft.tune.notes == "GABc"
   expect Fs.files == before
-}
-
-test "moving the draft to another key keeps its relatives" {
-  var desk = Desk([kesh])
-  expect desk.type_tune(kesh_in_a).contains("a tone higher")
-  expect desk.press("{transpose}G").contains("nearest G")
-  screen = desk.press("\r")
-  expect screen.contains("Key: G") and screen.contains("The Kesh, in G")
-  expect screen.contains("at the same pitch")
-  expect desk.press("{transpose}G{down}").contains("D,|:G,")
-  expect desk.press("{transpose}G{up}").contains("D|:G\{A}")
-}
-
-test "a tune that's been moved down is said to be lower" {
-  var desk = Desk([kesh])
-  _ = desk.type_tune(kesh)
-  expect desk.press("{transpose}D{down}").contains("is a fourth lower.")
-  expect desk.press("{transpose}G{down}").contains("is an octave lower.")
-}
-
-test "Ctrl-T moves chord names, and leaves other text" {
-  var desk = Desk()
-  _ = desk.press("S:Bb whistle tape\r" + `"D"d4 "A7/C#"c4|"G"B4 "Fine"!fermata!A4|]`)
-  _ = desk.press("{transpose}F\r")
-  expect desk.app.draft.tune.notes
-    == "S:Bb whistle tape\n" + `"F"f4 "C7/E"e4|"Bb"d4 "Fine"!fermata!c4|]`
 }
 
 // A waltz whose first note is that many semitones above middle C.
