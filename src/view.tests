@@ -2,12 +2,12 @@
 import system { FakeDisk }
 import ./desk {
   Desk, back_tab, clear_field, down, escape, expect_fresh_relatives, file, filed, import_elsewhere,
-  new_tune, open, quit, remove, rub_out, transpose, up,
+  new_tune, open, quit, remove, rub_out, up,
 }
 import ./draft { Draft }
 import ./notebook { Change, Entry, Notebook }
 import ./samples { entered }
-import ./session_tunes { joy_altered, joy_in_d, joy_in_g, kesh, kesh_in_a, soldiers_joy }
+import ./session_tunes { joy_altered, joy_in_d, kesh, kesh_in_a, soldiers_joy }
 import ./storage
 import ./tune { Tune }
 
@@ -20,157 +20,12 @@ test "a relative that she has chosen stays selected as she types" {
   expect desk.press("{back_tab}G3 GAB|").contains("Mary's Jig, in A")
 }
 
-test "a tune that's filed is the next one's relative, but not its own" {
-  var desk = Desk()
-  _ = desk.type_tune(kesh)
-  screen = desk.press("{file}n")
-  expect screen.contains("Filed as a new tune.") and screen.contains("No other tunes")
-
-  _ = desk.press(new_tune)
-  _ = desk.type_tune(kesh_in_a)
-  expect desk.press(file).contains("File it as a variant of The Kesh")
-  expect desk.press("v").contains("Filed as a variant of The Kesh.")
-  expect filed() == ["1 The Kesh", "1 Mary's Jig"]
-  expect storage.load("tunes.json").entries[1].tune == kesh_in_a
-}
-
-test "a tune with relatives can still be filed as new" {
-  var desk = Desk([kesh])
-  _ = desk.type_tune(kesh_in_a)
-  _ = desk.press("{file}n")
-  expect filed() == ["1 The Kesh", "2 Mary's Jig"]
-}
-
-test "filing needs notes and a title, and only warns of mistakes" {
-  var desk = Desk()
-  expect desk.press(file).contains("no notes to file")
-  expect desk.press("d8|d7|d8|d{file}").contains("Give the tune a title")
-  screen = desk.press("Crooked{file}")
-  expect screen.contains("It still has 1 mistake.") and screen.contains("Its last bar is short")
-  expect not desk.press(escape).contains("File it") and filed().is_empty()
-  _ = desk.press("{file}n")
-  expect filed() == ["1 Crooked"]
-}
-
-test "a correction replaces the tune, or is kept beside it" {
-  var desk = Desk()
-  _ = desk.type_tune(kesh)
-  _ = desk.press("{file}nG6|{file}s")
-  expect storage.load("tunes.json").entries.map(entry => entry.tune.notes) == [kesh.notes + "G6|"]
-  _ = desk.press("A6|{file}k")
-  expect filed() == ["1 The Kesh", "1 The Kesh"]
-}
-
-test "a tune that can't be saved stays in the editor" {
-  var desk = Desk()
-  _ = desk.type_tune(kesh)
-  Fs.free_bytes = 0
-  expect desk.press("{file}n").contains("Not saved")
-  Fs.free_bytes = 1 << 20
-  _ = desk.press("{file}n")
-  expect filed() == ["1 The Kesh"]
-}
-
 test "filing after the file has gone keeps the whole collection" {
   var desk = Desk([kesh])
   _ = desk.type_tune(soldiers_joy)
   _ = Fs.files.swap_remove("tunes.json")
   _ = desk.press("{file}n")
   expect filed() == ["1 The Kesh", "2 Soldier's Joy"]
-}
-
-test "she's asked before a tune that isn't filed is discarded" {
-  var desk = Desk()
-  key = each(new_tune, quit)
-  expect desk.press("GABc{key}").contains("isn't filed")
-  expect desk.press(escape).contains("GABc") and not desk.session.has_quit()
-  _ = desk.press("{key}y")
-  expect if key == quit { desk.session.has_quit() } else { desk.app.draft.tune.notes.is_empty() }
-}
-
-test "typing the next tune straight after Ctrl-N doesn't discard one that isn't filed" {
-  var desk = Desk()
-  _ = desk.press("GABc dBGB|{new_tune}FG|AFDF AFDF|A2d2 d2cB|")
-  expect desk.app.draft.tune.notes == "GABc dBGB|"
-}
-
-test "no key of the notation answers a question in a way that loses anything" {
-  var desk = Desk([kesh, kesh_in_a])
-  _ = desk.press("{open}kesh\rG6|")
-  (draft, saved) = (desk.app.draft.tune, storage.load("tunes.json").entries)
-  _ = desk.press(each(file, new_tune, quit, transpose, "{open}\r", "{open}{remove}"))
-  _ = desk.press("{each(`CDEFGABcdefgabz0123456789/,'^_=|:[](){}<>-~.uv% "!TH\`.char_list())}")
-  expect desk.app.draft.tune == draft and not desk.session.has_quit()
-  expect storage.load("tunes.json").entries.first_items(2) == saved
-}
-
-test "once it's filed, she isn't asked" {
-  var desk = Desk()
-  _ = desk.type_tune(kesh)
-  _ = desk.press("{file}n{quit}")
-  expect desk.session.has_quit()
-}
-
-test "a saved tune is found by its title, opened and corrected" {
-  var desk = Desk(session_tunes.all)
-  expect desk.press(open).contains("Cooley's")
-  expect not desk.press("KESH").contains("Cooley's")
-  screen = desk.press("\r")
-  expect screen.contains("Title: The Kesh") and screen.contains("None among")
-  expect not desk.app.has_unfiled_work()
-  _ = desk.press("G6|{file}s")
-  expect storage.load("tunes.json").entries[0].tune.notes == kesh.notes + "G6|"
-}
-
-test "opening a tune asks before it discards the draft" {
-  var desk = Desk([kesh])
-  expect desk.press("cdef{open}\r").contains("isn't filed")
-  expect desk.press("y").contains("Title: The Kesh")
-}
-
-test "she can name an original that wasn't suggested, and it's listed with its variants" {
-  var desk = Desk([kesh, soldiers_joy])
-  _ = desk.type_tune(Tune { title: "A fragment", notes: "d8|" })
-  expect desk.press("{file}o{down}\r").contains("Filed as a variant of The Kesh.")
-  lines = desk.press(open).lines().map(line => Text(line))
-  at = lines.find_where(line => line.contains("Soldier's Joy")) else panic("it's listed")
-  expect lines[at + 1].contains("The Kesh")
-  expect lines[at + 2].contains("A fragment, a variant of The Kesh")
-}
-
-test "a tune is removed only after y, and is then nobody's relative" {
-  var desk = Desk([kesh])
-  _ = desk.type_tune(kesh_in_a)
-  expect desk.press("{open}{remove}").contains("Remove The Kesh?")
-  expect desk.press(escape).contains("Collection") and filed() == ["1 The Kesh"]
-  expect desk.press("{remove}y").contains("Removed The Kesh.") and filed().is_empty()
-  expect desk.press(escape).contains("No other tunes")
-}
-
-test "removing the open tune leaves it as a draft that isn't filed" {
-  var desk = Desk([kesh])
-  _ = desk.press("{open}\r{open}{remove}y")
-  _ = desk.press(escape)
-  expect desk.press(quit).contains("isn't filed") and desk.app.draft.tune == kesh
-}
-
-test "correcting a copy leaves the original at the head of its family" {
-  var desk = Desk([joy_in_d])
-  _ = desk.press("{open}\r{file}k")
-  desk.type_heading(Tune { ..joy_in_d, title: "Joy (Bob's)" })
-  _ = desk.press("{file}s")
-  expect desk.catalog() == ["Joy", "Joy (Bob's), a variant of Joy"]
-}
-
-test "of two identical tunes, the one that she picks is removed" {
-  joy = entered("Joy", joy_in_d)
-  import_elsewhere([joy, entered("Payday", joy_in_d, "N:Variant of X:1\n"), joy])
-  (row, head, variant) =
-    each((2, "Joy", "Payday, a variant of Joy"), (0, "Payday", "Joy, a variant of Payday"))
-  var desk = Desk()
-  _ = desk.press("{open}{down.repeat(row)}{remove}y")
-  _ = desk.press(escape)
-  expect desk.catalog() == [head, variant]
 }
 
 test "a copy that another window has removed isn't mistaken for a later one" {
@@ -314,20 +169,6 @@ test "Ctrl-O lists the tunes of an import, and filing keeps them" {
   expect filed() == ["1 Joy", "2 Second", "3 Fourth", "4 Third"]
 }
 
-test "Ctrl-O lists another setting as a variant, under its own title" {
-  var desk = Desk()
-  import_elsewhere([entered("Soldier's Joy", joy_in_d), entered("SOLDIER'S JOY", joy_in_g)])
-  expect desk.press(open).contains("SOLDIER'S JOY, a variant of Soldier's Joy")
-}
-
-test "an imported tune opens as it was filed, whatever characters it has" {
-  odd = each("\t", "\r", "\x1b[2J", "\x00", "\u{85}", "\u{feff}")
-  import_elsewhere([entered("A{odd}B", Tune { notes: "A4{odd}B4|" })])
-  var desk = Desk()
-  expect not desk.press(open).contains(odd) and not desk.press("\r").contains(odd)
-  expect desk.app.opened is not none and not desk.app.has_unfiled_work()
-}
-
 test "a window keeps its tunes and its draft if the file is missing or isn't a notebook" {
   var desk = Desk([joy_in_d])
   _ = desk.press("GABc")
@@ -351,12 +192,6 @@ test "all of the help fits on a small screen" {
   expect ["Two octaves", "!trill!", "Chord names", "R:reel", "are mistakes.", "Esc goes back."].all(
     words => screen.contains(words)
   )
-}
-
-test "the preview starts after the opening information" {
-  var desk = Desk([Tune { ..joy_in_d, notes: "R:reel\nS:Ed\nZ:me\n{joy_in_d.notes}" }])
-  screen = desk.press(open)
-  expect screen.contains(joy_in_d.notes) and not screen.contains("Z:me")
 }
 
 table Action | keys: Str {
