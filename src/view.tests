@@ -1,7 +1,7 @@
 // The help, and the screen as a whole. Each other subject has a file of its own, such as
 // view_filing.tests.
 import system { FakeDisk }
-import ./desk { Desk, escape, expect_fresh_relatives, rub_out }
+import ./desk { Desk, escape, expect_fresh_relatives }
 import ./draft { Draft }
 import ./session_tunes { kesh, kesh_in_a }
 import ./storage

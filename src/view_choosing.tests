@@ -1,8 +1,8 @@
 // The relative that she chose stays selected, and is the one that Ctrl-S offers.
 import system { FakeDisk }
 import ./desk {
-  Desk, back_tab, clear_field, down, file, filed, import_elsewhere, new_tune, open, remove, rub_out,
-  up,
+  Desk, back_tab, clear_field, down, escape, file, filed, import_elsewhere, new_tune, open, remove,
+  rub_out, transpose, up,
 }
 import ./notebook { Change, Notebook }
 import ./samples { entered }
@@ -74,41 +74,40 @@ test "an arrow or a click in the list chooses a relative, even the one that was 
   expect desk.press("G2E2 E2").contains("{selected}, in D") and desk.listed()[0] == joy_in_d
 }
 
-// The keys have spaces between them. The last four are done by another window, to a row of the
-// file.
-table Happening  | keys: Str {
-  choose_next    | "\t \x1b[B \x1b[Z"
-  choose_earlier | "\t \x1b[A \x1b[Z"
-  pass_by        | "\t \x1b[Z"
+// What she does in this window. The keys have spaces between them.
+table Move       | keys: Str {
+  choose_next    | "\t {down} {back_tab}"
+  choose_earlier | "\t {up} {back_tab}"
+  pass_by        | "\t {back_tab}"
   end_as_joy     | "G 2 E 2 E 2 F G |"
   end_as_altered | "F 2 D 2 D 2 F G |"
   delete_a_bar   | "\x7f \x7f \x7f \x7f \x7f \x7f \x7f \x7f \x7f"
-  catch_up       | "\x0f \x1b"
-  file_it        | "\x13 n"
-  move_it        | "\x14 D \x1b[A"
-  remove_here    | "\x0f \x04 y \x1b"
-  start_again    | ""
-  corrected      | ""
-  removed        | ""
-  added          | ""
-  varied         | ""
+  catch_up       | "{open} {escape}"
+  file_it        | "{file} n"
+  move_it        | "{transpose} D {up}"
+  remove_here    | "{open} {remove} y {escape}"
+  start_again    | new_tune
 }
+
+// What another window does to a row of the file.
+type RowChange = corrected | removed | added | varied
+
+type Happening = here(Move) | elsewhere(RowChange, pick: u8)
 
 // A title here is a name for the family, a space, and a name for the tune.
 fn family_name(filed: Tune) -> Str { filed.title.cut(' ').0 }
 
-fn change_elsewhere(happening: Happening, pick: Int, name: Str) {
+fn change_elsewhere(row_change: RowChange, pick: Int, name: Str) {
   entries = storage.load("tunes.json").entries
   if entries.is_empty() { return }
   entry = entries[pick % entries.size]
   notes = [joy_in_d.notes, joy_altered.notes, three_bars.notes][pick % 3]
   changed = Tune { title: "{family_name(entry.tune)} {name}", notes }
-  change: Change = match happening {
+  change: Change = match row_change {
     :corrected => :revise(entry, changed)
     :removed => :remove(entry)
     :added => :add(Tune { title: "{name} {name}", notes })
     :varied => :add_variant(changed, entry)
-    else => return
   }
 
   _ = storage.save("tunes.json", change, Notebook {})
@@ -122,36 +121,46 @@ fn Desk.surviving(self, chosen: Tune) -> Tune? {
   @listed().filter(other => family_name(other) == family_name(chosen)).first()
 }
 
+// Presses the keys, and checks what's selected then. Returns what's left of her choice.
+fn Desk.press_and_check(edit self, keys: Str, chosen: Tune?) -> Tune? {
+  var latest = chosen
+  if @session.focused_name() == "relatives" and (keys == up or keys == down) {
+    row = @app.selected + if keys == up { -1 } else { 1 }
+    latest = @listed()[row.clamp(0, @listed().size - 1)]
+  }
+
+  _ = @press(keys)
+  surviving = if latest is some(last) { @surviving(last) } else { none }
+  expect @app.shown?.entry.tune == (surviving else @listed().first())
+  surviving
+}
+
 test "whatever happens, the selected relative is her choice, or else the closest" (
-  happenings: [(Happening, u8); 12],
+  happenings: [Happening; 18],
 ) {
   var desk = Desk([Tune { ..joy_altered, title: "a a" }, Tune { ..joy_in_d, title: "b b" }])
   change_elsewhere(:varied, each(1, 3), "c")
   _ = desk.press("{new_tune}{three_bars.notes}\t{down}{back_tab}")
   var chosen: Tune? = desk.listed()[1]
-  for step, (happening, pick) in happenings {
-    change_elsewhere(happening, pick, "{step}")
-    if happening is :file_it {
-      _ = desk.press("{back_tab.repeat(4)}{clear_field}{step} mine\r")
-    }
-
-    if happening is :start_again {
-      if desk.press(new_tune).contains("isn't filed") { _ = desk.press("y") }
-      _ = desk.press(three_bars.notes)
-      chosen = none
-    }
-
-    // With nothing listed, these keys might go elsewhere.
-    if desk.listed().is_empty() and happening is not :catch_up { continue }
-    for key in happening.keys.split(' ') {
-      if desk.session.focused_name() == "relatives" and (key == up or key == down) {
-        row = desk.app.selected + if key == up { -1 } else { 1 }
-        chosen = desk.listed()[row.clamp(0, desk.listed().size - 1)]
+  for step, happening in happenings {
+    match happening {
+      :elsewhere(row_change, pick) => {
+        change_elsewhere(row_change, pick, "{step}")
+        chosen = desk.press_and_check("", chosen)
       }
+      :here(:start_again) => {
+        if desk.press(Move.start_again.keys).contains("isn't filed") { _ = desk.press("y") }
+        chosen = desk.press_and_check(three_bars.notes, none)
+      }
+      :here(move) => {
+        if move is :file_it {
+          _ = desk.press("{back_tab.repeat(4)}{clear_field}{step} mine\r")
+        }
 
-      _ = desk.press(key)
-      chosen = if chosen is some(last) { desk.surviving(last) } else { none }
-      expect desk.app.shown?.entry.tune == (chosen else desk.listed().first())
+        // With nothing listed, these keys might go elsewhere.
+        if desk.listed().is_empty() and move is not :catch_up { continue }
+        for key in move.keys.split(' ') { chosen = desk.press_and_check(key, chosen) }
+      }
     }
   }
 }
