@@ -190,6 +190,21 @@ test "settings that she has kept apart come back apart, but only in an empty not
   })
 }
 
+test "a notebook whose only tune was removed is empty, but its numbers aren't used again"
+    with scenarios {
+  with_books(() => {
+    var emptied = notebook_of([stranger])
+    removed = emptied.apply(:remove(emptied.entries[0]))
+    write_file("tunes.json", json.encode(emptied))
+    tunes = [entered("Joy", joy_altered), entered("Joy", joy_in_d, "N:Starts a family\n")]
+    expect import_tunes(tunes) == printed(["Added: Joy", "Added: Joy", "2 added, 0 skipped."])
+
+    entries = saved_notebook().entries
+    expect heads(entries) == [0, 1]
+    expect entries.all(entry => entry.id != removed.id and entry.family != removed.family)
+  })
+}
+
 test "books that each start with a byte order mark can be joined" with scenarios {
   first = "\u{feff}X:1\n{entered("One", joy_in_d)}"
   second = "\u{feff}X:1\n{entered("Two", morrisons)}\nX:2\n{entered("Three", kesh)}"
@@ -255,6 +270,22 @@ test "a notebook of one tune or none can be exported" with scenarios {
     expect read_file("none.abc") == ""
     _ = run_command("tunes.json --import second.abc")
     expect run_command("tunes.json --export one.abc") == printed(["Wrote 1 tune."])
+  })
+}
+
+test "an import that adds nothing still makes a missing notebook" with scenarios {
+  with_books(() => {
+    write_file("words.abc", "X:1\nT:Words only\n")
+    expect run_command("tunes.json --import words.abc")
+      == printed(["Skipped: Words only (no K: line)", "0 added, 1 skipped."])
+    expect run_command("tunes.json --export out.abc") == printed(["Wrote 0 tunes."])
+  })
+}
+
+test "a mistake in the command line exits with 2, and makes no notebook" with scenarios {
+  arguments = each("--import", "--import a.abc --import b.abc", "--merge")
+  with_books(() => {
+    expect run_command("tunes.json {arguments}").exit_code == 2 and read_file("tunes.json") is none
   })
 }
 

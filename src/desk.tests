@@ -58,13 +58,16 @@ pub fn Desk.type_tune(edit self, tune: Tune) -> Text {
   @press(tune.notes.replace("\n", "\r"))
 }
 
-// The titles that Ctrl-O lists, as it words them.
-pub fn Desk.catalog(edit self) -> List<Text> {
-  screen = @press(open)
+// The titles of the tunes in 4/4 that Ctrl-O lists, as it words them.
+pub fn Desk.catalog(edit self, query: Str = "") -> List<Text> {
+  screen = @press("{open}{query}")
   _ = @press(escape)
-  screen.lines()
-    .filter(line => line.contains(" D       4/4"))
-    .map(line => Text(line.cut_text(" D       4/4").0.split_text("│").last() else "").trim())
+  screen.lines().filter_map(line => {
+    (title_and_key, rest) = line.cut_text(" 4/4")
+    row = title_and_key.split_text("│").last() else ""
+    if rest is none or row.contains("Meter:") { return none }
+    Text(row.trim_end().cut_last(' ').0.trim())
+  })
 }
 
 // The relatives that are listed, the closest first.

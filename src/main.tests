@@ -3,6 +3,8 @@ import sockets { FakeSignals }
 import system { FakeDisk, FakeEnv, FakeLog, FakeStdin, FakeStdout }
 import unix { FakeTerminal }
 import ./notebook { Notebook }
+import ./samples { heads }
+import ./session_tunes { joy_in_d }
 
 with Env = FakeEnv { vars: Map(), arguments: ["tunes.json"] },
   Fs, Disk, FileInfo, FileControl = FakeDisk.new(),
@@ -58,6 +60,19 @@ test "a tune that isn't filed is saved after Ctrl-C or a signal" {
   _ = main()
   expect storage.load("tunes.json").entries.map(entry => entry.tune)
     == [Tune { title: "(recovered)", notes: "GABc" }]
+}
+
+test "after Ctrl-C, a correction is saved in a family of its own, and the tune stays as it was" {
+  run_as_written()
+  _ = storage.save("tunes.json", :add(joy_in_d), Notebook {})
+  Stdin.after(1s, "\x0f\r")
+  Stdin.after(2s, "A8|\x03")
+  expect main() == 130
+
+  entries = storage.load("tunes.json").entries
+  expect entries.map(entry => entry.tune)
+    == [joy_in_d, Tune { title: "Joy (recovered)", notes: "{joy_in_d.notes}A8|" }]
+  expect heads(entries) == [0, 1]
 }
 
 test "it's printed if it can't be saved" {

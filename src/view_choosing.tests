@@ -65,6 +65,14 @@ test "a tune that's filed after her choice was removed isn't taken for one of it
   expect desk.press(file).contains("File it as a variant of Altered")
 }
 
+test "a key that can't be read ends her choice, even if she mends it" {
+  var desk = desk_with_joy_chosen()
+  expect desk.press(file).contains("File it as a variant of Joy")
+  _ = desk.press(escape)
+  _ = desk.press("{back_tab.repeat(3)}{clear_field}H")
+  expect desk.press("{clear_field}D{file}").contains("File it as a variant of Altered")
+}
+
 test "an arrow or a click in the list chooses a relative, even the one that was selected" {
   var desk = Desk([altered, joy_in_d])
   _ = desk.type_tune(three_bars)

@@ -2,7 +2,7 @@
 import system { FakeDisk }
 import ./desk { Desk, down, escape, file, filed, import_elsewhere, open, quit, remove }
 import ./samples { entered }
-import ./session_tunes { joy_in_d, joy_in_g, kesh, kesh_in_a, soldiers_joy }
+import ./session_tunes { joy_in_d, joy_in_g, kesh, kesh_in_a, soldiers_joy, stranger }
 import ./storage
 import ./tune { Tune }
 
@@ -17,6 +17,20 @@ test "a saved tune is found by its title, opened and corrected" {
   expect not desk.app.has_unfiled_work()
   _ = desk.press("G6|{file}s")
   expect storage.load("tunes.json").entries[0].tune.notes == kesh.notes + "G6|"
+}
+
+test "a search finds a tune by its own title, or by that of its family's head" {
+  import_elsewhere([
+    entered("Joy", joy_in_d),
+    entered("Payday", joy_in_g, "N:Variant of X:1\n"),
+    entered("Cooley's", stranger),
+  ])
+  var desk = Desk()
+  expect desk.catalog(" JOY ") == ["Joy", "Payday, a variant of Joy"]
+  expect desk.catalog("pay") == ["Payday, a variant of Joy"]
+  expect desk.press("{open}pay\r").contains("Title: Payday")
+  expect desk.press("{open}zzz").contains("No tunes.")
+  expect desk.press("\r").contains("No tunes.") and desk.app.dialog == :collection(:open)
 }
 
 test "the preview starts after the opening information" {

@@ -97,3 +97,10 @@ test "once it's filed, she isn't asked" {
   _ = desk.press("{file}n{quit}")
   expect desk.session.has_quit()
 }
+
+test "the next tune starts with the same key, meter and unit" {
+  var desk = Desk([Tune { title: "Slow", key: "Ador", meter: "6/8", unit: "1/16", notes: "c6d6|" }])
+  _ = desk.press("{open}\r{new_tune}")
+  expect desk.app.draft.tune == Tune { key: "Ador", meter: "6/8", unit: "1/16" }
+  expect desk.press("A6B6|").contains("Bar 1 has 12 of 12 sixteenths.")
+}

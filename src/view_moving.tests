@@ -2,6 +2,7 @@
 import system { FakeDisk }
 import ./desk { Desk, down, transpose, up }
 import ./session_tunes { kesh, kesh_in_a }
+import ./tune { Tune }
 
 with Fs, Disk, FileInfo, FileControl = FakeDisk.new()
 
@@ -29,4 +30,14 @@ test "Ctrl-T moves chord names, and leaves other text" {
   _ = desk.press("{transpose}F\r")
   expect desk.app.draft.tune.notes
     == "S:Bb whistle tape\n" + `"F"f4 "C7/E"e4|"Bb"d4 "Fine"!fermata!c4|]`
+}
+
+test "a tune that can't be moved stays as it was, and she's told why" {
+  (typed, target, reason) = each(
+    (Tune { notes: "G8|?|" }, "A", "Mend what can't be read before moving the tune."),
+    (Tune { key: "C", notes: "^^F8|" }, "C#", "That key would need a triple sharp or flat."),
+  )
+  var desk = Desk()
+  _ = desk.type_tune(typed)
+  expect desk.press("{transpose}{target}\r").contains(reason) and desk.app.draft.tune == typed
 }
