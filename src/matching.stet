@@ -1,98 +1,104 @@
 // Measures how alike two tunes are, from their intervals alone.
 //
-// Passages of the typed tune are laid against the saved one, each wherever it fits best. So it
-// doesn't matter which part is typed first, or whether a repeat is written out.
+// Passages of one tune are laid against the other, each wherever it fits best. So it doesn't matter
+// which part is typed first, or whether a repeat is written out. `best_scores` scores them, and is
+// asked two questions:
+// - `is_relative` tells relatives from strangers. It lays the shorter tune against the longer, and
+//   charges each passage what luck alone might earn it.
+// - `best_match` ranks the relatives and lines them up. It lays the typed tune against the saved
+//   one, at a flat charge, so that all of a search's scores can be compared.
 import ./outline { Interval }
 
 // Unrelated tunes share about one interval in eight, and variants about two in three. These points
-// roughly follow those odds. The cost of a passage keeps the smallest chance fragments out.
+// roughly follow those odds.
 const points_if_same = 2
 const points_if_different = -1
-const passage_cost = 4
 
-// `size` intervals in a row, which start at `typed` in one tune and at `saved` in the other.
-pub data Passage { typed: Size, saved: Size, size: Size }
-
-// The passages are in the typed tune's order, and don't overlap there.
-pub data Match { score: Int, passages: List<Passage> }
-
-// The best score for the typed intervals up to some point, and the last passage that earns it.
-data Best { score: Int, passage: Passage? }
-
-// The best score with a passage that's still going on, and the typed interval where that started.
-data Lane { score: Int, start: Size }
-
-spec fn is_opening_of(typed: [Interval], saved: [Interval]) -> Bool {
-  typed.size <= saved.size and every at in 0..typed.size { typed[at] == saved[at] }
+fn points_for(one: Interval, other: Interval) -> Int {
+  if one == other { points_if_same } else { points_if_different }
 }
 
-// This ranks the relatives and lines them up. It can't tell them from strangers, since chance
-// scraps of a long tune add up.
-pub fn best_match(typed: [Interval], saved: [Interval]) -> Match {
-  claim if is_opening_of(typed, saved) { result.score >= 2 * typed.size - 4 }
+// The best score for a tune's intervals up to some point. If the last of those has raised it,
+// `against` is the position in the other tune that it was laid against.
+data Best { score: Int, against: Size? = none }
 
-  // There's a lane for each way to slide one tune along the other. A passage stays in its lane.
-  // They start below any fresh score, so that each begins a passage when it's first crossed.
-  var lanes = List.filled(typed.size + saved.size + 1, Lane { score: -passage_cost - 1, start: 0 })
-  var best = Best { score: 0, passage: none }, best_before: List<Best> = [best]
-  for at, interval in typed {
-    invariant lanes.size == typed.size + saved.size + 1 and best.score >= 0
-    invariant if is_opening_of(typed, saved) and at > 0 {
-      min(lanes[typed.size].score, best.score) >= 2 * at - 4
+// Returns the best scores for none of `laid`, for its first interval, for its first two and so on,
+// and stops at one that's `enough`. Each passage costs `charge`, but the first is left for the
+// caller to allow for.
+fn best_scores(
+  laid: [Interval],
+  other: [Interval],
+  charge: Int,
+  enough: Int = Int.max_value(),
+) -> List<Best> {
+  claim result.size > 0 and result[result.size - 1].score >= 0
+  claim every start in 0..laid.size {
+    every other_start in 0..other.size {
+      every size in 0..=laid.size {
+        if agree(laid, start, other, other_start, size) {
+          result[result.size - 1].score >= min(2 * size, enough)
+        }
+      }
     }
-
-    first = typed.size - at
-    edit crossed = lanes[first..first + saved.size]
-    top = extend(edit crossed, saved, interval, Lane {
-      score: best.score - passage_cost,
-      start: at,
-    })
-
-    // Where a phrase comes twice in the saved tune, the earlier one wins.
-    if top > best.score {
-      position =
-        crossed.find_where(lane => lane.score == top) else panic("a lane has the top score")
-      start = crossed[position].start
-      passage = Passage { typed: start, saved: position - (at - start), size: at + 1 - start }
-      best = Best { score: top, passage }
-    }
-
-    best_before.push(best)
   }
 
-  Match { score: best.score, passages: passages_behind(best_before) }
+  // There's a lane for each way to slide one tune along the other, and a passage stays in its lane.
+  // Each has the best score with a passage that's still going on there.
+  var lanes = List.filled(laid.size + other.size, 0), best = 0
+  var bests = List<Best>()
+  bests.reserve(laid.size + 1)
+  bests.push(Best { score: 0 })
+  for at, interval in laid {
+    // Intervals that agree in a row earn their points, whether they're still going on or not.
+    invariant every start in 0..at {
+      every other_start in 0..other.size {
+        if agree(laid, start, other, other_start, at - start) {
+          lanes[laid.size - start + other_start] >= 2 * (at - start)
+        }
+      }
+    }
+
+    invariant every start in 0..at {
+      every other_start in 0..other.size {
+        every size in 0..=at - start {
+          if agree(laid, start, other, other_start, size) { best >= 2 * size }
+        }
+      }
+    }
+
+    first = laid.size - at
+    edit crossed = lanes[first..first + other.size]
+    top = extend(edit crossed, other, interval, fresh_score(best, charge))
+
+    // Where a phrase comes twice in the other tune, the earlier one wins.
+    against = if top > best { crossed.find(top) } else { none }
+    best = max(best, top)
+    bests.push(Best { score: best, against })
+    if best >= enough { break }
+  }
+
+  bests
 }
 
-// Lays one more typed interval against every saved one. Each lane goes on with its passage, or
-// starts a `fresh` one if that's better. Returns the top score. A search spends its time here.
-fn extend(edit lanes: [Lane], saved: [Interval], interval: Interval, fresh: Lane) -> Int {
-  require lanes.size == saved.size
+// What a new passage starts with. It follows the best so far, or else it's the first.
+fn fresh_score(best: Int, charge: Int) -> Int { max(best - charge, 0) }
+
+// Lays one more interval against every one of the other tune's. Each lane goes on with its passage,
+// or starts a `fresh` one if that's better. Returns the top score. A search spends its time here.
+fn extend(edit lanes: [Int], other: [Interval], interval: Interval, fresh: Int) -> Int {
+  require lanes.size == other.size
 
   claim every at, lane in lanes {
-    lane.score <= result
-      and if saved[at] == interval { lane.score == max((old lanes)[at].score, fresh.score) + 2 }
+    lane <= result and if other[at] == interval { lane == max((old lanes)[at], fresh) + 2 }
   }
 
   var top = 0
   for position, edit lane in lanes {
-    lane.start = if lane.score < fresh.score { fresh.start } else { lane.start }
-    lane.score = max(lane.score, fresh.score)
-      + if saved[position] == interval { points_if_same } else { points_if_different }
-    top = max(top, lane.score)
+    lane = max(lane, fresh) + points_for(other[position], interval)
+    top = max(top, lane)
   }
 
   top
-}
-
-fn passages_behind(best_before: [Best]) -> List<Passage> {
-  var passages = List<Passage>(), end = best_before.size - 1
-  while best_before[end].passage is some(passage) {
-    passages.push(passage)
-    end = passage.typed
-  }
-
-  passages.reverse()
-  passages
 }
 
 // The shortest passage that counts, which is three bars of a reel or a jig.
@@ -107,12 +113,11 @@ pub fn is_relative(typed: [Interval], saved: [Interval]) -> Bool {
   claim if share_enough(typed, saved) { result }
 
   is_shorter = if typed.size == saved.size { typed <= saved } else { typed.size < saved.size }
-  if is_shorter { is_found_in(typed, saved) } else { is_found_in(saved, typed) }
+  if is_shorter { beats_luck(typed, saved) } else { beats_luck(saved, typed) }
 }
 
-// Scores passages as `best_match` does, except that each costs what luck alone might earn it.
-// That's about a point more each time the number of places to try is doubled.
-fn is_found_in(shorter: [Interval], longer: [Interval]) -> Bool {
+// Luck earns a passage about a point more each time the number of places to try is doubled.
+fn beats_luck(shorter: [Interval], longer: [Interval]) -> Bool {
   require shorter.size <= longer.size
 
   claim if share_enough(shorter, longer) { result }
@@ -120,57 +125,69 @@ fn is_found_in(shorter: [Interval], longer: [Interval]) -> Bool {
   if shorter.size < min_intervals { return false }
   luck = (shorter.size * longer.size).bit_width() - 1
   needed = points_needed(shorter.size, luck)
-
-  // The first passage's cost is in what's needed, so it starts from nothing.
-  var lanes = List.filled(shorter.size + longer.size, Lane { score: 0, start: 0 }), best = 0
-  for at, interval in shorter {
-    // Intervals that agree in a row earn their points, whether they're still going on or not.
-    invariant every start in 0..at {
-      every other in 0..longer.size {
-        if agree(shorter, start, longer, other, at - start) {
-          lanes[shorter.size - start + other].score >= 2 * (at - start)
-        }
-      }
-    }
-
-    invariant every start in 0..=at - min(shorter.size, 15) {
-      every other in 0..longer.size {
-        not agree(shorter, start, longer, other, min(shorter.size, 15))
-      }
-    }
-
-    first = shorter.size - at
-    fresh = Lane { score: max(best - luck, 0), start: at }
-    best = max(best, extend(edit lanes[first..first + longer.size], longer, interval, fresh))
-    if best >= needed { return true }
+  for best in best_scores(shorter, longer, charge: luck, enough: needed) {
+    if best.score >= needed { return true }
   }
 
   false
 }
 
-// A longer tune has to beat luck by more.
+// The first passage's charge for luck, and a margin above that. The margin's three numbers are a
+// compromise between finding variants and listing strangers. matching.tests measures both, and
+// README.md has the rates.
 fn points_needed(shorter_size: Size, luck: Int) -> Int {
   require shorter_size >= min_intervals
 
+  // A variant earns about a point for each interval, so asking for two thirds leaves some slack.
+  // Taking 3 off leaves no margin at five intervals, where a few bars need all that they can earn.
+  // It stops at 12, so that one shared part can still be enough in a long tune.
   margin = min(2 * shorter_size / 3 - 3, 12)
   always_enough = min(shorter_size, part_intervals) * points_if_same
   (luck + margin).clamp(min_intervals * points_if_same, always_enough)
 }
 
-// Somewhere they have 15 intervals in a row in common, or all of the shorter tune if it has five.
-pub spec fn share_enough(one: [Interval], other: [Interval]) -> Bool {
-  size = min(min(one.size, other.size), 15)
-  size >= 5 and any at in 0..one.size {
-    any other_at in 0..other.size { agree(one, at, other, other_at, size) }
+// This keeps the smallest chance fragments out of a comparison.
+const flat_charge = 4
+
+// `size` intervals in a row, which start at `typed` in one tune and at `saved` in the other.
+pub data Passage { typed: Size, saved: Size, size: Size }
+
+// The passages are in the typed tune's order, and don't overlap there.
+pub data Match { score: Int, passages: List<Passage> }
+
+// This can't tell relatives from strangers, since chance scraps of a long tune add up.
+pub fn best_match(typed: [Interval], saved: [Interval]) -> Match {
+  claim if is_opening_of(typed, saved) { result.score >= 2 * typed.size - 4 }
+
+  bests = best_scores(typed, saved, charge: flat_charge)
+  var passages = List<Passage>(), end = typed.size
+  while bests[end].score > flat_charge {
+    if bests[end].against is some(last) {
+      size = last_passage_size(typed[..end], saved[..last + 1], bests)
+      passages.push(Passage { typed: end - size, saved: last + 1 - size, size })
+      end -= size
+    } else {
+      end -= 1
+    }
   }
+
+  passages.reverse()
+  Match { score: max(bests[bests.size - 1].score - flat_charge, 0), passages }
 }
 
-spec fn agree(one: [Interval], at: Int, other: [Interval], other_at: Int, size: Int) -> Bool {
-  0 <= at
-    and at + size <= one.size
-    and 0 <= other_at
-    and other_at + size <= other.size
-    and every offset in 0..size { one[at + offset] == other[other_at + offset] }
+// The best score for `typed` has a last passage that runs to the end of both of these. If it could
+// have started at several places, this takes the earliest.
+fn last_passage_size(typed: [Interval], saved: [Interval], bests: [Best]) -> Size {
+  var longest: Size? = none, earned = 0
+  for size in 1..=min(typed.size, saved.size) {
+    start = typed.size - size
+    earned += points_for(typed[start], saved[saved.size - size])
+    if fresh_score(bests[start].score, flat_charge) + earned == bests[typed.size].score {
+      longest = size
+    }
+  }
+
+  longest else panic("a passage earned the score")
 }
 
 // `index` is the saved tune's position, and `same` is how many typed intervals agree with it.
@@ -216,4 +233,26 @@ fn same_count(typed: [Interval], saved: [Interval], passage: Passage) -> Int {
   }
 
   count
+}
+
+// The terms that the claims use.
+
+spec fn is_opening_of(typed: [Interval], saved: [Interval]) -> Bool {
+  typed.size <= saved.size and every at in 0..typed.size { typed[at] == saved[at] }
+}
+
+// Somewhere they have 15 intervals in a row in common, or all of the shorter tune if it has five.
+pub spec fn share_enough(one: [Interval], other: [Interval]) -> Bool {
+  size = min(min(one.size, other.size), 15)
+  size >= 5 and any at in 0..one.size {
+    any other_at in 0..other.size { agree(one, at, other, other_at, size) }
+  }
+}
+
+spec fn agree(one: [Interval], at: Int, other: [Interval], other_at: Int, size: Int) -> Bool {
+  0 <= at
+    and at + size <= one.size
+    and 0 <= other_at
+    and other_at + size <= other.size
+    and every offset in 0..size { one[at + offset] == other[other_at + offset] }
 }
