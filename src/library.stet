@@ -53,14 +53,8 @@ fn catalog_of(entries: [Entry], lower_titles: [Text]) -> List<Listed> {
 }
 
 pub fn Library.relatives(self, typed: [Interval]) -> List<Relative> {
-  // A saved tune is always found from six or more of its opening strong notes.
-  claim every index, entry in @entries {
-    if typed.size >= 5 and entry.tune.read() returns saved {
-      if typed.is_prefix_of(saved.intervals) { result.any(relative => relative.index == index) }
-    }
-  }
-
-  // So it is from a shared part of 16 strong notes, wherever that comes in either.
+  // A saved tune is always found from a shared part of 16 strong notes, wherever that comes in
+  // either, or from any six or more of its strong notes in a row if that's all that's typed.
   claim every index, entry in @entries {
     if entry.tune.read() returns saved and matching.share_enough(typed, saved.intervals) {
       result.any(relative => relative.index == index)

@@ -195,13 +195,6 @@ pub data Relative { index: Size, score: Int, same: Int, passages: List<Passage> 
 
 // Returns every likely relative, the closest first.
 pub fn relatives(typed: [Interval], collection: [List<Interval>]) -> List<Relative> {
-  // A saved tune is always found from six or more of its opening strong notes.
-  claim every index, saved in collection {
-    if typed.size >= 5 and is_opening_of(typed, saved) {
-      result.any(relative => relative.index == index)
-    }
-  }
-
   claim every index, saved in collection {
     if share_enough(typed, saved) { result.any(relative => relative.index == index) }
   }
