@@ -69,17 +69,17 @@ pub fn App.refresh(edit self) {
 fn App.search(edit self) {
   // If her choice is listed, it's selected, and it's still her choice.
   claim if (old self).chosen is some(entry) {
-    if @relatives.any(relative => @library.entries.get(relative.index) == entry) {
+    if @relatives.any(relative => @library.notebook.entries.get(relative.index) == entry) {
       @chosen == entry
         and @relatives.get(@selected) is some(relative)
-        and @library.entries.get(relative.index) == entry
+        and @library.notebook.entries.get(relative.index) == entry
     }
   }
 
-  itself = if @opened is some(entry) { @library.entries.find(entry) } else { none }
+  itself = if @opened is some(entry) { @library.notebook.entries.find(entry) } else { none }
   found = @library.relatives(@draft.intervals())
   @relatives = Frozen.of(found.filter(relative => itself != relative.index))
-  if @chosen is some(entry) and row_for(entry, @relatives, @library.entries) is some(row) {
+  if @chosen is some(entry) and row_for(entry, @relatives, @library.notebook.entries) is some(row) {
     return @choose(row)
   }
 
@@ -99,7 +99,7 @@ fn row_for(chosen: Entry, relatives: [Relative], entries: [Entry]) -> Size? {
 }
 
 pub fn App.choose(edit self, row: Size) {
-  @chosen = @library.entries[@relatives[row].index]
+  @chosen = @library.entry(@relatives[row].index)
   @selected = row
   @compare()
 }
@@ -108,7 +108,7 @@ fn App.compare(edit self) {
   @shown = none
   relative = @relatives.get(@selected) else return
   :readable(typed) = @draft.outcome else return
-  entry = @library.entries[relative.index]
+  entry = @library.entry(relative.index)
   reading = entry.tune.read() catch _ { panic("a relative has intervals, so it can be read") }
   compared = comparison.compare(typed, reading, relative.passages)
   @shown = Frozen.of(Shown { entry, reading, comparison: compared })
@@ -130,7 +130,7 @@ pub fn App.file(edit self, change: Change) {
   if @save(change) is some(entry) {
     @opened = entry
     var text = "{summary(change)} Ctrl-N starts another tune."
-    index = @library.entries.find(entry) else panic("it has just been filed")
+    index = @library.notebook.entries.find(entry) else panic("it has just been filed")
     if @library.obstacle(index) == :too_short {
       text += "\nIt's too short to be recognized, which takes six strong notes."
     }
@@ -163,7 +163,7 @@ fn summary(change: Change) -> Text {
 
 // This changes the library, so the relatives have to be found afresh after it.
 fn App.save(edit self, change: Change) -> Entry? {
-  (saved, entry) = storage.save(@path, change, @library.notebook()) catch failure {
+  (saved, entry) = storage.save(@path, change, @library.notebook) catch failure {
     @warn("Not saved: {failure.message}")
 
     // Another window may have caused that, so catch up with it.
@@ -184,7 +184,7 @@ pub fn App.catch_up(edit self) {
   // This takes a small part of the time that a new library does, and unlike the file's size and
   // date, it can't miss a change.
   notebook = storage.load(@path) catch _ { return }
-  if notebook.entries == @library.entries { return }
+  if notebook.entries == @library.notebook.entries { return }
   @adopt(notebook)
   @search()
 }

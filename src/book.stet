@@ -125,7 +125,7 @@ pub fn write(library: Library) -> Text {
     if listed.original is none { head = number }
 
     // If an import would take a family's head for another setting, the book has to say otherwise.
-    entry = library.entries[listed.index]
+    entry = library.entry(listed.index)
     filed = Tune { ..entry.tune, title: one_line(entry.tune.title) }
     is_apart = head == number and earlier.has_family_for(filed)
     tunes.push(written(filed, number, head, is_apart))

@@ -157,7 +157,7 @@ data Seen { title: Text, head: Size?, counts: List<Text>?, relatives: List<Int> 
 fn seen_in(library: Library) -> List<Seen> {
   order = library.titled("").map(listed => listed.index)
   library.titled("").map(listed => {
-    filed = library.entries[listed.index].tune
+    filed = library.entry(listed.index).tune
     head = order.find(listed.original else listed.index)
     reading = filed.read() catch _ {
       return Seen { title: filed.title, head, counts: none, relatives: [] }

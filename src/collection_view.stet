@@ -23,7 +23,7 @@ pub fn show(edit app: App, purpose: Purpose) {
       listed_row(app.library, listing[row])
     })
 
-    selected = listing.get(app.browsing.row).map(listed => app.library.entries[listed.index])
+    selected = listing.get(app.browsing.row).map(listed => app.library.entry(listed.index))
     ui.separator()
     notes = selected?.tune.notes else "No tunes."
     ui.column(height: :fixed(3), () => ui.text(notation.after_opening_information(notes)))
@@ -35,7 +35,7 @@ pub fn show(edit app: App, purpose: Purpose) {
 }
 
 fn listed_row(library: Library, listed: Listed) {
-  saved = library.entries[listed.index].tune
+  saved = library.entry(listed.index).tune
   ui.row(gap: 1, () => {
     ui.label(saved_title(library, listed), width: :fill)
     if library.obstacle(listed.index) is some(obstacle) {
@@ -48,9 +48,9 @@ fn listed_row(library: Library, listed: Listed) {
 }
 
 fn saved_title(library: Library, listed: Listed) -> Text {
-  title = library.entries[listed.index].tune.title
+  title = library.entry(listed.index).tune.title
   original = listed.original else return title
-  "  {title}, a variant of {library.entries[original].tune.title}"
+  "  {title}, a variant of {library.entry(original).tune.title}"
 }
 
 fn handle_keys(edit app: App, purpose: Purpose, entry: Entry, is_chosen: Bool) {

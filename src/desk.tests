@@ -72,7 +72,7 @@ pub fn Desk.catalog(edit self, query: Str = "") -> List<Text> {
 
 // The relatives that are listed, the closest first.
 pub fn Desk.listed(self) -> List<Tune> {
-  @app.relatives.map(relative => @app.library.entries[relative.index].tune)
+  @app.relatives.map(relative => @app.library.entry(relative.index).tune)
 }
 
 // The family and title of each tune in the file.

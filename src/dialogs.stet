@@ -43,7 +43,8 @@ pub fn filing(edit app: App) {
       app.file(:add_variant(typed, shown.entry))
     }
 
-    if not app.library.entries.is_empty() and choice('o', "File it as a variant of another tune…") {
+    if not app.library.notebook.entries.is_empty()
+        and choice('o', "File it as a variant of another tune…") {
       app.browse(:choose_original)
     }
 

@@ -124,7 +124,7 @@ fn remarks(before: Library, imported: Tune, outcome: Outcome) -> List<Text> {
   if outcome is :another_setting {
     found.push("another setting")
   } else if before.relatives(reading.intervals).first() is some(closest) {
-    found.push("like {before.entries[closest.index].tune.title}")
+    found.push("like {before.entry(closest.index).tune.title}")
   }
 
   found

@@ -10,28 +10,26 @@ pub data Listed { index: Size, original: Size? }
 
 // `catalog` has the families in order of title, each with its members in the order they were filed.
 pub type Library {
-  pub readonly entries: List<Entry>,
-  retired: List<Int>,
+  pub readonly notebook: Notebook,
   intervals: List<List<Interval>>,
   lower_titles: List<Text>,
   catalog: List<Listed>,
 }
-  claim @intervals == @entries.map(entry => intervals_of(entry.tune))
+  claim @intervals == @notebook.entries.map(entry => intervals_of(entry.tune))
 
 pub fn Library.new(notebook: Notebook) -> Library {
-  claim result.entries == notebook.entries
+  claim result.notebook == notebook
 
   lower_titles = notebook.entries.map(entry => unicode.lower(entry.tune.title))
   Library {
-    entries: notebook.entries,
-    retired: notebook.retired,
+    notebook,
     intervals: notebook.entries.map(entry => intervals_of(entry.tune)),
     lower_titles,
     catalog: catalog_of(notebook.entries, lower_titles),
   }
 }
 
-pub fn Library.notebook(self) -> Notebook { Notebook { entries: @entries, retired: @retired } }
+pub fn Library.entry(self, index: Size) -> read Entry { @notebook.entries[index] }
 
 // A tune whose heading can't be read stays in the notebook, but is nobody's relative until it's
 // mended.
@@ -55,7 +53,7 @@ fn catalog_of(entries: [Entry], lower_titles: [Text]) -> List<Listed> {
 pub fn Library.relatives(self, typed: [Interval]) -> List<Relative> {
   // A saved tune is always found from a shared part of 16 strong notes, wherever that comes in
   // either, or from any six or more of its strong notes in a row if that's all that's typed.
-  claim every index, entry in @entries {
+  claim every index, entry in @notebook.entries {
     if entry.tune.read() returns saved and matching.share_enough(typed, saved.intervals) {
       result.any(relative => relative.index == index)
     }
@@ -71,16 +69,16 @@ pub table Obstacle | mark: Str {
 }
 
 pub fn Library.obstacle(self, index: Size) -> Obstacle? {
-  require index < @entries.size
+  require index < @notebook.entries.size
 
-  claim if @entries[index].tune.read() returns saved {
+  claim if @notebook.entries[index].tune.read() returns saved {
     result == if saved.strong_notes.size < 6 { some(Obstacle.too_short) } else { none }
   } else {
     result == :unreadable
   }
 
   if @intervals[index].size >= matching.min_intervals { return none }
-  _ = @entries[index].tune.read() catch tune.BadHeading(_) { return :unreadable }
+  _ = @notebook.entries[index].tune.read() catch tune.BadHeading(_) { return :unreadable }
   :too_short
 }
 

@@ -81,7 +81,7 @@ fn run_editor(path: Path) -> u8 {
 fn rescue(path: Path, app: App) {
   draft = app.draft.tune
   title = Text("{draft.title} (recovered)".trim())
-  _ = storage.save(path, :add(Tune { ..draft, title }), app.library.notebook()) catch e {
+  _ = storage.save(path, :add(Tune { ..draft, title }), app.library.notebook) catch e {
     io.print_error("fiddle: can't save the unfiled tune, so here it is: {e.message}")
     return io.print_error(
       "T:{draft.title}\nM:{draft.meter}\nL:{draft.unit}\nK:{draft.key}\n{draft.notes}"

@@ -35,7 +35,7 @@ fn relative_list(edit app: App) {
   var clicked: Size? = none
   moved_to = ui.list("relatives", app.relatives.size, app.selected, row => ui.row(gap: 1, () => {
     relative = app.relatives[row]
-    ui.label(app.library.entries[relative.index].tune.title, width: :fill)
+    ui.label(app.library.entry(relative.index).tune.title, width: :fill)
     ui.label("{relative.same}/{typed_count}")
     ui.on_event(event => {
       if event is :mouse(mouse) and mouse.act is :press(:left) { clicked = row }
@@ -47,7 +47,7 @@ fn relative_list(edit app: App) {
 }
 
 fn why_none(app: App) -> Text {
-  count = app.library.entries.count(entry => app.opened != entry)
+  count = app.library.notebook.entries.count(entry => app.opened != entry)
   if count == 0 { return "No other tunes are filed yet." }
   if app.draft.intervals().size < matching.min_intervals {
     return "Relatives appear after a few bars."

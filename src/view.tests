@@ -53,7 +53,7 @@ test "whatever she does, what's shown is up to date" (actions: List<Action>, siz
   for action in actions.first_items(30) {
     _ = desk.press(action.keys)
     saved = storage.load("tunes.json")
-    expect desk.app.library.entries == saved.entries
+    expect desk.app.library.notebook.entries == saved.entries
 
     draft = desk.app.draft
     expect draft.tune == Tune {

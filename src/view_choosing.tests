@@ -125,7 +125,7 @@ fn change_elsewhere(row_change: RowChange, pick: Int, name: Str) {
 // its family takes its place.
 fn Desk.surviving(self, chosen: Tune) -> Tune? {
   if @listed().has(chosen) { return chosen }
-  if @app.library.entries.any(entry => entry.tune == chosen) { return none }
+  if @app.library.notebook.entries.any(entry => entry.tune == chosen) { return none }
   @listed().filter(other => family_name(other) == family_name(chosen)).first()
 }
 

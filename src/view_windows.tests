@@ -137,7 +137,7 @@ test "in either of two windows, a draft counts as filed only while the collectio
     _ = desk.press(errand.keys)
     _ = desk.press(escape)
 
-    entries = desk.app.library.entries
+    entries = desk.app.library.notebook.entries
     expect desk.app.has_unfiled_work() or entries.any(entry => entry.tune == desk.app.draft.tune)
     if desk.app.opened is some(entry) { expect entries.has(entry) }
   }
@@ -167,12 +167,17 @@ test "Ctrl-N, Ctrl-O and Ctrl-S catch up with whatever another window did, and l
   }
 
   if damage is some(kind) { damage_file(kind) }
-  entries = if damage is none { other.app.library.entries } else { mine.app.library.entries }
+  entries = if damage is none {
+    other.app.library.notebook.entries
+  } else {
+    mine.app.library.notebook.entries
+  }
+
   (draft, files, changes) = (mine.app.draft.tune, copy Fs.files, Fs.changes_tried)
   key = each(new_tune, open, file)
   _ = mine.press(key)
 
-  expect mine.app.library.entries == entries
+  expect mine.app.library.notebook.entries == entries
   expect Fs.files == files and Fs.changes_tried == changes
   expect_fresh_relatives(mine.app, Notebook { entries })
   if mine.app.opened is some(entry) { expect entries.has(entry) }
@@ -193,7 +198,7 @@ fn collections_after(errands: [(Errand, Hazards)]) -> List<List<Entry>> {
     Fs.free_bytes = if hazards.is_disk_full { 0 } else { 1 << 20 }
     _ = desk.press(errand.keys)
     _ = desk.press(escape)
-    collections.push(desk.app.library.entries)
+    collections.push(desk.app.library.notebook.entries)
   }
 
   collections
