@@ -148,7 +148,7 @@ test "it goes by the titles as the book has them" {
 }
 
 fn through_a_book(library: Library) -> Library {
-  library_of(importing.plan(Notebook {}, read(write(library))).entries)
+  Library.new(importing.plan(Notebook {}, read(write(library))).notebook)
 }
 
 data Seen { title: Text, head: Size?, counts: List<Text>?, relatives: List<Int> }

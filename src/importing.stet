@@ -13,43 +13,59 @@ pub table Outcome | is_added: Bool {
   already_filed   | false
 }
 
-// `entries` are all that the notebook is to hold, and each of the book's tunes has an outcome.
-pub data Plan { entries: List<Entry>, outcomes: List<Outcome> = [] }
+// The notebook as it's to be saved, and an outcome for each of the book's tunes.
+pub data Plan { notebook: Notebook, outcomes: List<Outcome> = [] }
 
 pub fn plan(before: Notebook, items: [Item]) -> Plan {
   // No tune is lost or changed, and every new one is filed just as the book has it.
-  claim before.entries.is_prefix_of(result.entries)
-  claim tunes_of(result.entries) == tunes_of(before.entries) + new_tunes(before, items)
+  claim before.entries.is_prefix_of(result.notebook.entries)
+  claim tunes_of(result.notebook.entries) == tunes_of(before.entries) + new_tunes(before, items)
   claim result.outcomes.map(outcome => plainly(outcome))
     == items.map(item => outcome_of(before, item))
 
+  claim result.notebook.retired == before.retired
+  claim if notebook.have_own_ids(before.entries) { notebook.have_own_ids(result.notebook.entries) }
+
   // In a book with no variants, neither a title alone nor a likeness alone puts a tune in a family.
   claim if items.all(item => item.original is none) {
-    every at in before.entries.size..result.entries.size {
-      belongs_after(result.entries[at], result.entries[..at])
+    every at in before.entries.size..result.notebook.entries.size {
+      belongs_after(result.notebook.entries[at], result.notebook.entries[..at])
     }
   }
 
   filed = families_by_tune(before.entries)
   var earlier = Namesakes.new(before.entries)
 
+  // There's an id for each position, as when a file without them is read.
+  ids = before.unused_ids(before.entries.size + items.size)
+
   // Each tune has a new family, until it turns out to be filed, a variant or another setting.
-  var families = before.unused_families(items.size), planned = Plan { entries: before.entries }
+  var families = before.unused_families(items.size), planned = Plan { notebook: before }
   spec unused = families
   for at, item in items {
-    invariant tunes_of(planned.entries) == tunes_of(before.entries) + new_tunes(before, items[..at])
+    invariant tunes_of(planned.notebook.entries)
+      == tunes_of(before.entries) + new_tunes(before, items[..at])
     invariant planned.outcomes.map(outcome => plainly(outcome))
       == items[..at].map(done => outcome_of(before, done))
     invariant families.size == items.size
-    invariant earlier.entries == planned.entries
+    invariant earlier.entries == planned.notebook.entries
+    invariant planned.notebook.entries.size <= before.entries.size + at
+    invariant every later in planned.notebook.entries.size..ids.size {
+      every entry in planned.notebook.entries { entry.id != ids[later] }
+    }
+
+    invariant if notebook.have_own_ids(before.entries) {
+      notebook.have_own_ids(planned.notebook.entries)
+    }
+
     invariant every later in at..items.size { families[later] == unused[later] }
     invariant if items.all(each => each.original is none) {
-      every later in at..items.size { is_unused(unused[later], planned.entries) }
+      every later in at..items.size { is_unused(unused[later], planned.notebook.entries) }
     }
 
     invariant if items.all(each => each.original is none) {
-      every added in before.entries.size..planned.entries.size {
-        belongs_after(planned.entries[added], planned.entries[..added])
+      every added in before.entries.size..planned.notebook.entries.size {
+        belongs_after(planned.notebook.entries[added], planned.notebook.entries[..added])
       }
     }
 
@@ -62,9 +78,9 @@ pub fn plan(before: Notebook, items: [Item]) -> Plan {
     } else {
       joined = if may_join(item, before) { earlier.family_for(item.tune) } else { none }
       if joined is some(family) { families[at] = family }
-      entry = Entry { family: families[at], tune: item.tune }
+      entry = Entry { id: ids[earlier.entries.size], family: families[at], tune: item.tune }
       earlier.add(entry)
-      planned.entries.push(entry)
+      planned.notebook.entries.push(entry)
       planned.outcomes.push(if joined is none { :added } else { :another_setting })
     }
   }

@@ -51,8 +51,11 @@ fn closest_namesake(entries: [Entry], setting: Tune) -> Entry? {
     .first_where(entry => entry.tune.title.trim().lower_ascii() == title)
 }
 
-fn modeled(before: Notebook, items: [Item]) -> importing.Plan {
-  var model = importing.Plan { entries: before.entries }, families = List<Int>()
+// It gives no ids.
+data Model { entries: List<Entry>, outcomes: List<Outcome> = [] }
+
+fn modeled(before: Notebook, items: [Item]) -> Model {
+  var model = Model { entries: before.entries }, families = List<Int>()
   for at, item in items {
     named = item.original.map(original => families[original])
     filed = before.entries.first_where(
@@ -82,7 +85,8 @@ fn modeled(before: Notebook, items: [Item]) -> importing.Plan {
 test "an import makes the families that the model does" (had: List<Drawn>, drawn: List<Drawn>) {
   planned = importing.plan(drawn_notebook(had), drawn_items(drawn))
   model = modeled(drawn_notebook(had), drawn_items(drawn))
-  expect planned.outcomes == model.outcomes and heads(planned.entries) == heads(model.entries)
+  expect planned.outcomes == model.outcomes
+    and heads(planned.notebook.entries) == heads(model.entries)
 }
 
 test "the keys of the settings don't change their families" (
@@ -97,7 +101,8 @@ test "the keys of the settings don't change their families" (
 
   for at, edit item in items { item.tune = transposing.moved(item.tune, keys[at], :nearest) }
   moved = importing.plan(drawn_notebook(had), items)
-  expect moved.outcomes == planned.outcomes and heads(moved.entries) == heads(planned.entries)
+  expect moved.outcomes == planned.outcomes
+    and heads(moved.notebook.entries) == heads(planned.notebook.entries)
 }
 
 fn in_catalog_order(notebook: Notebook) -> List<Entry> {
@@ -107,5 +112,5 @@ fn in_catalog_order(notebook: Notebook) -> List<Entry> {
 test "an export's families come back, however their settings were filed" (had: List<Drawn>) {
   filed = drawn_notebook(had)
   back = importing.plan(Notebook {}, book.read(book.write(Library.new(filed))))
-  expect heads(back.entries) == heads(in_catalog_order(filed))
+  expect heads(back.notebook.entries) == heads(in_catalog_order(filed))
 }

@@ -3,7 +3,7 @@ import json { Json }
 import ./tune { Tune }
 
 // Tunes with the same `family` are variants of one another. The `id` tells identical tunes apart,
-// and is 0 until the tune has been given one.
+// and is 0 if the file had none for it, until `give_ids`.
 pub data Entry { id: Int = 0, family: Int, tune: Tune }
 
 // The entries are in the order that they were filed. `retired` has the ids and families of those
@@ -107,7 +107,8 @@ pub fn Notebook.give_ids(edit self) {
   }
 }
 
-fn Notebook.unused_ids(self, count: Size) -> List<Int> {
+// The lowest numbers that no tune has, or has had.
+pub fn Notebook.unused_ids(self, count: Size) -> List<Int> {
   lowest_unused(@entries.map(entry => entry.id) + @retired, count)
 }
 

@@ -77,9 +77,7 @@ pub fn save_all(path: Path, items: [Item]) -> (Notebook, List<Outcome>) {
         return copy bytes
       }
 
-      var planned = Notebook { entries: ready.plan.entries, retired: ready.before.retired }
-      planned.give_ids()
-      encode(planned)
+      encode(ready.plan.notebook)
     }) catch e {
       match e {
         Unprepared(found) => prepared = prepare(found.contents, items)
