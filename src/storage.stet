@@ -68,36 +68,43 @@ pub fn save(path: Path, change: Change, last_seen: Notebook) -> (Notebook, Entry
 // Comparing the tunes that share a title can take a while, so it's done when no window has to wait.
 // If one saves meanwhile, it's done again.
 pub fn save_all(path: Path, items: [Item]) -> (Notebook, List<Outcome>) {
-  var prepared: Prepared? = none
+  // This is only a first guess at what's there. If it's wrong, or the file can't be used, the save
+  // finds that out and says why.
+  var seen = look_at(path) catch _ { Snapshot.of(none) }
   loop {
-    io.update(path, wait: max_wait, contents => {
-      ready = prepared else fail Unprepared { contents }
-      if contents != ready.contents { fail Unprepared { contents } }
-      if not ready.plan.outcomes.any(outcome => outcome.is_added) and contents is some(bytes) {
-        return copy bytes
-      }
-
-      encode(ready.plan.notebook)
-    }) catch e {
-      match e {
-        Unprepared(found) => prepared = prepare(found.contents, items)
-        io.Error(problem) => fail Failure { message: problem.unquoted() }
-      }
-
+    plan = importing.plan(seen.notebook, items)
+    save_plan(path, plan, seen.contents) catch Outdated(found) {
+      seen = Snapshot.of(found.contents)
       continue
     }
 
-    saved = take prepared else panic("an update that succeeds had a plan")
-    return (saved.before, saved.plan.outcomes)
+    return (seen.notebook, plan.outcomes)
   }
 }
 
-// An import's plan, which only holds while the file has these `contents`.
-data Prepared { contents: List<u8>?, before: Notebook, plan: Plan }
-data Unprepared { contents: List<u8>? }
+// What the file held at one moment. If it was missing, there are no `contents`.
+data Snapshot { contents: List<u8>?, notebook: Notebook }
 
-fn prepare(take contents: List<u8>?, items: [Item]) -> Prepared {
-  before = if contents is some(bytes) { decode(bytes) } else { Notebook {} }
-  plan = importing.plan(before, items)
-  Prepared { contents, before, plan }
+fn Snapshot.of(take contents: List<u8>?) -> Snapshot {
+  notebook = if contents is some(bytes) { decode(bytes) } else { Notebook {} }
+  Snapshot { contents, notebook }
+}
+
+// It reads only a plain file, since a pipe or a device might never end.
+fn look_at(path: Path) -> Snapshot {
+  Snapshot.of(if io.stat(path)?.kind == :file { io.read(path) } else { none })
+}
+
+// The file now has these `contents`, which aren't those that the plan was made for.
+data Outdated { contents: List<u8>? }
+
+// If nothing is added, a file that's there stays just as it was written.
+fn save_plan(path: Path, plan: Plan, planned_for: List<u8>?) {
+  adds_nothing = not plan.outcomes.any(outcome => outcome.is_added)
+  io.update(path, wait: max_wait, contents => {
+    if contents != planned_for { fail Outdated { contents } }
+    if adds_nothing and contents is some(bytes) { copy bytes } else { encode(plan.notebook) }
+  }) catch io.Error(problem) {
+    fail Failure { message: problem.unquoted() }
+  }
 }
