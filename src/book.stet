@@ -1,4 +1,5 @@
 // Reads and writes the tunes of an ABC book.
+import ./book_header { HeaderLine, one_line, starts_tune, value_of }
 import ./library { Library }
 import ./meter { Signature }
 import ./namesakes { Namesakes }
@@ -10,8 +11,6 @@ import ./tune { Tune }
 // `is_apart` if an export has said that it starts a family.
 pub data Item { tune: Tune, has_key: Bool, original: Size? = none, is_apart: Bool = false }
 
-const variant_prefix = "Variant of X:"
-const apart_note = "Starts a family"
 const byte_order_mark = "\u{feff}"
 
 pub fn read(contents: [u8]) -> List<Item> {
@@ -55,62 +54,55 @@ fn tunes_in(lines: [Str]) -> List<List<Text>> {
   tunes
 }
 
-fn starts_tune(line: Str) -> Bool { notation.field_letter(line) == 'X' }
+// What a tune's header has said so far. `original` is a position in the book.
+data Header {
+  title: Text? = none,
+  meter: Text? = none,
+  unit: Text? = none,
+  key: Text? = none,
+  original: Size? = none,
+  is_apart: Bool = false,
+}
+
+// Returns false if the line belongs in the notes. Only the first of each kind counts, and the key
+// ends the header.
+fn Header.accept(edit self, line: Str, earlier: Map<Int, Size>) -> Bool {
+  if @key is not none { return false }
+  meaning = HeaderLine.read(line) else return false
+  match meaning {
+    :title(title) if @title is none => @title = title
+    :meter(meter) if @meter is none => @meter = meter
+    :unit(unit) if @unit is none => @unit = unit
+    :key(key) => @key = key
+    :variant_of(number) if @original is none and earlier.has(number) => @original = earlier[number]
+    :starts_family if not @is_apart => @is_apart = true
+    else => return false
+  }
+
+  true
+}
 
 // `earlier` has the position of the latest tune with each number.
 fn item_of(lines: [Text], earlier: Map<Int, Size>) -> Item {
-  var title: Text? = none, meter: Text? = none, unit: Text? = none, key: Text? = none
-  var original: Size? = none, is_apart = false, notes = List<Text>()
+  var header = Header {}, notes = List<Str>()
   for line in lines {
-    if key is not none {
-      notes.push(line)
-    } else if line.starts_with("K:") {
-      key = value_of(line)
-    } else if title is none and line.starts_with("T:") {
-      title = value_of(line)
-    } else if meter is none and line.starts_with("M:") {
-      meter = value_of(line)
-    } else if unit is none and line.starts_with("L:") {
-      unit = value_of(line)
-    } else if original is none and original_number(line) is some(number) and earlier.has(number) {
-      original = earlier.get(number)
-    } else if not is_apart and is_apart_line(line) {
-      is_apart = true
-    } else {
-      notes.push(line)
-    }
+    if not header.accept(line, earlier) { notes.push(line) }
   }
 
-  signature = meter else "4/4"
+  meter = header.meter else "4/4"
   Item {
     tune: Tune {
-      title: if title is some(given) and not given.is_blank() { given } else { "Untitled" },
-      key: key else "",
-      meter: signature,
-      unit: unit else usual_unit(signature),
+      title: if header.title is some(given) and not given.is_blank() { given } else { "Untitled" },
+      key: header.key else "",
+      meter,
+      unit: header.unit else usual_unit(meter),
       notes: notes.join("\n"),
     },
-    has_key: key is not none,
-    original,
-    is_apart,
+    has_key: header.key is not none,
+    original: header.original,
+    is_apart: header.is_apart,
   }
 }
-
-// What follows a header line's letter and colon, up to any comment.
-fn value_of(line: Str) -> Text {
-  var end = 2
-  while end < line.size and (line[end] != '%' or line[end - 1] == '\\') { end += 1 }
-  line[2..end].trim().replace("\\%", "%")
-}
-
-// The 3 of N:Variant of X:3.
-fn original_number(line: Str) -> Int? {
-  if not line.starts_with("N:") { return none }
-  value = value_of(line)
-  (try value.strip_prefix(variant_prefix)).trim().parse_digits(10)
-}
-
-fn is_apart_line(line: Str) -> Bool { line.starts_with("N:") and value_of(line) == apart_note }
 
 fn usual_unit(meter: Str) -> Text {
   signature = Signature.read(meter) else return "1/8"
@@ -137,35 +129,27 @@ pub fn write(library: Library) -> Text {
 
 // `head` is the number of the first tune in its family, which may be its own.
 fn written(filed: Tune, number: Int, head: Int, is_apart: Bool) -> Text {
-  var lines: List<Text> = [
-    "X:{number}",
-    header_line("T", filed.title),
-    header_line("M", filed.meter),
-    header_line("L", filed.unit),
-  ]
+  var header: List<HeaderLine> = [:title(filed.title), :meter(filed.meter), :unit(filed.unit)]
+  if head < number { header.push(:variant_of(head)) }
+  if is_apart { header.push(:starts_family) }
 
-  if head < number { lines.push("N:{variant_prefix}{head}") }
-  if is_apart { lines.push("N:{apart_note}") }
+  var lines: List<Text> = ["X:{number}"]
+  for line in header { lines.push(line.written()) }
   notes = filed.notes.split('\n')
     .filter(line => not line.is_blank())
     .map(line => "{if starts_tune(line) { "%" } else { "" }}{shielded(line.trim_suffix("\r"))}")
   opening = notes.find_where(line => not fits_header(line, number, head)) else notes.size
-  lines += notes[..opening] + [header_line("K", filed.key)] + notes[opening..]
+  lines += notes[..opening] + [HeaderLine.key(filed.key).written()] + notes[opening..]
   lines.join("\n") + "\n"
 }
-
-fn header_line(letter: Str, value: Str) -> Text { "{letter}:{one_line(value).replace("%", "\\%")}" }
-
-fn one_line(value: Str) -> Text { value.trim().replace("\n", " ") }
 
 // Whether a line of the notes can go before the K: line. There another K: would be read as the key,
 // an N: line that names an earlier tune would make a variant of a family's head, and one that keeps
 // a tune apart would be dropped.
 fn fits_header(line: Str, number: Int, head: Int) -> Bool {
-  if is_apart_line(line) { return false }
-  if head == number and original_number(line) is some(named) and 1 <= named < number {
-    return false
+  match HeaderLine.read(line) {
+    some(:key(_) | :starts_family) => false
+    some(:variant_of(named)) if head == number and 1 <= named < number => false
+    else => notation.is_comment(line) or notation.field_letter(line) is not (none | some('P'))
   }
-
-  notation.is_comment(line) or notation.field_letter(line) is not (none | some('P' | 'K'))
 }
