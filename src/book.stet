@@ -1,5 +1,6 @@
 // Reads and writes the tunes of an ABC book.
 import ./book_header { HeaderLine, one_line, starts_tune, value_of }
+import ./book_text
 import ./library { Library }
 import ./meter { Signature }
 import ./namesakes { Namesakes }
@@ -11,35 +12,14 @@ import ./tune { Tune }
 // `is_apart` if an export has said that it starts a family.
 pub data Item { tune: Tune, has_key: Bool, original: Size? = none, is_apart: Bool = false }
 
-const byte_order_mark = "\u{feff}"
-
 pub fn read(contents: [u8]) -> List<Item> {
   var items = List<Item>(), positions = Map<Int, Size>()
-  for lines in tunes_in(decoded(contents).lines()) {
+  for lines in tunes_in(book_text.decoded(contents).lines()) {
     items.push(item_of(lines[1..], positions))
     if value_of(lines[0]).parse_digits(10) is some(number) { positions[number] = items.size - 1 }
   }
 
   items
-}
-
-// Books that have been joined may each have started with a byte order mark.
-fn decoded(contents: [u8]) -> Text {
-  bytes = contents.strip_prefix(byte_order_mark) else contents
-  text = bytes.utf8() else return Text.from_latin1(bytes)
-  text.split('\n').map(line => without_marks(line)).join("\n")
-}
-
-fn without_marks(line: Str) -> Str {
-  var rest = line
-  while rest.strip_prefix(byte_order_mark) is some(after) { rest = after }
-  rest
-}
-
-// A line of notes that starts with the mark gets a space first, or it would read back without it,
-// perhaps as an X: or K: line.
-pub fn shielded(line: Str) -> Text {
-  if line.starts_with(byte_order_mark) { " {line}" } else { line }
 }
 
 // The lines of each tune, starting with its X: line.
@@ -135,9 +115,13 @@ fn written(filed: Tune, number: Int, head: Int, is_apart: Bool) -> Text {
 
   var lines: List<Text> = ["X:{number}"]
   for line in header { lines.push(line.written()) }
-  notes = filed.notes.split('\n')
-    .filter(line => not line.is_blank())
-    .map(line => "{if starts_tune(line) { "%" } else { "" }}{shielded(line.trim_suffix("\r"))}")
+
+  // An X: line would start another tune, so it becomes a comment.
+  var notes = book_text.note_lines(filed.notes)
+  for edit line in notes {
+    if starts_tune(line) { line.insert(0, "%") }
+  }
+
   opening = notes.find_where(line => not fits_header(line, number, head)) else notes.size
   lines += notes[..opening] + [HeaderLine.key(filed.key).written()] + notes[opening..]
   lines.join("\n") + "\n"

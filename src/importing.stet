@@ -1,5 +1,6 @@
 // Files the tunes of a book, and says what became of each.
 import ./book { Item }
+import ./book_text
 import ./library { Library, Obstacle }
 import ./matching
 import ./namesakes { Namesakes }
@@ -105,17 +106,16 @@ fn families_by_tune(entries: [Entry]) -> Map<Tune, Int> {
   families
 }
 
-// Two tunes are the same if this makes them equal.
+// Two tunes are the same if this makes them equal. It takes the notes as a book holds them, so that
+// a tune is still the same when its export comes back.
 fn tidied(typed: Tune) -> Tune {
+  lines = book_text.note_lines(typed.notes)
   Tune {
     title: typed.title.trim(),
     key: typed.key.trim(),
     meter: typed.meter.trim(),
     unit: typed.unit.trim(),
-    notes: typed.notes.split('\n')
-      .filter(line => not line.is_blank())
-      .map(line => book.shielded(line.trim_end()))
-      .join("\n"),
+    notes: lines.map(line => line.trim_end()).join("\n"),
   }
 }
 
