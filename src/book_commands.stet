@@ -2,13 +2,14 @@
 import io
 import printf
 import system
-import ./book
+import ./book_reader
+import ./book_writer
 import ./importing
 import ./library { Library }
 import ./storage
 
 pub fn import_book(notebook_path: Path, book_path: Path) -> u8 {
-  items = book.read(io.read(book_path) catch e { return refuse("import", e.unquoted()) })
+  items = book_reader.read(io.read(book_path) catch e { return refuse("import", e.unquoted()) })
   if items.is_empty() {
     return refuse("import", "the book has no tunes, which start with X:")
   }
@@ -33,7 +34,7 @@ pub fn export_book(notebook_path: Path, book_path: Path) -> u8 {
   claim never uses files except [files.read, io.save_new]
 
   notebook = storage.load(notebook_path) catch e { return refuse("export", e.message) }
-  io.save_new(book_path, book.write(Library.new(notebook))) catch e {
+  io.save_new(book_path, book_writer.write(Library.new(notebook))) catch e {
     return refuse("export", e.unquoted())
   }
 

@@ -3,7 +3,7 @@
 import extra/term_ui as ui
 import extra/tui
 import ./app { App }
-import ./book
+import ./book_reader
 import ./draft { Draft }
 import ./library { Library }
 import ./notebook { Notebook }
@@ -82,7 +82,7 @@ pub fn filed() -> List<Text> {
 
 // Imports a book of these tunes, as the command would beside an open window.
 pub fn import_elsewhere(tunes: [Text]) {
-  _ = storage.save_all("tunes.json", book.read(book_of(tunes)))
+  _ = storage.save_all("tunes.json", book_reader.read(book_of(tunes)))
 }
 
 // The listed relatives are those that a new search of `saved` finds.

@@ -1,5 +1,5 @@
 // Files the tunes of a book, and says what became of each.
-import ./book { Item }
+import ./book_reader { Item }
 import ./book_text
 import ./library { Library, Obstacle }
 import ./matching

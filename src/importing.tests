@@ -33,7 +33,7 @@ test "any other difference does" {
 fn families_after(tunes: [(Str, Str)]) -> List<Text> {
   before = notebook_of([Tune { title: "A" }, Tune { title: "B" }])
   text = tunes.map(((title, header)) => "X:{title[0] - 'A' + 1}\nT:{title}\n{header}\n").join("")
-  plan(before, book.read(text)).notebook.entries
+  plan(before, book_reader.read(text)).notebook.entries
     .group_by(entry => entry.family)
     .values()
     .map(family => family.map(entry => entry.tune.title).join(""))

@@ -1,5 +1,6 @@
 // Checks the families of an import against a slow model of the rules, on generated books.
-import ./book { Item }
+import ./book_reader { Item }
+import ./book_writer
 import ./importing { Outcome }
 import ./library { Library }
 import ./notebook { Entry, Notebook }
@@ -111,6 +112,6 @@ fn in_catalog_order(notebook: Notebook) -> List<Entry> {
 
 test "an export's families come back, however their settings were filed" (had: List<Drawn>) {
   filed = drawn_notebook(had)
-  back = importing.plan(Notebook {}, book.read(book.write(Library.new(filed))))
+  back = importing.plan(Notebook {}, book_reader.read(book_writer.write(Library.new(filed))))
   expect heads(back.notebook.entries) == heads(in_catalog_order(filed))
 }

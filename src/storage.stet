@@ -1,7 +1,7 @@
 // The notebook's file, which is JSON that a person can read.
 import io
 import json
-import ./book { Item }
+import ./book_reader { Item }
 import ./importing { Outcome, Plan }
 import ./notebook { Change, ChangedElsewhere, Entry, Notebook }
 

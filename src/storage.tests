@@ -56,7 +56,7 @@ test "windows that file at the same time keep every tune that they say is filed"
 
 test "an import keeps the tunes that windows file meanwhile, and they keep all or none of its own" {
   _ = save("tunes.json", :add(Tune { title: "first" }), Notebook {})
-  items = book.read("X:1\nT:one\nK:D\nX:2\nT:two\nK:D")
+  items = book_reader.read("X:1\nT:one\nK:D\nX:2\nT:two\nK:D")
   simulate(() => {
     filed = tasks.map(["a", "one", "b"], title => {
       if title == "one" {
