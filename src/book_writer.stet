@@ -10,7 +10,7 @@ import ./tune { Tune }
 // Writes the tunes in Ctrl-O's order, which has each family's head before its variants.
 pub fn write(library: Library) -> Text {
   var tunes = List<Text>(), head = 0, earlier = Namesakes.new()
-  for at, listed in library.titled("") {
+  for at, listed in library.catalog {
     number = at + 1
     if listed.original is none { head = number }
 

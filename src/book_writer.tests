@@ -56,8 +56,8 @@ data Seen { title: Text, head: Size?, counts: List<Text>?, relatives: List<Int> 
 
 // What she can see of each tune, in Ctrl-O's order. Other tunes are named by their rows.
 fn seen_in(library: Library) -> List<Seen> {
-  order = library.titled("").map(listed => listed.index)
-  library.titled("").map(listed => {
+  order = library.catalog.map(listed => listed.index)
+  library.catalog.map(listed => {
     filed = library.entry(listed.index).tune
     head = order.find(listed.original else listed.index)
     reading = filed.read() catch _ {

@@ -1,11 +1,10 @@
 // Files the tunes of a book, and says what became of each.
 import ./book_reader { Item }
 import ./book_text
-import ./library { Library, Obstacle }
-import ./matching
+import ./library { Library }
 import ./namesakes { Namesakes }
 import ./notebook { Entry, Notebook }
-import ./tune { Tune }
+import ./tune { Reading, Tune }
 
 pub table Outcome | is_added: Bool {
   added           | true
@@ -132,14 +131,16 @@ pub fn report_line(before: Library, imported: Tune, outcome: Outcome) -> Text {
 }
 
 fn remarks(before: Library, imported: Tune, outcome: Outcome) -> List<Text> {
-  reading = imported.read() catch tune.BadHeading(_) { return [Obstacle.unreadable.mark] }
+  reading: Reading? = imported.read() catch tune.BadHeading(_) { none }
+  mistakes = reading?.mistake_count() else 0
+  intervals = reading?.intervals else []
+
   var found = List<Text>()
-  mistakes = reading.mistake_count()
   if mistakes > 0 { found.push(mistakes.with_noun("mistake")) }
-  if reading.intervals.size < matching.min_intervals { found.push(Obstacle.too_short.mark) }
+  if library.obstacle_of(reading) is some(obstacle) { found.push(obstacle.mark) }
   if outcome is :another_setting {
     found.push("another setting")
-  } else if before.relatives(reading.intervals).first() is some(closest) {
+  } else if before.relatives(intervals).first() is some(closest) {
     found.push("like {before.entry(closest.index).tune.title}")
   }
 

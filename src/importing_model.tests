@@ -107,7 +107,7 @@ test "the keys of the settings don't change their families" (
 }
 
 fn in_catalog_order(notebook: Notebook) -> List<Entry> {
-  Library.new(notebook).titled("").map(listed => notebook.entries[listed.index])
+  Library.new(notebook).catalog.map(listed => notebook.entries[listed.index])
 }
 
 test "an export's families come back, however their settings were filed" (had: List<Drawn>) {

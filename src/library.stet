@@ -3,7 +3,7 @@ import unicode
 import ./matching { Relative }
 import ./notebook { Entry, Notebook }
 import ./outline { Interval }
-import ./tune { Tune }
+import ./tune { Reading, Tune }
 
 // An entry's position. If it's a variant, `original` is that of the first in its family.
 pub data Listed { index: Size, original: Size? }
@@ -13,7 +13,7 @@ pub type Library {
   pub readonly notebook: Notebook,
   intervals: List<List<Interval>>,
   lower_titles: List<Text>,
-  catalog: List<Listed>,
+  pub readonly catalog: List<Listed>,
 }
   claim @intervals == @notebook.entries.map(entry => intervals_of(entry.tune))
 
@@ -68,6 +68,14 @@ pub table Obstacle | mark: Str {
   unreadable       | "unreadable"
 }
 
+// `reading` is none for a tune whose heading can't be read.
+pub fn obstacle_of(reading: Reading?) -> Obstacle? {
+  readable = reading else return :unreadable
+  if is_long_enough(readable.intervals) { none } else { :too_short }
+}
+
+fn is_long_enough(intervals: [Interval]) -> Bool { intervals.size >= matching.min_intervals }
+
 pub fn Library.obstacle(self, index: Size) -> Obstacle? {
   require index < @notebook.entries.size
 
@@ -77,9 +85,9 @@ pub fn Library.obstacle(self, index: Size) -> Obstacle? {
     result == :unreadable
   }
 
-  if @intervals[index].size >= matching.min_intervals { return none }
-  _ = @notebook.entries[index].tune.read() catch tune.BadHeading(_) { return :unreadable }
-  :too_short
+  // This saves reading most tunes again.
+  if is_long_enough(@intervals[index]) { return none }
+  obstacle_of(@entry(index).tune.read() catch tune.BadHeading(_) { none })
 }
 
 // The tunes with `query` in their own title, or in that of the tune they're a variant of.
