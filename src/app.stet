@@ -17,7 +17,7 @@ pub data Shown { entry: Entry, reading: Reading, comparison: Comparison }
 pub type Departure = new_tune | open(Entry) | quit
 
 // Why the collection is being listed.
-pub type Purpose = open | choose_original
+pub type Purpose = open | file_variant
 
 pub data Browsing { query: Text = "", row: Size = 0 }
 
@@ -155,7 +155,7 @@ pub fn App.remove(edit self, entry: Entry) {
 fn summary(change: Change) -> Text {
   match change {
     :add(_) => "Filed as a new tune."
-    :add_variant(_, original) => "Filed as a variant of {original.tune.title}."
+    :add_variant(_, member) => "Filed as a variant of {member.tune.title}."
     :revise(_, _) => "Saved."
     :remove(entry) => "Removed {entry.tune.title}."
   }

@@ -152,7 +152,7 @@ test "an untitled tune is only like another" with scenarios {
   })
 }
 
-test "a line that names an original decides the family by itself" with scenarios {
+test "a line that names an earlier tune decides the family by itself" with scenarios {
   with_books(() => {
     expect import_tunes([
       entered("Cooley's", stranger),

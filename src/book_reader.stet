@@ -4,9 +4,9 @@ import ./book_text
 import ./meter { Signature }
 import ./tune { Tune }
 
-// A tune as the book has it. If it's a variant, `original` is the position of an earlier one. It
-// `is_apart` if an export has said that it starts a family.
-pub data Item { tune: Tune, has_key: Bool, original: Size? = none, is_apart: Bool = false }
+// A tune as the book has it. `variant_of` is the position of the earlier tune that its header
+// names, which may itself be a variant. It `starts_family` if an export has said so.
+pub data Item { tune: Tune, has_key: Bool, variant_of: Size? = none, starts_family: Bool = false }
 
 pub fn read(contents: [u8]) -> List<Item> {
   var items = List<Item>(), positions = Map<Int, Size>()
@@ -30,14 +30,14 @@ fn tunes_in(lines: [Str]) -> List<List<Text>> {
   tunes
 }
 
-// What a tune's header has said so far. `original` is a position in the book.
+// What a tune's header has said so far. `variant_of` is a position in the book.
 data Header {
   title: Text? = none,
   meter: Text? = none,
   unit: Text? = none,
   key: Text? = none,
-  original: Size? = none,
-  is_apart: Bool = false,
+  variant_of: Size? = none,
+  starts_family: Bool = false,
 }
 
 // Returns false if the line belongs in the notes. Only the first of each kind counts, and the key
@@ -50,8 +50,9 @@ fn Header.accept(edit self, line: Str, earlier: Map<Int, Size>) -> Bool {
     :meter(meter) if @meter is none => @meter = meter
     :unit(unit) if @unit is none => @unit = unit
     :key(key) => @key = key
-    :variant_of(number) if @original is none and earlier.has(number) => @original = earlier[number]
-    :starts_family if not @is_apart => @is_apart = true
+    :variant_of(number) if @variant_of is none and earlier.has(number) =>
+      @variant_of = earlier[number]
+    :starts_family if not @starts_family => @starts_family = true
     else => return false
   }
 
@@ -75,8 +76,8 @@ fn item_of(lines: [Text], earlier: Map<Int, Size>) -> Item {
       notes: notes.join("\n"),
     },
     has_key: header.key is not none,
-    original: header.original,
-    is_apart: header.is_apart,
+    variant_of: header.variant_of,
+    starts_family: header.starts_family,
   }
 }
 

@@ -4,7 +4,7 @@ fn tunes(text: Str) -> List<Tune> { read(text).map(item => item.tune) }
 
 fn with_header(lines: Str) -> Tune { tunes("X:1\n{lines}\nK:G\nG8|")[0] }
 
-fn originals(text: Str) -> List<Size?> { read(text).map(item => item.original) }
+fn named_tunes(text: Str) -> List<Size?> { read(text).map(item => item.variant_of) }
 
 test "a book's tunes are read, with either kind of line end" {
   text = mixed_book.replace("\n", each("\n", "\r\n"))
@@ -78,20 +78,20 @@ expect with_header("M:{each("3/4", "6/8", "12/16", "C", "C|", "none")}").unit ==
 
 test "a variant names the latest earlier tune with that number, and the line is dropped" {
   text = "X:3\nK:D\nX: 3 % again\nK:D\nX:1\nN: Variant of X:3 % Ed's\nK:D\nA8|"
-  expect originals(text) == [none, none, some(1)] and tunes(text)[2].notes == "A8|"
+  expect named_tunes(text) == [none, none, some(1)] and tunes(text)[2].notes == "A8|"
 }
 
 test "any other N: line stays in the notes" {
   line = each("N:Variant of X:2", "N:Variant of X:3", "N:Variant of X:1 or so", "N:See X:1")
   text = "X:1\nK:D\nX:2\n{line}\nK:D\nN:Variant of X:1\nX:3\nK:D"
-  expect originals(text) == [none, none, none]
+  expect named_tunes(text) == [none, none, none]
   expect tunes(text)[1].notes == "{line}\nN:Variant of X:1"
 }
 
 test "a header's first line that keeps a tune apart is dropped" {
   line = each("N:Starts a family", "N: Starts a family % for now")
   items = read("X:1\n{line}\n{line}\nK:D\nX:2\nN:Starts a family feud\nK:D\n{line}")
-  expect items.map(item => item.is_apart) == [true, false]
+  expect items.map(item => item.starts_family) == [true, false]
   expect items.map(item => item.tune.notes) == ["{line}", "N:Starts a family feud\n{line}"]
 }
 

@@ -12,24 +12,24 @@ pub fn write(library: Library) -> Text {
   var tunes = List<Text>(), head = 0, earlier = Namesakes.new()
   for at, listed in library.catalog {
     number = at + 1
-    if listed.original is none { head = number }
+    if listed.head is none { head = number }
 
     // If an import would take a family's head for another setting, the book has to say otherwise.
     entry = library.entry(listed.index)
     filed = Tune { ..entry.tune, title: one_line(entry.tune.title) }
-    is_apart = head == number and earlier.has_family_for(filed)
-    tunes.push(written(filed, number, head, is_apart))
+    starts_family = head == number and earlier.has_family_for(filed)
+    tunes.push(written(filed, number, head, starts_family))
     earlier.add(Entry { ..entry, tune: filed })
   }
 
   tunes.join("\n")
 }
 
-// `head` is the number of the first tune in its family, which may be its own.
-fn written(filed: Tune, number: Int, head: Int, is_apart: Bool) -> Text {
+// `head` is the number of its family's head, which may be its own.
+fn written(filed: Tune, number: Int, head: Int, starts_family: Bool) -> Text {
   var header: List<HeaderLine> = [:title(filed.title), :meter(filed.meter), :unit(filed.unit)]
   if head < number { header.push(:variant_of(head)) }
-  if is_apart { header.push(:starts_family) }
+  if starts_family { header.push(:starts_family) }
 
   var lines: List<Text> = ["X:{number}"]
   for line in header { lines.push(line.written()) }

@@ -31,7 +31,7 @@ test "a line of the notes stays out of the header if it would change the key or 
 // Which tunes of an export are kept apart. Each is given with its family.
 fn kept_apart(filed: [(Int, Tune)]) -> List<Bool> {
   library = library_of(filed.map(((family, member)) => Entry { family, tune: member }))
-  read(write(library)).map(item => item.is_apart)
+  read(write(library)).map(item => item.starts_family)
 }
 
 test "an export keeps a head apart only if it would be another setting" {
@@ -59,7 +59,7 @@ fn seen_in(library: Library) -> List<Seen> {
   order = library.catalog.map(listed => listed.index)
   library.catalog.map(listed => {
     filed = library.entry(listed.index).tune
-    head = order.find(listed.original else listed.index)
+    head = order.find(listed.head else listed.index)
     reading = filed.read() catch _ {
       return Seen { title: filed.title, head, counts: none, relatives: [] }
     }

@@ -1,4 +1,5 @@
-// The dialog that lists the whole collection, to open or remove a tune or to choose an original.
+// The dialog that lists the whole collection, to open or remove a tune or to file the draft as a
+// variant of one.
 import extra/term_ui as ui
 import ./app { App, Purpose }
 import ./library { Library, Listed }
@@ -7,8 +8,8 @@ import ./notebook { Entry }
 import ./styles
 
 table wording(purpose: Purpose) -> (Str, Str) {
-  :open            => ("Collection", "Enter opens it, Ctrl-D removes it, and Esc goes back.")
-  :choose_original => ("Which tune is it a variant of?", "Enter files it, and Esc goes back.")
+  :open         => ("Collection", "Enter opens it, Ctrl-D removes it, and Esc goes back.")
+  :file_variant => ("Which tune is it a variant of?", "Enter files it, and Esc goes back.")
 }
 
 pub fn show(edit app: App, purpose: Purpose) {
@@ -49,13 +50,13 @@ fn listed_row(library: Library, listed: Listed) {
 
 fn saved_title(library: Library, listed: Listed) -> Text {
   title = library.entry(listed.index).tune.title
-  original = listed.original else return title
-  "  {title}, a variant of {library.entry(original).tune.title}"
+  head = listed.head else return title
+  "  {title}, a variant of {library.entry(head).tune.title}"
 }
 
 fn handle_keys(edit app: App, purpose: Purpose, entry: Entry, is_chosen: Bool) {
   match purpose {
-    :choose_original => if is_chosen { app.file(:add_variant(app.draft.tune, entry)) }
+    :file_variant => if is_chosen { app.file(:add_variant(app.draft.tune, entry)) }
     :open => {
       if is_chosen { app.ask_to_leave(:open(entry)) }
       if ui.is_pressed(:char('d'), mods: :ctrl) { app.dialog = :removing(entry) }

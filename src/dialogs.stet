@@ -45,7 +45,7 @@ pub fn filing(edit app: App) {
 
     if not app.library.notebook.entries.is_empty()
         and choice('o', "File it as a variant of another tune…") {
-      app.browse(:choose_original)
+      app.browse(:file_variant)
     }
 
     close_on_escape(edit app)

@@ -34,14 +34,14 @@ pub fn written_out(symbols: [Symbol], meter: Meter) -> List<Source> {
     if is_past_the_endings(line, is_in_first_ending) { shared = none }
     if line.starts_ending { is_in_first_ending = line.starts_first_ending }
 
-    head = if line.starts_ending { shared } else { none }
-    if not hides_a_part_sign(line, head) { add(edit sources, stretch.sign, stretch.first) }
-    if head is some(start) {
+    given = if line.starts_ending { shared } else { none }
+    if not hides_a_part_sign(line, given) { add(edit sources, stretch.sign, stretch.first) }
+    if given is some(start) {
       add(edit sources, start.first, start.end, ending: stretch.first - 1)
     }
 
     if all.get(index + 1) is some(next) and next.line.starts_first_ending {
-      is_shared = head is none and is_shared_start(symbols, stretch, next, meter)
+      is_shared = given is none and is_shared_start(symbols, stretch, next, meter)
       shared = if is_shared { stretch } else { none }
       if is_shared { continue }
     }
@@ -79,8 +79,8 @@ fn is_shared_start(symbols: [Symbol], stretch: Stretch, ending: Stretch, meter: 
 
 // In ef|:g6|1, the |1 would come straight after the |: and merge with it, and then ef would no
 // longer be a lead-in.
-fn hides_a_part_sign(line: BarLine, head: Stretch?) -> Bool {
-  line.starts_first_ending and head is some(start) and start.line.divides_parts()
+fn hides_a_part_sign(line: BarLine, given: Stretch?) -> Bool {
+  line.starts_first_ending and given is some(start) and start.line.divides_parts()
 }
 
 // A first ending goes on to its repeat sign, and a later one to the end of the part.

@@ -27,7 +27,7 @@ pub fn plan(before: Notebook, items: [Item]) -> Plan {
   claim if notebook.have_own_ids(before.entries) { notebook.have_own_ids(result.notebook.entries) }
 
   // In a book with no variants, neither a title alone nor a likeness alone puts a tune in a family.
-  claim if items.all(item => item.original is none) {
+  claim if items.all(item => item.variant_of is none) {
     every at in before.entries.size..result.notebook.entries.size {
       belongs_after(result.notebook.entries[at], result.notebook.entries[..at])
     }
@@ -59,17 +59,17 @@ pub fn plan(before: Notebook, items: [Item]) -> Plan {
     }
 
     invariant every later in at..items.size { families[later] == unused[later] }
-    invariant if items.all(each => each.original is none) {
+    invariant if items.all(each => each.variant_of is none) {
       every later in at..items.size { is_unused(unused[later], planned.notebook.entries) }
     }
 
-    invariant if items.all(each => each.original is none) {
+    invariant if items.all(each => each.variant_of is none) {
       every added in before.entries.size..planned.notebook.entries.size {
         belongs_after(planned.notebook.entries[added], planned.notebook.entries[..added])
       }
     }
 
-    if item.original is some(original) { families[at] = families[original] }
+    if item.variant_of is some(named) { families[at] = families[named] }
     if not item.has_key {
       planned.outcomes.push(:no_key)
     } else if filed.get(tidied(item.tune)) is some(family) {
@@ -90,7 +90,7 @@ pub fn plan(before: Notebook, items: [Item]) -> Plan {
 
 // Whether it can be another setting. An export has to give an empty notebook the same families.
 fn may_join(item: Item, before: Notebook) -> Bool {
-  item.original is none and not (item.is_apart and before.entries.is_empty())
+  item.variant_of is none and not (item.starts_family and before.entries.is_empty())
 }
 
 // If she has a tune twice, it's the first that counts.

@@ -43,7 +43,7 @@ test "each tune with no notes starts a family, even if the book has it twice" {
   expect families_after([("C", "K:D"), ("D", "K:D"), ("C", "K:D")]) == ["A", "B", "C", "D", "C"]
 }
 
-test "a variant joins its original's family, even through another variant" {
+test "a variant joins the family of the tune that it names, even through another variant" {
   expect families_after([
     ("C", "K:D"),
     ("D", "N:Variant of X:3\nK:D"),

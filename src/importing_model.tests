@@ -38,7 +38,7 @@ fn drawn_items(drawn: [Drawn]) -> List<Item> {
   List.filled_by(min(drawn.size, 8), at => Item {
     tune: drawn[at].tune(),
     has_key: drawn[at].has_key != false,
-    original: if drawn[at].link % 16 < at { some(Size(drawn[at].link % 16)) } else { none },
+    variant_of: if drawn[at].link % 16 < at { some(Size(drawn[at].link % 16)) } else { none },
   })
 }
 
@@ -58,7 +58,7 @@ data Model { entries: List<Entry>, outcomes: List<Outcome> = [] }
 fn modeled(before: Notebook, items: [Item]) -> Model {
   var model = Model { entries: before.entries }, families = List<Int>()
   for at, item in items {
-    named = item.original.map(original => families[original])
+    named = item.variant_of.map(earlier => families[earlier])
     filed = before.entries.first_where(
       entry => Tune { ..entry.tune, title: entry.tune.title.trim() }
         == Tune { ..item.tune, title: item.tune.title.trim() }

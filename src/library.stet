@@ -5,8 +5,8 @@ import ./notebook { Entry, Notebook }
 import ./outline { Interval }
 import ./tune { Reading, Tune }
 
-// An entry's position. If it's a variant, `original` is that of the first in its family.
-pub data Listed { index: Size, original: Size? }
+// An entry's position. If it's a variant, `head` is that of its family's head.
+pub data Listed { index: Size, head: Size? }
 
 // `catalog` has the families in order of title, each with its members in the order they were filed.
 pub type Library {
@@ -38,15 +38,15 @@ pub fn intervals_of(filed: Tune) -> List<Interval> {
 }
 
 fn catalog_of(entries: [Entry], lower_titles: [Text]) -> List<Listed> {
-  var firsts = Map<Int, Size>(), catalog = List<Listed>()
+  var heads = Map<Int, Size>(), catalog = List<Listed>()
   for index, entry in entries {
-    catalog.push(Listed { index, original: firsts.get(entry.family) })
-    _ = firsts.get_or_insert(entry.family, index)
+    catalog.push(Listed { index, head: heads.get(entry.family) })
+    _ = heads.get_or_insert(entry.family, index)
   }
 
   catalog.sorted_by(listed => {
-    first = listed.original else listed.index
-    (lower_titles[first][..], first)
+    head = listed.head else listed.index
+    (lower_titles[head][..], head)
   })
 }
 
@@ -90,11 +90,11 @@ pub fn Library.obstacle(self, index: Size) -> Obstacle? {
   obstacle_of(@entry(index).tune.read() catch tune.BadHeading(_) { none })
 }
 
-// The tunes with `query` in their own title, or in that of the tune they're a variant of.
+// The tunes with `query` in their own title, or in that of their family's head.
 pub fn Library.titled(self, query: Str) -> List<Listed> {
   wanted = unicode.lower(query.trim())
   @catalog.filter(
     listed => @lower_titles[listed.index].contains(wanted)
-      or @lower_titles[listed.original else listed.index].contains(wanted)
+      or @lower_titles[listed.head else listed.index].contains(wanted)
   )
 }

@@ -2,8 +2,9 @@
 import json { Json }
 import ./tune { Tune }
 
-// Tunes with the same `family` are variants of one another. The `id` tells identical tunes apart,
-// and is 0 if the file had none for it, until `give_ids`.
+// Tunes with the same `family` are variants of one another, and the one that was filed first is the
+// family's head. The `id` tells identical tunes apart, and is 0 if the file had none for it, until
+// `give_ids`.
 pub data Entry { id: Int = 0, family: Int, tune: Tune }
 
 // The entries are in the order that they were filed. `retired` has the ids and families of those
@@ -33,8 +34,8 @@ pub fn Notebook.apply(edit self, change: Change) -> Entry {
       :add(typed) => @entries == old @entries + [result]
         and result.tune == typed
         and every other in old @entries { other.family != result.family }
-      :add_variant(typed, original) => @entries == old @entries + [result]
-        and result == Entry { ..original, id: result.id, tune: typed }
+      :add_variant(typed, member) => @entries == old @entries + [result]
+        and result == Entry { ..member, id: result.id, tune: typed }
       :revise(seen, typed) => result == Entry { ..seen, tune: typed }
         and (old @entries).find(seen) is some(at)
         and @entries == (old @entries)[..at] + [result] + (old @entries)[at + 1..]
@@ -58,7 +59,7 @@ pub fn Notebook.apply(edit self, change: Change) -> Entry {
 
   match change {
     :add(typed) => @add(@unused_families(1)[0], typed)
-    :add_variant(typed, original) => @add(@entries[@position_of(original)].family, typed)
+    :add_variant(typed, member) => @add(@entries[@position_of(member)].family, typed)
     :revise(seen, typed) => {
       at = @position_of(seen)
       @entries[at].tune = typed

@@ -4,7 +4,7 @@ fn Notebook.summary(self) -> List<Text> {
   @entries.map(entry => "{entry.family} {entry.tune.title}")
 }
 
-test "a variant of a variant is in the same family, which outlives its first tune" {
+test "a variant of a variant is in the same family, which outlives its head" {
   var notebook = Notebook {}
   kesh = notebook.apply(:add(named("Kesh")))
   _ = notebook.apply(:add(named("Cooley's")))

@@ -45,7 +45,7 @@ test "opening a tune asks before it discards the draft" {
   expect desk.press("y").contains("Title: The Kesh")
 }
 
-test "she can name an original that wasn't suggested, and it's listed with its variants" {
+test "she can file a variant of a tune that wasn't suggested, and it's listed under that" {
   var desk = Desk([kesh, soldiers_joy])
   _ = desk.type_tune(Tune { title: "A fragment", notes: "d8|" })
   expect desk.press("{file}o{down}\r").contains("Filed as a variant of The Kesh.")
