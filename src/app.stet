@@ -107,7 +107,7 @@ pub fn App.choose(edit self, row: Size) {
 fn App.compare(edit self) {
   @shown = none
   relative = @relatives.get(@selected) else return
-  :readable(typed) = @draft.outcome else return
+  :readable(typed) = @draft.read_result else return
   entry = @library.entry(relative.index)
   reading = entry.tune.read() catch _ { panic("a relative has intervals, so it can be read") }
   compared = comparison.compare(typed, reading, relative.passages)
@@ -118,7 +118,7 @@ pub fn App.warn(edit self, text: Str) { @notice = Notice { text, is_warning: tru
 
 // Mistakes don't stop a tune from being filed, since some tunes really have a crooked bar.
 pub fn App.start_filing(edit self) {
-  if @draft.outcome is :unreadable(problem) { return @warn(problem.message) }
+  if @draft.read_result is :unreadable(problem) { return @warn(problem.message) }
   if @draft.tune.notes.is_blank() { return @warn("There are no notes to file yet.") }
   if @draft.tune.title.is_blank() { return @warn("Give the tune a title first.") }
   @dialog = :filing
@@ -196,7 +196,7 @@ fn App.adopt(edit self, notebook: Notebook) {
 }
 
 pub fn App.start_moving(edit self) {
-  if @draft.outcome is :unreadable(problem) { return @warn(problem.message) }
+  if @draft.read_result is :unreadable(problem) { return @warn(problem.message) }
   @target_key.clear()
   @dialog = :moving
 }

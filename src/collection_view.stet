@@ -15,7 +15,8 @@ table wording(purpose: Purpose) -> (Str, Str) {
 pub fn show(edit app: App, purpose: Purpose) {
   (title, help) = wording(purpose)
   ui.dialog("collection", title, width: :percent(90), height: :percent(90), () => {
-    is_chosen = ui.text_input("query", edit app.browsing.query, placeholder: "Type part of a title")
+    is_entered =
+      ui.text_input("query", edit app.browsing.query, placeholder: "Type part of a title")
     if ui.has_changed("new query", app.browsing.query) { app.browsing.row = 0 }
     ui.separator()
 
@@ -30,7 +31,7 @@ pub fn show(edit app: App, purpose: Purpose) {
     ui.column(height: :fixed(3), () => ui.text(notation.after_opening_information(notes)))
     ui.label(help, style: styles.muted)
 
-    if selected is some(entry) { handle_keys(edit app, purpose, entry, is_chosen) }
+    if selected is some(entry) { handle_keys(edit app, purpose, entry, is_entered) }
     if ui.is_pressed(:escape) { app.dialog = none }
   })
 }
@@ -54,11 +55,11 @@ fn saved_title(library: Library, listed: Listed) -> Text {
   "  {title}, a variant of {library.entry(head).tune.title}"
 }
 
-fn handle_keys(edit app: App, purpose: Purpose, entry: Entry, is_chosen: Bool) {
+fn handle_keys(edit app: App, purpose: Purpose, entry: Entry, is_entered: Bool) {
   match purpose {
-    :file_variant => if is_chosen { app.file(:add_variant(app.draft.tune, entry)) }
+    :file_variant => if is_entered { app.file(:add_variant(app.draft.tune, entry)) }
     :open => {
-      if is_chosen { app.ask_to_leave(:open(entry)) }
+      if is_entered { app.ask_to_leave(:open(entry)) }
       if ui.is_pressed(:char('d'), mods: :ctrl) { app.dialog = :removing(entry) }
     }
   }

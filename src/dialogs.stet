@@ -11,7 +11,7 @@ const width = ui.Length.fixed(64)
 
 // Shows one answer, and returns true when its key is pressed. She may still be typing notes, so an
 // answer that loses anything needs a key that isn't in the notation.
-fn choice(key: Char, meaning: Str) -> Bool {
+fn answer(key: Char, meaning: Str) -> Bool {
   ui.row(gap: 2, () => {
     ui.label("{key}", style: styles.strong)
     ui.text(meaning, width: :fill)
@@ -28,23 +28,23 @@ fn close_on_escape(edit app: App) {
 pub fn filing(edit app: App) {
   typed = copy app.draft.tune
   ui.dialog("filing", "File {typed.title}", width: width, () => {
-    if app.draft.outcome is :readable(reading) { filing_warnings(reading) }
+    if app.draft.read_result is :readable(reading) { filing_warnings(reading) }
 
     if copy app.opened is some(entry) {
-      if choice('s', "Save it in place of {entry.tune.title}") { app.file(:revise(entry, typed)) }
-      if choice('k', "Keep both, with this as a variant of {entry.tune.title}") {
+      if answer('s', "Save it in place of {entry.tune.title}") { app.file(:revise(entry, typed)) }
+      if answer('k', "Keep both, with this as a variant of {entry.tune.title}") {
         app.file(:add_variant(typed, entry))
       }
     }
 
-    if choice('n', "File it as a new tune") { app.file(:add(typed)) }
+    if answer('n', "File it as a new tune") { app.file(:add(typed)) }
     if app.shown is some(shown)
-        and choice('v', "File it as a variant of {shown.entry.tune.title}") {
+        and answer('v', "File it as a variant of {shown.entry.tune.title}") {
       app.file(:add_variant(typed, shown.entry))
     }
 
     if not app.library.notebook.entries.is_empty()
-        and choice('o', "File it as a variant of another tune…") {
+        and answer('o', "File it as a variant of another tune…") {
       app.browse(:file_variant)
     }
 
@@ -65,14 +65,14 @@ fn filing_warnings(reading: Reading) {
 
 pub fn confirming(edit app: App, departure: Departure) {
   ui.dialog("confirming", "This tune isn't filed as it stands", width: width, () => {
-    if choice('y', "Discard what isn't filed") { app.leave(departure) }
+    if answer('y', "Discard what isn't filed") { app.leave(departure) }
     close_on_escape(edit app)
   })
 }
 
 pub fn removing(edit app: App, entry: Entry) {
   ui.dialog("removing", "Remove {entry.tune.title}?", width: width, () => {
-    if choice('y', "Remove it for good. Its variants stay.") { app.remove(entry) }
+    if answer('y', "Remove it for good. Its variants stay.") { app.remove(entry) }
     ui.label("Esc keeps it.", style: styles.muted)
     if ui.is_pressed(:escape) { app.dialog = :collection(:open) }
   })
@@ -82,7 +82,7 @@ pub fn moving(edit app: App) {
   ui.dialog("moving", "Move to another key", width: width, () => {
     is_entered =
       ui.text_input("target", edit app.target_key, placeholder: "The new keynote, such as A or Bb")
-    if Key.read(app.target_key) is some(target) and app.draft.outcome is :readable(reading) {
+    if Key.read(app.target_key) is some(target) and app.draft.read_result is :readable(reading) {
       name = transposing.destination(reading.key, target).name()
       ui.text("Enter moves it to the nearest {name}. ↑ goes up, and ↓ down.")
       if is_entered { app.move_to(target, :nearest) }

@@ -3,7 +3,7 @@ import extra/tui
 import ./outline { Interval }
 import ./tune { BadHeading, Reading, Tune }
 
-pub type Outcome = readable(Frozen<Reading>) | unreadable(BadHeading)
+pub type ReadResult = readable(Frozen<Reading>) | unreadable(BadHeading)
 
 // The inputs edit the fields that are `pub`, and `refresh` brings the others up to date.
 pub type Draft {
@@ -13,7 +13,7 @@ pub type Draft {
   pub unit: Text,
   pub editor: tui.Editor,
   pub readonly tune: Tune,
-  pub readonly outcome: Outcome,
+  pub readonly read_result: ReadResult,
 }
 
 pub fn Draft.new(tune: Tune) -> Draft {
@@ -24,11 +24,11 @@ pub fn Draft.new(tune: Tune) -> Draft {
     unit: tune.unit,
     editor: tui.Editor.with_text(tune.notes, []),
     tune,
-    outcome: outcome_of(tune),
+    read_result: read_result_of(tune),
   }
 }
 
-fn outcome_of(tune: Tune) -> Outcome {
+fn read_result_of(tune: Tune) -> ReadResult {
   :readable(Frozen.of(tune.read() catch problem { return :unreadable(problem) }))
 }
 
@@ -36,16 +36,16 @@ fn outcome_of(tune: Tune) -> Outcome {
 pub fn Draft.refresh(edit self) -> Bool {
   typed = Tune { title: @title, key: @key, meter: @meter, unit: @unit, notes: @editor.text() }
   if typed == @tune { return false }
-  @outcome = outcome_of(typed)
+  @read_result = read_result_of(typed)
   @tune = typed
   true
 }
 
 pub fn Draft.intervals(self) -> [Interval] {
-  if @outcome is :readable(reading) { reading.intervals } else { [] }
+  if @read_result is :readable(reading) { reading.intervals } else { [] }
 }
 
 pub fn Draft.bar_at_cursor(self) -> Size? {
-  :readable(reading) = @outcome else return none
+  :readable(reading) = @read_result else return none
   reading.bar_at(@editor.before_cursor.size)
 }

@@ -21,7 +21,7 @@ fn field(name: Str, edit value: Text, width: ui.Length, placeholder: Str) {
 }
 
 pub fn notes(edit draft: Draft) {
-  ranges = if draft.outcome is :readable(reading) { marked_ranges(reading) } else { [] }
+  ranges = if draft.read_result is :readable(reading) { marked_ranges(reading) } else { [] }
   ui.panel("Notes", height: :weighted(2), () => {
     _ = ui.command_input(
       "notes",
@@ -42,7 +42,7 @@ fn marked_ranges(reading: Reading) -> List<StyledRange> {
 }
 
 pub fn bar_counts(draft: Draft) {
-  ui.column(height: :fixed(3), padding: (1, 0), () => match draft.outcome {
+  ui.column(height: :fixed(3), padding: (1, 0), () => match draft.read_result {
     :unreadable(problem) => ui.label(problem.message, style: styles.warning)
     :readable(reading) => {
       current = draft.bar_at_cursor()

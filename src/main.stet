@@ -66,9 +66,9 @@ fn run_editor(path: Path) -> u8 {
 
   // These signals still close the screen, but none can end the program before the draft is safe.
   (exit_code, received) = sockets.ignore_signals([:int, :term, :hup, :quit], () => {
-    outcome = run_on_screen(edit app)
+    closed = run_on_screen(edit app)
     if app.has_unfiled_work() and not app.has_quit { rescue(path, app) }
-    outcome
+    closed
   })
 
   // This starts a countdown, so it has to come after the rescue.

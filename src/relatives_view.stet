@@ -12,7 +12,7 @@ pub fn show(edit app: App) {
   ui.row(height: :weighted(3), () => {
     ui.panel("Relatives", width: :weighted(1), () => relative_list(edit app))
     ui.panel("Bar by bar", width: :weighted(2), () => {
-      if app.shown is some(shown) and app.draft.outcome is :readable(typed) {
+      if app.shown is some(shown) and app.draft.read_result is :readable(typed) {
         bar_by_bar(app.draft.tune.notes, typed, shown)
       }
 

@@ -64,7 +64,7 @@ test "whatever she does, what's shown is up to date" (actions: List<Action>, siz
       notes: draft.editor.text(),
     }
 
-    expect draft.outcome == Draft.new(draft.tune).outcome
+    expect draft.read_result == Draft.new(draft.tune).read_result
     expect_fresh_relatives(desk.app, saved)
   }
 }
