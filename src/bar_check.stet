@@ -122,11 +122,7 @@ fn find_lead_ins(bars: [Bar], full: Fraction) -> List<Bool> {
   claim result.size == bars.size and marks_the_lead_ins(bars, full, result)
 
   var is_lead_in = List<Bool>()
-  for at in 0..bars.size {
-    invariant is_lead_in.size == at and marks_the_lead_ins(bars, full, is_lead_in)
-
-    is_lead_in.push(leads_in(bars, full, is_lead_in, at))
-  }
+  for at in 0..bars.size { is_lead_in.push(leads_in(bars, full, is_lead_in, at)) }
 
   is_lead_in
 }

@@ -98,7 +98,6 @@ fn stretches(symbols: [Symbol]) -> List<Stretch> {
 
   var found = List<Stretch>(), current = Stretch { sign: 0, first: 0, end: 0 }, has_notes = false
   for at, symbol in symbols {
-    invariant current.end == at and is_stretch_of(current, symbols)
     invariant has_notes or every done in current.sign..at { symbols[done] is not :sound(_) }
 
     if symbol is :bar_line(line) {

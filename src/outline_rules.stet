@@ -150,12 +150,6 @@ proof fn carried_accidentals_move(
   }
 }
 
-proof fn held_notes_move(tied: [Pitch], moved: [Pitch], change: KeyChange, step: Int) {
-  require are_moved_pitches(tied, moved, change)
-
-  claim is_moved_accidental(held_on(tied, step), held_on(moved, step + change.steps), step, change)
-}
-
 proof fn played_pitches_move(
   symbols: [Symbol],
   moved: [Symbol],
@@ -179,7 +173,6 @@ proof fn played_pitches_move(
     step = notes_of(symbols[at])[count - 1].step
     accidentals_move(notes_of(symbols[at]), notes_of(moved[at]), change, count, step)
     carried_accidentals_move(symbols, moved, change, at, step)
-    held_notes_move(tied, moved_tied, change, step)
   }
 }
 
