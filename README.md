@@ -1,23 +1,30 @@
 # Fiddle Tune Notebook
 
-A full-screen editor for fiddle tunes in letter notation. It counts each bar as you type, and tells
-you when your collection already holds the tune, in any key.
+This is a full-screen editor for someone who collects fiddle tunes and writes them in letter notation.
+It counts each bar as you type, and tells you when your collection already holds the tune, in any key.
+You then file what you typed as a new tune, or as a variant. A tune and its variants make a family,
+whose head is the one that was filed first.
+
+## Your first tunes
+Build the program, and start it with the name of a notebook. It makes the file if it isn't there.
 
     stet build
     tmp/main tunes.json
 
-The collection is kept in the file that you name, which is made if it isn't there. Each tune has an
-`id` there, to tell it from any that are identical. A file without them gets them when it's next
-saved, and after that a version of this program from before ids won't open it.
-
-To try it, type this, press Ctrl-S, give it a title, and press Ctrl-S and then `n`:
+The editor starts in D and 4/4, where a plain letter is an eighth note. Type these notes:
 
     FG|AFDF AFDF|A2d2 d2cB|AFDF AFDF|G2E2 E2|]
 
-Press Ctrl-N, and type the same tune a fourth higher. It's recognized in the third bar.
+Press Ctrl-S, which asks for a title, and type `Joy`. Press Ctrl-S again, and then `n` to file it as a
+new tune. Now press Ctrl-N, and type the same tune a fourth higher, with some ornaments:
 
     Bc|dBGB dBGB|d2{a}g2 g2fe|dBGB (3ded GB|=c2A2 A2|]
 
+In the third bar, "Joy" appears under Relatives, and the two are compared bar by bar. Press Ctrl-S,
+type `Payday`, and press Ctrl-S and then `v` to file it as a variant. Ctrl-O now lists "Joy" and
+"Payday, a variant of Joy". Esc closes that list, and Ctrl-Q quits.
+
+## The keys
 | Key | What it does |
 |-|-|
 | Tab, Shift-Tab | Moves among the title, key, meter, unit, notes, relatives and comparison |
@@ -33,71 +40,9 @@ the list, it stays selected wherever it moves, until you choose again, or start 
 another window changes or removes it, the closest listed tune of its family takes its place. If
 there's none, or your typing takes it off the list, the choice ends.
 
-Several windows can share one file. A window catches up with the others' new tunes, corrections and
-removals at Ctrl-N, Ctrl-O and Ctrl-S. Typing doesn't look at the file, so a tune that another window
-has just filed isn't recognized until you press one of those. If the file is missing or can't be
-read, the window keeps the tunes that it has.
-
-## ABC books
-    tmp/main tunes.json --import book.abc
-    tmp/main tunes.json --export out.abc
-
-Use one at a time. Neither opens the screen. If one fails, it says why, exits with 1 and changes
-nothing.
-
-### Importing
-The book is UTF-8, or else Latin-1, with either kind of line end. In UTF-8, a byte order mark at the
-start of any line is ignored, so books can be joined. A tune runs from an `X:` line to a blank line or
-the next `X:`, and other text is ignored. A book with no tunes is refused.
-
-A tune's header ends with its first `K:`. The first `T:`, `M:`, `L:` and `K:` there give its title,
-meter, unit and key, trimmed and without comments. In those, `\%` is a percent sign. A missing or
-blank title is "Untitled". With no `M:` the meter is 4/4, and with no `L:` the unit is 1/8, or 1/16
-for a meter below 3/4. Other header lines go at the top of the notes, which are kept as written.
-
-If a tune's header has a line such as `N:Variant of X:3`, and a tune 3 came earlier in the book, it
-joins that one's family, even if you had already filed that, and the line is dropped.
-
-Any other tune starts a family, unless it's **another setting** of an earlier tune. That takes both
-the same title and a melody that the editor would list as a relative, in whatever key. It then joins
-that tune's family as a variant, and its own variants follow it.
-
-- The earlier tunes are those that you had, and those added from earlier in the book.
-- Titles are compared without regard to case, or to spaces at their ends, and each tune keeps its
-  own. "Untitled" matches nothing.
-- If several qualify, it joins the closest, or in a tie the one that was filed first.
-
-All the new tunes are filed at once, and it's safe to have windows open. You get a line for each
-tune, and then the totals:
-
-    Added: Second (like First)
-    Added: FIRST (1 mistake, another setting)
-    Added: Untitled (1 mistake, too short)
-    Added: Air (unreadable)
-    Skipped: Words only (no K: line)
-    Skipped: First (already filed)
-    4 added, 2 skipped.
-
-A tune is added however faulty it is. "Like" names its closest relative among the tunes that you had
-before, unless it's another setting. It's already filed, and stays in its family, if you had one with
-the same title, key, meter, unit and notes, apart from blank lines and spaces at the ends of lines.
-
-### Exporting
-Every tune is written in Ctrl-O's order, numbered from 1, and you're told how many. The notebook has
-to exist, and the book mustn't.
-
-Each has `X:`, `T:`, `M:` and `L:`, and for a variant an `N:` line that names its family's head. Then
-come the information and comment lines that open its notes, up to any `P:`, and then `K:` and its
-other lines that aren't blank. An `X:` line in the notes is written as a comment. Importing the book
-into an empty notebook gives the same titles, families, counts and relatives, though a title loses
-any spaces at its ends.
-
-To keep that true, a family's head that would be taken for another setting gets the line
-`N:Starts a family`. An import drops that line, and obeys it only if the notebook is empty.
-
 ## The notation
-It's the everyday part of ABC. A key is written as `G`, `Bb`, `F#m`, `Ador` or `Dmix`. The unit is
-the length of a plain letter.
+The notation is the everyday part of ABC. A key is written as `G`, `Bb`, `F#m`, `Ador` or `Dmix`. The
+unit is the length of a plain letter.
 
 | Write | For |
 |-|-|
@@ -170,7 +115,96 @@ A tune of fewer than six strong notes is too short to be recognized. You're told
 correct one, and Ctrl-O marks it "too short". A tune whose key, meter or unit can't be read, as may
 happen to a recovered draft, is marked "unreadable", and isn't found until you mend that.
 
-## What's proved
+## The notebook's file
+Several windows can share one file. A window catches up with the others' new tunes, corrections and
+removals at Ctrl-N, Ctrl-O and Ctrl-S. Typing doesn't look at the file, so a tune that another window
+has just filed isn't recognized until you press one of those. If the file is missing or can't be
+read, the window keeps the tunes that it has.
+
+The file is JSON. Each tune has an `id` there, to tell it from any that are identical. A file without
+ids gets them when it's next saved, and after that a version of this program from before ids won't
+open it.
+
+## ABC books
+You can import the tunes of a book in ABC, or export your notebook as one. This carries the two tunes
+above into another notebook:
+
+    $ tmp/main tunes.json --export book.abc
+    Wrote 2 tunes.
+    $ tmp/main copy.json --import book.abc
+    Added: Joy
+    Added: Payday
+    2 added, 0 skipped.
+
+Use one of those options at a time. Neither opens the screen. If one fails, it says why, exits with 1
+and changes nothing.
+
+### Importing
+The book is UTF-8, or else Latin-1, and its lines end with LF or CR LF. In UTF-8, a byte order mark at
+the start of any line is ignored, so books can be joined. A tune runs from an `X:` line to a blank line
+or the next `X:`, and other text is ignored. A book with no tunes is refused.
+
+A tune's header ends with its first `K:`. The first `T:`, `M:`, `L:` and `K:` there give its title,
+meter, unit and key, trimmed and without comments. In those, `\%` is a percent sign. A missing or
+blank title is "Untitled". With no `M:` the meter is 4/4, and with no `L:` the unit is 1/8, or 1/16
+for a meter below 3/4. Other header lines go at the top of the notes, which are kept as written.
+
+If a tune's header has a line such as `N:Variant of X:3`, and a tune 3 came earlier in the book, it
+joins that one's family, even if you had already filed that, and the line is dropped.
+
+Any other tune starts a family, unless it's **another setting** of an earlier tune. That takes both
+the same title and a melody that the editor would list as a relative, in whatever key. It then joins
+that tune's family as a variant, and its own variants follow it.
+
+- The earlier tunes are those that you had, and those added from earlier in the book.
+- Titles are compared without regard to case, or to spaces at their ends, and each tune keeps its
+  own. "Untitled" matches nothing.
+- If several qualify, it joins the closest, or in a tie the one that was filed first.
+
+All the new tunes are filed at once, and it's safe to have windows open. You get a line for each
+tune, and then the totals. These are the kinds of line that you may see:
+
+    Added: Second (like First)
+    Added: FIRST (1 mistake, another setting)
+    Added: Untitled (1 mistake, too short)
+    Added: Air (unreadable)
+    Skipped: Words only (no K: line)
+    Skipped: First (already filed)
+    4 added, 2 skipped.
+
+A tune is added however faulty it is. "Like" names its closest relative among the tunes that you had
+before, unless it's another setting. It's already filed, and stays in its family, if you had one with
+the same title, key, meter, unit and notes, apart from blank lines and spaces at the ends of lines.
+
+### Exporting
+Every tune is written in Ctrl-O's order, numbered from 1, and you're told how many. The notebook has
+to exist, and the book mustn't.
+
+Each has `X:`, `T:`, `M:` and `L:`, and for a variant an `N:` line that names its family's head. Then
+come the information and comment lines that open its notes, up to any `P:`, and then `K:` and its
+other lines that aren't blank. An `X:` line in the notes is written as a comment. Importing the book
+into an empty notebook gives the same titles, families, counts and relatives, though a title loses
+any spaces at its ends.
+
+To keep that true, a family's head that would be taken for another setting gets the line
+`N:Starts a family`. An import drops that line, and obeys it only if the notebook is empty.
+
+## Limits that could cost you something
+- If the file has been deleted or emptied, Ctrl-Q doesn't warn you that the window has the only copy.
+  If an import then remakes a deleted file, the window drops its tunes when it catches up.
+- Ctrl-T leaves chords such as `"Dadd9"`, `"Am7b5"`, `"G+"` and `"(D7)"` in the old key.
+- A paste loses its last line break, so music that's pasted after `R:reel` becomes information.
+- An import silently ignores music after a blank line, a tune whose `X:` is indented, and an `M:`
+  above the first tune. It doesn't mention a doubtful lead-in.
+- An import can't read lines that end with CR alone, or `K:Aaeo`, `K:Gion` or `K:G clef=treble`. One
+  Latin-1 byte makes the whole book Latin-1. Books that you join need a line break between them.
+- An import or export that can't print exits with 101, though its work is saved.
+- "Gan Ainm" is an ordinary title, and a curly apostrophe makes a different title from a straight one.
+  Ctrl-O's search minds how an accent is encoded.
+- A reel that's barred in 2/4 may not be found from its setting in 4/4.
+
+## What's proved, and what's only tested
+`stet prove` checks the proofs, which cover every input, and `stet test --scripts` runs the tests.
 The proofs start once a tune's notes, signs, key and meter have been read. These are only tested:
 
 - Reading those from the text, and working out a meter's bar length and a key's sharps and flats.
@@ -219,8 +253,8 @@ Each rule below is proved, apart from what it says is only tested.
 - **Catching up.** It never changes the draft, and never writes a file. Which tunes the window then
   has is only tested.
 - **Importing.** An import keeps every tune that you had, and adds just those that have a `K:` line
-  and aren't already filed, in order and unchanged. What counts as already filed, the variants'
-  families, the printed lines and saving all or none are only tested.
+  and aren't already filed, in order and unchanged, each with an id of its own. What counts as already
+  filed, the variants' families, the printed lines and saving all or none are only tested.
 - **Settings.** An imported tune joins a family only if a tune in that family both has the same title
   and is one that the search finds, rightly or not. That's proved for a book with no `N:Variant of`
   lines, and only tested for others. What counts as the same title is only tested. So is that every
