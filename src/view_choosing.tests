@@ -146,6 +146,7 @@ fn Desk.press_and_check(edit self, keys: Str, chosen: Tune?) -> Tune? {
 test "whatever happens, the selected relative is her choice, or else the closest" (
   happenings: [Happening; 18],
 ) {
+  set_time_limit(120s)
   var desk = Desk([Tune { ..joy_altered, title: "a a" }, Tune { ..joy_in_d, title: "b b" }])
   change_elsewhere(:varied, each(1, 3), "c")
   _ = desk.press("{new_tune}{three_bars.notes}\t{down}{back_tab}")
